@@ -1,0 +1,76 @@
+// Finds a field in a line, which has either fixed columns or delimited cells.
+
+// A range of columns, or one cell, counted from 1 as a format's manual counts them.
+pub data Field { first: Int, last: Int } where 1 <= first <= last
+
+pub Field is Shown {
+  fn text(self) -> Text {
+    if @first == @last { "{@first}" } else { "{@first}-{@last}" }
+  }
+}
+
+pub Field is FromText {
+  misfit = `must be a position such as "7", or a range such as "30-39"`
+
+  fn read(text: Str) -> Field? {
+    (from, to) = text.cut('-')
+    first = try from.parse_digits(10)
+    last = try (to else from).parse_digits(10)
+    if 1 <= first <= last { Field { first, last } } else { none }
+  }
+}
+
+pub fn Field.width(self) -> Int { @last - @first + 1 }
+
+pub fn Field.overlaps(self, other: Field) -> Bool { @first <= other.last and other.first <= @last }
+
+pub type Format = fixed_width | delimited(u8)
+
+// The bytes start..end of a line.
+pub data Span { start: Size, end: Size } where start <= end
+
+// Returns none if the line is too short. A quoted cell's span leaves out its quotes.
+pub fn Format.locate(self, line: [u8], field: Field) -> Span? {
+  :delimited(delimiter) = self else {
+    if field.last > line.size { return none }
+    return Span { start: field.first - 1, end: field.last }
+  }
+
+  var start = 0
+  for _ in 1..field.first {
+    start = (try cell_end(line, start, delimiter)) + 1
+    if start > line.size { return none }
+  }
+
+  end = try cell_end(line, start, delimiter)
+  is_quoted = end - start >= 2 and line[start] == '"' and line[end - 1] == '"'
+  if is_quoted { Span { start: start + 1, end: end - 1 } } else { Span { start, end } }
+}
+
+pub fn Format.get(self, line: [u8], field: Field) -> [u8]? {
+  from line
+
+  span = try @locate(line, field)
+  line[span.start..span.end]
+}
+
+// Whether a quoted cell runs on past the end of the line.
+pub fn Format.has_open_quote(self, line: [u8]) -> Bool {
+  :delimited(delimiter) = self else return false
+  if not line.has('"') { return false }
+  var start = 0
+  while start <= line.size {
+    start = (cell_end(line, start, delimiter) else return true) + 1
+  }
+
+  false
+}
+
+// Returns none if the cell opens a quote and doesn't close it.
+fn cell_end(line: [u8], start: Int, delimiter: u8) -> Int? {
+  var at = start
+
+  // A doubled quote closes the quoted text and opens it again.
+  while line.get(at) == '"' { at += (try line[at + 1..].find('"')) + 2 }
+  at + line[at..].find_or_end(delimiter)
+}
