@@ -1,0 +1,111 @@
+// What a file's records look like, once the sender's description has been checked.
+import json
+import ./description { Description, Role }
+import ./fields { Field, Format }
+import ./numbers { Places }
+
+pub data BadLayout { reason: Text }
+
+pub type Layout {
+  pub readonly format: Format,
+  pub readonly record_length: Int?,
+  pub readonly decimals: Places,
+  pub readonly written_places: Places,  // This is 0 if the decimal point is implied.
+  pub readonly kinds: List<Kind>,
+}
+
+// One kind of record. A role may have several, such as payments and reversals.
+pub data Kind { name: Text, role: Role, conditions: List<Condition>, amount: Field? }
+
+pub data Condition { field: Field, choices: List<Text> }
+
+pub fn parse(text: [u8]) -> Layout {
+  described = json.decode_strict<Description>(text) catch e { fail BadLayout { reason: "{e}" } }
+  format = format_of(described.delimiter)
+  layout = Layout {
+    format,
+    record_length: described.record_length,
+    decimals: described.decimals,
+    written_places: if described.decimal_point { described.decimals } else { 0 },
+    kinds: described.records.map(record => kind_of(record)),
+  }
+
+  layout.check_roles()
+  for kind in layout.kinds {
+    layout.check_kind(kind) catch e { fail BadLayout { reason: "{kind.name}: {e.reason}" } }
+  }
+
+  layout
+}
+
+pub fn Layout.has(self, role: Role) -> Bool { @kinds.any(kind => kind.role == role) }
+
+// Returns the position of the first kind whose conditions the line meets.
+pub fn Layout.classify(self, line: [u8]) -> Size? {
+  @kinds.find_where(kind => kind.conditions.all(condition => {
+    @format.get(line, condition.field) is some(text)
+      and condition.choices.any(choice => choice.bytes == text)
+  }))
+}
+
+// An amount as people write it, whether or not the file has decimal points.
+pub fn Layout.show_amount(self, units: Int) -> Text {
+  numbers.write(units, numbers.Style { places: @decimals })
+}
+
+fn ensure(holds: Bool, reason: Str) {
+  if not holds { fail BadLayout { reason } }
+}
+
+fn format_of(delimiter: Text?) -> Format {
+  text = delimiter else return :fixed_width
+  ensure(text.size == 1, "the delimiter must be one ASCII character")
+  ensure(
+    not (text[0].is_digit() or "\"\r\n+-. ".has(text[0])),
+    "the delimiter can't be a quote, a space, a line break or part of a number",
+  )
+  :delimited(text[0])
+}
+
+fn kind_of(record: description.Record) -> Kind {
+  Kind {
+    name: record.name else record.role.title,
+    role: record.role,
+    conditions: record.conditions.map((field, choices) => Condition { field, choices }),
+    amount: record.amount,
+  }
+}
+
+fn Layout.check_roles(self) {
+  ensure(@has(:detail), "no record has the role detail")
+  ensure(@has(:batch_header) or not @has(:batch_trailer), "a batch trailer needs a batch header")
+}
+
+fn Layout.check_kind(self, kind: Kind) {
+  ensure(@kinds.count(other => other.name == kind.name) == 1, "two records have this name")
+  ensure(kind.amount is none or kind.role is :detail, "only a detail has an amount")
+  ensure(kind.amount is not none or kind.role is not :detail, "a detail needs an amount")
+  for field in kind.fields() { @check_field(field) }
+  for condition in kind.conditions {
+    ensure(
+      @format is not :fixed_width
+        or condition.choices.all(choice => choice.size == condition.field.width()),
+      "a text to match isn't as wide as field {condition.field}",
+    )
+  }
+}
+
+fn Layout.check_field(self, field: Field) {
+  match @format {
+    :delimited(_) => ensure(field.width() == 1, "field {field} must be a single cell")
+    :fixed_width => if @record_length is some(length) {
+      ensure(field.last <= length, "field {field} is past the end of the record")
+    }
+  }
+}
+
+fn Kind.fields(self) -> List<Field> {
+  var all = @conditions.map(condition => condition.field)
+  if @amount is some(field) { all.push(field) }
+  all
+}

@@ -1,0 +1,47 @@
+import ./samples { changed, payments_json }
+
+fn problem(text: Str) -> Text {
+  _ = parse(text) catch e { return e.reason }
+  "none"
+}
+
+// The problem with the example layout after one change to it.
+fn problem_after(from: Str, to: Str) -> Text { problem(changed(payments_json(), from, to)) }
+
+test "a line is of the first kind that it matches" {
+  layout = parse(`
+    {"records": [
+    {"name": "debit", "role": "detail", "match": {"1": ["6"], "2-3": ["27", "37"]}, "amount": "4"},
+    {"name": "other", "role": "detail", "match": {"1": ["6"]}, "amount": "4"}]}
+    `)
+  expect layout.classify("637") == 0 and layout.classify("622") == 1 and layout.classify("6") == 1
+  expect layout.classify("727") is none
+}
+
+test "a misspelled option isn't ignored" {
+  expect problem_after(`"decimals"`, `"decimal"`).contains("decimal")
+}
+
+test "the roles have to make a file" {
+  expect problem(`{"records": []}`) == "no record has the role detail"
+  expect problem_after(`"role": "batch_header"`, `"name": "x", "role": "addendum"`)
+    == "a batch trailer needs a batch header"
+  expect problem_after(`"name": "reversal"`, `"name": "payment"`)
+    == "payment: two records have this name"
+}
+
+test "every detail has an amount, and nothing else does" {
+  expect problem(`{"records": [{"role": "detail"}]}`) == "detail: a detail needs an amount"
+  expect problem_after(`"role": "addendum"`, `"role": "addendum", "amount": "3"`)
+    == "addendum: only a detail has an amount"
+}
+
+test "fields have to suit the format" {
+  expect problem_after(`","`, each(`""`, `",,"`, `"é"`, `"."`, `"7"`)).starts_with("the delimiter")
+  expect problem_after(`"1": ["PAY"]`, `"1-2": ["PAY"]`)
+    == "payment: field 1-2 must be a single cell"
+  expect problem(`{"record_length": 5, "records": [{"role": "detail", "amount": "2-6"}]}`)
+    == "detail: field 2-6 is past the end of the record"
+  expect problem(`{"records": [{"role": "detail", "match": {"1": ["DD"]}, "amount": "2"}]}`)
+    == "detail: a text to match isn't as wide as field 1"
+}

@@ -1,0 +1,121 @@
+// Reads a file's lines as records, and checks that they come in a possible order.
+import ./description { Role }
+import ./fields { Field }
+import ./layout { Layout }
+import ./numbers
+
+// Something that's wrong in a file. Lines count from 1.
+pub data Invalid { line: Int, reason: Text }
+
+pub fn invalid(index: Int, reason: Str) -> Invalid { Invalid { line: index + 1, reason } }
+
+pub table Ending | text: Str {
+  lf             | "\n"
+  crlf           | "\r\n"
+  missing        | ""
+}
+
+pub data Record {
+  text: [u8],
+  ending: Ending,
+  kind: Size,  // a position in the layout's kinds
+  role: Role,
+  amount: Int,  // This is 0 unless it's a detail.
+}
+
+pub data BatchFile { byte_order_mark: [u8], records: List<Record> }
+
+const utf8_mark: Str = "\u{feff}"
+
+pub fn read(layout: Layout, bytes: [u8]) -> BatchFile {
+  from bytes
+
+  body = bytes.strip_prefix(utf8_mark) else bytes
+  var records = List<Record>(), previous: Role? = none, value = 0
+  for index, line in lines_of(body) {
+    record = read_record(layout, line, index)
+    if not may_follow(layout, previous, record.role) {
+      place = if previous is some(role) { "follow the {role.title} above" } else { "come first" }
+      fail invalid(index, "this {record.role.title} can't {place}")
+    }
+
+    // No sum of some of the amounts can overflow once the sum of all their sizes is known to fit.
+    value = value.checked_add(record.amount.abs())
+      else fail invalid(index, "the amounts up to here add up to more than 63 bits")
+    previous = record.role
+    records.push(record)
+  }
+
+  if records.is_empty() { fail invalid(0, "the file is empty") }
+  if missing_trailer(layout, previous) is some(role) {
+    fail invalid(records.size, "the file ends without a {role.title}")
+  }
+
+  BatchFile { byte_order_mark: bytes[..bytes.size - body.size], records }
+}
+
+// Each line keeps its ending.
+pub fn lines_of(bytes: [u8]) -> List<[u8]> { bytes.split_inclusive('\n') }
+
+// The total that a receiver limits. Every amount counts by its size, so none cancels another.
+pub fn value_of(records: [Record]) -> Int { records.sum(record => record.amount.abs()) }
+
+// Returns a field of the record at `index`, or fails if the line is too short to have it.
+pub fn field_text(layout: Layout, text: [u8], field: Field, index: Int) -> [u8] {
+  from text
+
+  layout.format.get(text, field) else fail invalid(index, "the line ends before field {field}")
+}
+
+pub fn quoted(text: [u8]) -> Text { "\"{text.utf8_lossy()}\"" }
+
+fn without_ending(line: [u8]) -> ([u8], Ending) {
+  if line.strip_suffix("\r\n") is some(text) { return (text, :crlf) }
+  if line.strip_suffix("\n") is some(text) { (text, :lf) } else { (line, :missing) }
+}
+
+fn read_record(layout: Layout, line: [u8], index: Int) -> Record {
+  from line
+
+  (text, ending) = without_ending(line)
+  if text.is_empty() { fail invalid(index, "the line is empty") }
+  if text.has('\r') {
+    fail invalid(index, "there's a carriage return inside the line")
+  }
+
+  if layout.record_length is some(length) and text.size != length {
+    fail invalid(index, "the line has {text.size} bytes, but should have {length}")
+  }
+
+  if layout.format.has_open_quote(text) { fail invalid(index, "a quote isn't closed") }
+  kind = layout.classify(text) else fail invalid(index, "no record in the layout matches the line")
+  var amount = 0
+  if layout.kinds[kind].amount is some(field) {
+    written = field_text(layout, text, field, index)
+    amount = numbers.read(written, layout.written_places)
+      else fail invalid(index, "field {field} is {quoted(written)}, which isn't an amount")
+  }
+
+  Record { text, ending, kind, role: layout.kinds[kind].role, amount }
+}
+
+// A file is its header, its batches and its trailer. A batch is its header, its details with their
+// addenda, and its trailer. Each header or trailer is there if, and only if, the layout has it.
+fn may_follow(layout: Layout, previous: Role?, role: Role) -> Bool {
+  if previous is none and layout.has(:file_header) { return role is :file_header }
+  if previous == :file_trailer { return false }
+  match role {
+    :file_header => false
+    :batch_header | :file_trailer => not (is_in_batch(previous) and layout.has(:batch_trailer))
+    :detail => is_in_batch(previous) or not layout.has(:batch_header)
+    :addendum => previous is some(:detail | :addendum)
+    :batch_trailer => is_in_batch(previous)
+  }
+}
+
+fn is_in_batch(last: Role?) -> Bool { last is some(:batch_header | :detail | :addendum) }
+
+fn missing_trailer(layout: Layout, last: Role?) -> Role? {
+  if is_in_batch(last) and layout.has(:batch_trailer) { return :batch_trailer }
+  if last != :file_trailer and layout.has(:file_trailer) { :file_trailer } else { none }
+}

@@ -1,0 +1,56 @@
+import ./samples { changed, payments, payments_layout }
+
+fn problem(described: Layout, text: [u8]) -> Text {
+  _ = read(described, text) catch e { return "{e.line}: {e.reason}" }
+  "none"
+}
+
+// The problem with the example file after one change to it.
+fn problem_after(from: Str, to: Str) -> Text {
+  problem(payments_layout(), changed(payments(), from, to))
+}
+
+fn details_only() -> Layout {
+  layout.parse(`{"delimiter": ",", "records": [{"role": "detail", "amount": "1"}]}`)
+}
+
+test "amounts count toward the value whatever their sign" {
+  file = read(details_only(), "\u{feff}5\r\n-7\n2")
+  expect file.records.map(record => record.amount) == [5, -7, 2] and value_of(file.records) == 14
+  expect file.records.map(record => record.ending) == [:crlf, :lf, :missing]
+}
+
+test "records have to be in order" {
+  expect problem(payments_layout(), payments()) == "none"
+  expect problem_after("FILE,Acme Ltd,2027-01-06,41\n", "")
+    == "1: this batch header can't come first"
+  expect problem_after("BATCH,1,Wages\n", "") == "2: this detail can't follow the file header above"
+  expect problem_after("PAY,1,", "NOTE,1,")
+    == "3: this addendum can't follow the batch header above"
+  expect problem_after("TOTAL,1,3,2950.50\n", "")
+    == "7: this batch header can't follow the detail above"
+  expect problem(payments_layout(), payments().repeat(2))
+    == "14: this file header can't follow the file trailer above"
+}
+
+test "a file that's cut short is noticed" (lines: u8) {
+  kept = payments().lines()[..lines % 13].map(line => "{line}\n").join("")
+  expect problem(payments_layout(), kept) != "none"
+}
+
+test "a line that can't be read is named" {
+  expect problem_after("NOTE", "MEMO") == "5: no record in the layout matches the line"
+  expect problem_after("NOTE", "\nNOTE") == "5: the line is empty"
+  expect problem_after("Cy", "C\ry") == "6: there's a carriage return inside the line"
+  expect problem_after("Cy", `"Cy`) == "6: a quote isn't closed"
+  expect problem_after("Cy,", "") == "6: the line ends before field 4"
+  expect problem_after("800.00", "8.001") == `6: field 4 is "8.001", which isn't an amount`
+  fixed = layout.parse(`{"record_length": 2, "records": [{"role": "detail", "amount": "1-2"}]}`)
+  expect problem(fixed, "12\r\n123\n") == "2: the line has 3 bytes, but should have 2"
+}
+
+test "amounts that can't be added exactly are refused" {
+  expect problem(details_only(), "9223372036854775807\n0\n") == "none"
+  expect problem(details_only(), "9223372036854775807\n-1\n")
+    == "2: the amounts up to here add up to more than 63 bits"
+}

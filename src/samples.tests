@@ -1,0 +1,18 @@
+// The example files, for the tests of every module.
+import ./layout { Layout }
+
+const payments_json_bytes: [u8] = embed "../examples/payments.json"
+const payments_bytes: [u8] = embed "../examples/payments.csv"
+
+pub fn payments_json() -> Text { payments_json_bytes.utf8_lossy() }
+
+pub fn payments() -> Text { payments_bytes.utf8_lossy() }
+
+pub fn payments_layout() -> Layout { layout.parse(payments_json()) }
+
+// Changes the one place where a text has `from`.
+pub fn changed(text: Str, from: Str, to: Str) -> Text {
+  require text.count(from) == 1
+
+  text.replace(from, to)
+}
