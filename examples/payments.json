@@ -3,12 +3,42 @@
   "decimals": 2,
   "decimal_point": true,
   "records": [
-    { "role": "file_header", "match": { "1": ["FILE"] } },
-    { "role": "batch_header", "match": { "1": ["BATCH"] } },
-    { "name": "payment", "role": "detail", "match": { "1": ["PAY"] }, "amount": "4" },
-    { "name": "reversal", "role": "detail", "match": { "1": ["REV"] }, "amount": "4" },
-    { "role": "addendum", "match": { "1": ["NOTE"] } },
-    { "role": "batch_trailer", "match": { "1": ["TOTAL"] } },
-    { "role": "file_trailer", "match": { "1": ["END"] } }
+    {
+      "role": "file_header", "match": { "1": ["FILE"] }
+    },
+    {
+      "role": "batch_header", "match": { "1": ["BATCH"] },
+      "controls": [{ "at": "2", "holds": "sequence" }]
+    },
+    {
+      "name": "payment", "role": "detail", "match": { "1": ["PAY"] },
+      "amount": "4",
+      "controls": [{ "at": "2", "holds": "sequence" }]
+    },
+    {
+      "name": "reversal", "role": "detail", "match": { "1": ["REV"] },
+      "amount": "4",
+      "controls": [{ "at": "2", "holds": "sequence" }]
+    },
+    {
+      "role": "addendum", "match": { "1": ["NOTE"] },
+      "controls": [{ "at": "2", "holds": "same", "field": "2", "of": "detail" }]
+    },
+    {
+      "role": "batch_trailer", "match": { "1": ["TOTAL"] },
+      "controls": [
+        { "at": "2", "holds": "same", "field": "2", "of": "batch_header" },
+        { "at": "3", "holds": "count", "of": ["detail"] },
+        { "at": "4", "holds": "sum", "of": ["payment"], "minus": ["reversal"] }
+      ]
+    },
+    {
+      "role": "file_trailer", "match": { "1": ["END"] },
+      "controls": [
+        { "at": "2", "holds": "count", "of": ["batch_header"] },
+        { "at": "3", "holds": "count", "of": ["all"] },
+        { "at": "4", "holds": "sum", "of": ["payment"], "minus": ["reversal"] }
+      ]
+    }
   ]
 }

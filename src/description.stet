@@ -1,7 +1,8 @@
 // A layout file as the sender writes it. The layout module checks that it makes sense.
+import format { Flat }
 import json { Json }
 import ./fields { Field }
-import ./numbers { Places }
+import ./numbers { Padding, Places }
 
 pub type Positive = Int where it >= 1
 
@@ -27,7 +28,25 @@ pub data Record {
   role: Role,
   conditions: Map<Field, List<Text>> = Map(),
   amount: Field?,
+  controls: List<Control> = [],
 }
+
+// A field whose value depends on other records, so that it has to be rebuilt in each part.
+pub type Control = count(Count) | sum(Sum) | sequence(Sequence) | same(Same)
+
+pub type Scope = file | batch | detail
+
+// Where a number is, and how it's written.
+pub data Number { at: Field, width: u8?, padding: Padding = :zeros, signed: Bool = false }
+
+// Each of these is a record's name, a role or "all".
+pub type Names = List<Text> where not it.is_empty(), "must name at least one record"
+
+pub data Count { number: Flat<Number>, of: Names }
+pub data Sum { number: Flat<Number>, of: Names, minus: List<Text> = [] }
+pub data Sequence { number: Flat<Number>, of: Names?, within: Scope = :file, start: u32 = 1 }
+pub data Same { at: Field, field: Field, of: Role }
 
 pub Description is Json
 pub Record is Json { conditions as "match" }
+pub Control is Json { tag = :member("holds") }

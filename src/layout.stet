@@ -1,8 +1,10 @@
+part layout_controls
+
 // What a file's records look like, once the sender's description has been checked.
 import json
-import ./description { Description, Role }
+import ./description { Description, Role, Scope }
 import ./fields { Field, Format }
-import ./numbers { Places }
+import ./numbers { Places, Style }
 
 pub data BadLayout { reason: Text }
 
@@ -12,17 +14,24 @@ pub type Layout {
   pub readonly decimals: Places,
   pub readonly written_places: Places,  // This is 0 if the decimal point is implied.
   pub readonly kinds: List<Kind>,
+  pub readonly tallies: List<Tally> = [],
 }
 
 // One kind of record. A role may have several, such as payments and reversals.
-pub data Kind { name: Text, role: Role, conditions: List<Condition>, amount: Field? }
+pub data Kind {
+  name: Text,
+  role: Role,
+  conditions: List<Condition>,
+  amount: Field?,
+  controls: List<Control> = [],  // from left to right
+}
 
 pub data Condition { field: Field, choices: List<Text> }
 
 pub fn parse(text: [u8]) -> Layout {
   described = json.decode_strict<Description>(text) catch e { fail BadLayout { reason: "{e}" } }
   format = format_of(described.delimiter)
-  layout = Layout {
+  var layout = Layout {
     format,
     record_length: described.record_length,
     decimals: described.decimals,
@@ -31,8 +40,13 @@ pub fn parse(text: [u8]) -> Layout {
   }
 
   layout.check_roles()
-  for kind in layout.kinds {
-    layout.check_kind(kind) catch e { fail BadLayout { reason: "{kind.name}: {e.reason}" } }
+  for at, record in described.records {
+    {
+      layout.add_controls(at, record.controls)
+      layout.check_kind(layout.kinds[at])
+    } catch e {
+      fail BadLayout { reason: "{layout.kinds[at].name}: {e.reason}" }
+    }
   }
 
   layout
@@ -50,7 +64,7 @@ pub fn Layout.classify(self, line: [u8]) -> Size? {
 
 // An amount as people write it, whether or not the file has decimal points.
 pub fn Layout.show_amount(self, units: Int) -> Text {
-  numbers.write(units, numbers.Style { places: @decimals })
+  numbers.write(units, Style { places: @decimals })
 }
 
 fn ensure(holds: Bool, reason: Str) {
@@ -86,6 +100,13 @@ fn Layout.check_kind(self, kind: Kind) {
   ensure(kind.amount is none or kind.role is :detail, "only a detail has an amount")
   ensure(kind.amount is not none or kind.role is not :detail, "a detail needs an amount")
   for field in kind.fields() { @check_field(field) }
+  for control in kind.controls {
+    ensure(
+      kind.fields().count(field => field.overlaps(control.field)) == 1,
+      "field {control.field} is rebuilt in each part, so it can't overlap another",
+    )
+  }
+
   for condition in kind.conditions {
     ensure(
       @format is not :fixed_width
@@ -105,7 +126,7 @@ fn Layout.check_field(self, field: Field) {
 }
 
 fn Kind.fields(self) -> List<Field> {
-  var all = @conditions.map(condition => condition.field)
+  var all = @conditions.map(condition => condition.field) + @controls.map(control => control.field)
   if @amount is some(field) { all.push(field) }
   all
 }

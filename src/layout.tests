@@ -45,3 +45,45 @@ test "fields have to suit the format" {
   expect problem(`{"records": [{"role": "detail", "match": {"1": ["DD"]}, "amount": "2"}]}`)
     == "detail: a text to match isn't as wide as field 1"
 }
+
+test "a control can't overwrite an amount, a record's type or another control" {
+  moved = each(`"1", "holds": "count"`, `"3", "holds": "count"`)
+  expect problem_after(`"2", "holds": "count"`, moved)
+    .ends_with("is rebuilt in each part, so it can't overlap another")
+  expect problem(`
+    {"records": [{"role": "detail", "amount": "2-6", "controls": [{"at": "1-2", "holds": "sequence"}]}]}
+    `)
+    == "detail: field 1-2 is rebuilt in each part, so it can't overlap another"
+}
+
+// The problem with a fixed-width layout whose details have one control.
+fn problem_with(control: Str) -> Text {
+  problem(
+    changed(
+      `
+        {"records": [
+          {"role": "file_header", "match": {"1": ["H"]}},
+          {"role": "detail", "amount": "1", "controls": [{"at": "2-3", CONTROL}]}]}
+        `,
+      "CONTROL",
+      control,
+    )
+  )
+}
+
+test "a control has to make sense where it is" {
+  expect problem_with(`"holds": "sequence"`) == "none"
+  expect problem_with(`"holds": "sequence", "witin": "file"`).contains("witin")
+  expect problem_with(`"holds": "sequence", "within": "batch"`) == "detail: it isn't inside a batch"
+  expect problem_with(`"holds": "sequence", "of": ["file_header"]`)
+    == "detail: a sequence has to count the record that it's in"
+  expect problem_with(`"holds": "sequence", "width": 3`)
+    == "detail: only a delimited file's fields have a width"
+  expect problem_with(`"holds": "count", "of": ["detial"]`)
+    == `detail: no record has the name or role "detial"`
+  expect problem_with(`"holds": "sum", "of": ["all"]`) == "detail: only details can be summed"
+  expect problem_with(`"holds": "same", "field": "2-3", "of": "detail"`)
+    == "detail: it can only repeat a field of a header or a detail that it's under"
+  expect problem_with(`"holds": "same", "field": "2-4", "of": "file_header"`)
+    == "detail: field 2-3 isn't as wide as 2-4"
+}

@@ -2,6 +2,7 @@
 import cli
 import io
 import system
+import ./controls
 import ./layout { BadLayout, Layout }
 import ./records { BatchFile, Invalid }
 
@@ -40,7 +41,11 @@ fn read_layout(file: cli.File) -> Layout {
 fn verified(described: Layout, file: cli.File, bytes: [u8]) -> BatchFile {
   from bytes
 
-  records.read(described, bytes) catch e {
+  {
+    original = records.read(described, bytes)
+    controls.verify(described, original)
+    original
+  } catch e {
     fail failure(:invalid, "{file.text()}: line {e.line}: {e.reason}")
   }
 }

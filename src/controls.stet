@@ -1,0 +1,125 @@
+// Works out a file's counts, sums and numbers from its records.
+import ./description { Scope }
+import ./fields { Span }
+import ./layout { Control, Layout, Tally }
+import ./numbers
+import ./records { BatchFile, Record, invalid, quoted }
+
+// Fails at the first control field that isn't what the records call for.
+pub fn verify(layout: Layout, file: BatchFile) {
+  _ = write(layout, file, (index, control, found, wanted) => {
+    fail invalid(index, "field {control.field} is {quoted(found)}, but should be {quoted(wanted)}")
+  })
+}
+
+// Writes a file out with the right value in each control field. Before it changes a field, it calls
+// `on_change` with the record's position, the control, the old text and the new.
+fn write<E>(
+  layout: Layout,
+  file: BatchFile,
+  on_change: fn(Int, Control, [u8], [u8]) fails E,
+) -> List<u8> {
+  var writer = Writer.new(layout, file)
+  for index, record in file.records {
+    writer.enter(index)
+    start = writer.bytes.size
+    var copied = 0
+    for control in layout.kinds[record.kind].controls {
+      span = records.locate(layout, record.text, control.field, index)
+      found = record.text[span.start..span.end]
+      wanted = writer.text_for(control, index)
+      if says_the_same(found, wanted, control) { continue }
+      on_change(index, control, found, wanted)
+      writer.bytes.extend(record.text[copied..span.start])
+      writer.bytes.extend(wanted)
+      copied = span.end
+    }
+
+    writer.bytes.extend(record.text[copied..])
+    writer.lines.push(Span { start, end: writer.bytes.size })
+    writer.bytes.extend(record.ending.text)
+  }
+
+  take writer.bytes
+}
+
+// The padding has to match, or the parts would be written differently from the original. But a sum
+// may leave out zeros after its decimal point.
+fn says_the_same(found: [u8], wanted: [u8], control: Control) -> Bool {
+  places = control.style.places
+  found == wanted
+    or (places > 0
+      and wanted.starts_with(found)
+      and numbers.read(found, places) == numbers.read(wanted, places))
+}
+
+type Writer {
+  layout: read Layout,
+  records: [Record],
+  running: List<List<Int>>,  // for each tally, its total before each record, and after the last
+  batch: Range = Range {},   // the records of the current batch
+  detail: Range = Range {},  // the current detail and its addenda
+  bytes: List<u8>,
+  lines: List<Span> = [],  // where each record that has been written is in `bytes`
+}
+
+data Range { start: Size = 0, end: Size = 0 }
+
+fn Writer.new(layout: Layout, file: BatchFile) -> Writer {
+  running = layout.tallies.map(tally => running_totals(tally, file.records))
+  Writer { layout, records: file.records, running, bytes: copy file.byte_order_mark }
+}
+
+fn running_totals(tally: Tally, all: [Record]) -> List<Int> {
+  var totals: List<Int> = [0], total = 0
+  totals.reserve(all.size)
+  for record in all {
+    total += tally.weights[record.kind] * match tally.measure {
+      :records => 1
+      :amounts => record.amount
+    }
+
+    totals.push(total)
+  }
+
+  totals
+}
+
+// Moves on to the record at `index`. A header may hold totals too, so this looks ahead.
+fn Writer.enter(edit self, index: Size) {
+  rest = @records[index + 1..]
+  if @records[index].role is :batch_header {
+    size = rest.find_where(next => next.role is :batch_header | :file_trailer) else rest.size
+    @batch = Range { start: index, end: index + 1 + size }
+  } else if @records[index].role is :detail {
+    size = rest.find_where(next => next.role is not :addendum) else rest.size
+    @detail = Range { start: index, end: index + 1 + size }
+  }
+}
+
+fn Writer.range(self, scope: Scope) -> Range {
+  match scope {
+    :file => Range { start: 0, end: @records.size }
+    :batch => @batch
+    :detail => @detail
+  }
+}
+
+fn Writer.total(self, tally: Size, start: Size, end: Size) -> Int {
+  @running[tally][end] - @running[tally][start]
+}
+
+fn Writer.text_for(self, control: Control, index: Size) -> List<u8> {
+  number = match control.rule {
+    :total(tally, scope) => @total(tally, @range(scope).start, @range(scope).end)
+    :sequence(tally, scope, first) => first + @total(tally, @range(scope).start, index)
+    :same(field, scope) => {
+      // This reads what was written, since the field may have just been renumbered.
+      parent = @range(scope).start
+      line = @bytes[@lines[parent].start..@lines[parent].end]
+      return copy records.field_text(@layout, line, field, parent)
+    }
+  }
+
+  numbers.write(number, control.style).into_bytes()
+}

@@ -1,0 +1,50 @@
+import ./samples { changed, payments, payments_layout }
+
+fn problem(described: Layout, text: [u8]) -> Text {
+  verify(described, records.read(described, text)) catch e { return "{e.line}: {e.reason}" }
+  "none"
+}
+
+// The problem with the example file after one change to it.
+fn problem_after(from: Str, to: Str) -> Text {
+  problem(payments_layout(), changed(payments(), from, to))
+}
+
+test "a wrong count, sum or number is found" {
+  expect problem(payments_layout(), payments()) == "none"
+  expect problem_after("800.00", "800.01") == `7: field 4 is "2950.50", but should be "2950.51"`
+  expect problem_after("TOTAL,1,3", "TOTAL,1,4") == `7: field 3 is "4", but should be "3"`
+  expect problem_after("TOTAL,2", "TOTAL,1") == `12: field 2 is "1", but should be "2"`
+  expect problem_after("PAY,4", "PAY,1") == `9: field 2 is "1", but should be "4"`
+  expect problem_after("NOTE,2", "NOTE,1") == `5: field 2 is "1", but should be "2"`
+  expect problem_after("-855.26", "855.26") == `12: field 4 is "855.26", but should be "-855.26"`
+  expect problem_after("END,2,13,2095.24", "END,2,13") == "13: the line ends before field 4"
+}
+
+test "the loss of any one line is found" {
+  var lines = payments().lines().map(line => "{line}\n")
+  lines.remove(each(0..13))
+  expect problem(payments_layout(), lines.join("")) != "none"
+}
+
+test "a sum may leave out its last zeros, but padding has to be as described" {
+  expect problem_after("2950.50", "2950.5") == "none"
+  expect problem_after("2950.50", each("2950", "295", "", "02950.50")).starts_with("7: field 4")
+  expect problem_after("END,2,", "END,002,") == `13: field 2 is "002", but should be "2"`
+}
+
+test "headers and details may hold totals, and numbers may start again" {
+  described = layout.parse(`
+    {"records": [
+      {"role": "batch_header", "match": {"1": ["H"]}, "controls": [
+        {"at": "2-5", "holds": "sum", "of": ["detail"], "padding": "spaces", "signed": true}]},
+      {"role": "detail", "match": {"1": ["D"]}, "amount": "4-5", "controls": [
+        {"at": "3", "holds": "count", "of": ["addendum"]},
+        {"at": "2", "holds": "sequence", "within": "batch", "start": 0}]},
+      {"role": "addendum", "controls": [{"at": "2", "holds": "sequence", "within": "detail"}]}]}
+    `)
+  file = "H +12\nD0205\nA1\nA2\nD1107\nA1\nH  -3\nD00-3\n"
+  expect problem(described, file) == "none"
+  expect problem(described, changed(file, "A2\n", "")) == `2: field 3 is "2", but should be "1"`
+  expect problem(described, changed(file, "D00", "D20")) == `8: field 2 is "2", but should be "0"`
+}

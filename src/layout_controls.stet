@@ -1,0 +1,110 @@
+part of layout
+
+// A layout's control fields: its counts, sums and numbers.
+
+pub data Control { field: Field, rule: Rule, style: Style = Style {} }
+
+// A `tally` is a position in the layout's tallies.
+pub type Rule =
+  | total(tally: Size, within: Scope)
+  | sequence(tally: Size, within: Scope, start: Int)
+  | same(field: Field, first_of: Scope)  // a field of the header or detail that begins the scope
+
+// Something that's added up over records. Each kind of record has a weight of 1, 0 or -1.
+pub data Tally { measure: Measure, weights: List<Int> }
+
+pub type Measure = records | amounts
+
+// What a record's totals cover.
+table scope_of(role: Role) -> Scope {
+  :file_header or :file_trailer   => :file
+  :batch_header or :batch_trailer => :batch
+  :detail or :addendum            => :detail
+}
+
+// Whether a record is inside a scope that another record begins.
+fn Layout.is_inside(self, role: Role, scope: Scope) -> Bool {
+  match scope {
+    :file => true
+    :batch => @has(:batch_header) and role is :detail | :addendum | :batch_trailer
+    :detail => role is :addendum
+  }
+}
+
+fn Layout.add_controls(edit self, at: Size, described: [description.Control]) {
+  var controls = List<Control>()
+  for control in described { controls.push(@control_of(at, control)) }
+  @kinds[at].controls = controls.sorted_by(control => control.field.first)
+}
+
+fn Layout.control_of(edit self, at: Size, described: description.Control) -> Control {
+  role = @kinds[at].role
+  match described {
+    :count(count) => {
+      tally = @add_tally(:records, @weights(count.of))
+      @number_control(count.number.value, :total(tally, scope_of(role)))
+    }
+    :sum(sum) => {
+      weights = @weights(sum.of, sum.minus)
+      for kind_at, kind in @kinds {
+        ensure(weights[kind_at] == 0 or kind.role is :detail, "only details can be summed")
+      }
+
+      tally = @add_tally(:amounts, weights)
+      @number_control(sum.number.value, :total(tally, scope_of(role)), @written_places)
+    }
+    :sequence(sequence) => {
+      weights = @weights(sequence.of else [role.name])
+      ensure(weights[at] == 1, "a sequence has to count the record that it's in")
+      ensure(@is_inside(role, sequence.within), "it isn't inside a {sequence.within.name}")
+      tally = @add_tally(:records, weights)
+      @number_control(sequence.number.value, :sequence(tally, sequence.within, sequence.start))
+    }
+    :same(same) => {
+      ensure(
+        same.of is :file_header | :batch_header | :detail
+          and same.of != role
+          and @has(same.of)
+          and @is_inside(role, scope_of(same.of)),
+        "it can only repeat a field of a header or a detail that it's under",
+      )
+      @check_field(same.field)
+      ensure(same.field.width() == same.at.width(), "field {same.at} isn't as wide as {same.field}")
+      Control { field: same.at, rule: :same(same.field, scope_of(same.of)) }
+    }
+  }
+}
+
+fn Layout.number_control(
+  self,
+  number: description.Number,
+  rule: Rule,
+  places: Places = 0,
+) -> Control {
+  is_fixed = @format is :fixed_width
+  ensure(not is_fixed or number.width is none, "only a delimited file's fields have a width")
+  width = if is_fixed { number.at.width() } else { Int(number.width else 0) }
+  style = Style { width, padding: number.padding, places, is_signed: number.signed }
+  Control { field: number.at, rule, style }
+}
+
+fn Layout.weights(self, added: [Text], subtracted: [Text] = []) -> List<Int> {
+  for name in added + subtracted {
+    ensure(@kinds.any(kind => kind.is_named(name)), "no record has the name or role \"{name}\"")
+  }
+
+  @kinds.map(kind => {
+    if subtracted.any(name => kind.is_named(name)) { return -1 }
+    if added.any(name => kind.is_named(name)) { 1 } else { 0 }
+  })
+}
+
+fn Kind.is_named(self, name: Str) -> Bool { name == @name or name == @role.name or name == "all" }
+
+// Controls that add up the same thing share a tally.
+fn Layout.add_tally(edit self, measure: Measure, take weights: List<Int>) -> Size {
+  tally = Tally { measure, weights }
+  if @tallies.find(tally) is some(at) { return at }
+  @tallies.push(tally)
+  @tallies.size - 1
+}
