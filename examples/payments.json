@@ -12,12 +12,12 @@
     },
     {
       "name": "payment", "role": "detail", "match": { "1": ["PAY"] },
-      "amount": "4",
+      "amount": "4", "id": "2",
       "controls": [{ "at": "2", "holds": "sequence" }]
     },
     {
       "name": "reversal", "role": "detail", "match": { "1": ["REV"] },
-      "amount": "4",
+      "amount": "4", "id": "2", "reverses": "5",
       "controls": [{ "at": "2", "holds": "sequence" }]
     },
     {

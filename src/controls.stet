@@ -1,7 +1,7 @@
 // Works out a file's counts, sums and numbers from its records.
 import ./description { Scope }
 import ./fields { Span }
-import ./layout { Control, Layout, Tally }
+import ./layout { Control, Layout, Sequence, Tally }
 import ./numbers
 import ./records { BatchFile, Record, invalid, quoted }
 
@@ -27,7 +27,7 @@ fn write<E>(
     for control in layout.kinds[record.kind].controls {
       span = records.locate(layout, record.text, control.field, index)
       found = record.text[span.start..span.end]
-      wanted = writer.text_for(control, index)
+      wanted = writer.text_for(control, index, found)
       if says_the_same(found, wanted, control) { continue }
       on_change(index, control, found, wanted)
       writer.bytes.extend(record.text[copied..span.start])
@@ -109,10 +109,20 @@ fn Writer.total(self, tally: Size, start: Size, end: Size) -> Int {
   @running[tally][end] - @running[tally][start]
 }
 
-fn Writer.text_for(self, control: Control, index: Size) -> List<u8> {
+fn Writer.number_of(self, sequence: Sequence, index: Size) -> Int {
+  sequence.start + @total(sequence.tally, @range(sequence.within).start, index)
+}
+
+fn Writer.text_for(self, control: Control, index: Size, found: [u8]) -> List<u8> {
   number = match control.rule {
     :total(tally, scope) => @total(tally, @range(scope).start, @range(scope).end)
-    :sequence(tally, scope, first) => first + @total(tally, @range(scope).start, index)
+    :sequence(sequence) => @number_of(sequence, index)
+    :reference(sequence) => {
+      target = @records[index].target else return copy found
+      renumbered = @number_of(sequence, target)
+      if numbers.read(found, 0) == renumbered { return copy found }
+      renumbered
+    }
     :same(field, scope) => {
       // This reads what was written, since the field may have just been renumbered.
       parent = @range(scope).start

@@ -1,7 +1,8 @@
 import ./samples { changed, payments, payments_layout }
+import ./verify as verified
 
 fn problem(described: Layout, text: [u8]) -> Text {
-  verify(described, records.read(described, text)) catch e { return "{e.line}: {e.reason}" }
+  _ = verified.read(described, text) catch e { return "{e.line}: {e.reason}" }
   "none"
 }
 

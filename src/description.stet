@@ -11,8 +11,13 @@ pub data Description {
   record_length: Positive?,
   decimals: Places = 0,
   decimal_point: Bool = false,
+  ids_within: IdScope = :file,
+  outside_reversals: Bool = false,
   records: List<Record>,
 }
+
+// Where a reversal looks for the detail that it refers to.
+pub type IdScope = file | batch
 
 pub table Role  | title: Str {
   file_header   | "file header"
@@ -28,6 +33,8 @@ pub data Record {
   role: Role,
   conditions: Map<Field, List<Text>> = Map(),
   amount: Field?,
+  id: Field?,
+  reverses: Field?,
   controls: List<Control> = [],
 }
 

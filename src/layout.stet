@@ -2,7 +2,7 @@ part layout_controls
 
 // What a file's records look like, once the sender's description has been checked.
 import json
-import ./description { Description, Role, Scope }
+import ./description { Description, IdScope, Role, Scope }
 import ./fields { Field, Format }
 import ./numbers { Places, Style }
 
@@ -13,6 +13,8 @@ pub type Layout {
   pub readonly record_length: Int?,
   pub readonly decimals: Places,
   pub readonly written_places: Places,  // This is 0 if the decimal point is implied.
+  pub readonly ids_within: IdScope,
+  pub readonly allows_outside_reversals: Bool,
   pub readonly kinds: List<Kind>,
   pub readonly tallies: List<Tally> = [],
 }
@@ -23,6 +25,8 @@ pub data Kind {
   role: Role,
   conditions: List<Condition>,
   amount: Field?,
+  id: Field?,
+  reverses: Field?,              // the id of the detail that this record reverses
   controls: List<Control> = [],  // from left to right
 }
 
@@ -36,6 +40,8 @@ pub fn parse(text: [u8]) -> Layout {
     record_length: described.record_length,
     decimals: described.decimals,
     written_places: if described.decimal_point { described.decimals } else { 0 },
+    ids_within: described.ids_within,
+    allows_outside_reversals: described.outside_reversals,
     kinds: described.records.map(record => kind_of(record)),
   }
 
@@ -49,6 +55,7 @@ pub fn parse(text: [u8]) -> Layout {
     }
   }
 
+  layout.renumber_references()
   layout
 }
 
@@ -87,6 +94,8 @@ fn kind_of(record: description.Record) -> Kind {
     role: record.role,
     conditions: record.conditions.map((field, choices) => Condition { field, choices }),
     amount: record.amount,
+    id: record.id,
+    reverses: record.reverses,
   }
 }
 
@@ -99,6 +108,13 @@ fn Layout.check_kind(self, kind: Kind) {
   ensure(@kinds.count(other => other.name == kind.name) == 1, "two records have this name")
   ensure(kind.amount is none or kind.role is :detail, "only a detail has an amount")
   ensure(kind.amount is not none or kind.role is not :detail, "a detail needs an amount")
+  ensure(kind.id is none or kind.role is :detail, "only a detail has an id")
+  if kind.reverses is not none {
+    ensure(kind.role is :detail | :addendum, "only a detail or an addendum can reverse a detail")
+    ensure(@kinds.any(other => other.id is not none), "no detail has an id to refer to")
+  }
+
+  if kind.id is some(field) { @check_field(field) }
   for field in kind.fields() { @check_field(field) }
   for control in kind.controls {
     ensure(
@@ -125,8 +141,10 @@ fn Layout.check_field(self, field: Field) {
   }
 }
 
+// This leaves out the id, which may be a sequence number too.
 fn Kind.fields(self) -> List<Field> {
   var all = @conditions.map(condition => condition.field) + @controls.map(control => control.field)
   if @amount is some(field) { all.push(field) }
+  if @reverses is some(field) { all.push(field) }
   all
 }

@@ -87,3 +87,21 @@ test "a control has to make sense where it is" {
   expect problem_with(`"holds": "same", "field": "2-4", "of": "file_header"`)
     == "detail: field 2-3 isn't as wide as 2-4"
 }
+
+test "references have to be able to follow their ids" {
+  expect problem_after(`"role": "addendum"`, `"role": "addendum", "id": "2"`)
+    == "addendum: only a detail has an id"
+  expect problem(payments_json().replace(`"id": "2",`, ""))
+    == "reversal: no detail has an id to refer to"
+  expect problem_after(`"id": "2", "reverses"`, `"id": "3", "reverses"`)
+    == "if an id is rebuilt, every id must be exactly a number of the same sequence"
+  expect problem_after(`"decimals"`, `"outside_reversals": true, "decimals"`)
+    == "ids that are renumbered can't have outside reversals"
+  expect problem(`
+    {"records": [
+      {"role": "batch_header", "match": {"1": ["H"]}},
+      {"role": "detail", "amount": "1", "id": "2", "reverses": "3",
+       "controls": [{"at": "2", "holds": "sequence", "within": "batch"}]}]}
+    `)
+    == `ids that start again in each batch need "ids_within": "batch"`
+}

@@ -7,8 +7,12 @@ pub data Control { field: Field, rule: Rule, style: Style = Style {} }
 // A `tally` is a position in the layout's tallies.
 pub type Rule =
   | total(tally: Size, within: Scope)
-  | sequence(tally: Size, within: Scope, start: Int)
+  | sequence(Sequence)
+  | reference(Sequence)                  // the number of the detail that the record reverses
   | same(field: Field, first_of: Scope)  // a field of the header or detail that begins the scope
+
+// A record's number is `start`, plus the records that the tally counts before it in the scope.
+pub data Sequence { tally: Size, within: Scope, start: Int }
 
 // Something that's added up over records. Each kind of record has a weight of 1, 0 or -1.
 pub data Tally { measure: Measure, weights: List<Int> }
@@ -58,7 +62,8 @@ fn Layout.control_of(edit self, at: Size, described: description.Control) -> Con
       ensure(weights[at] == 1, "a sequence has to count the record that it's in")
       ensure(@is_inside(role, sequence.within), "it isn't inside a {sequence.within.name}")
       tally = @add_tally(:records, weights)
-      @number_control(sequence.number.value, :sequence(tally, sequence.within, sequence.start))
+      numbering = Sequence { tally, within: sequence.within, start: sequence.start }
+      @number_control(sequence.number.value, :sequence(numbering))
     }
     :same(same) => {
       ensure(
@@ -107,4 +112,40 @@ fn Layout.add_tally(edit self, measure: Measure, take weights: List<Int>) -> Siz
   if @tallies.find(tally) is some(at) { return at }
   @tallies.push(tally)
   @tallies.size - 1
+}
+
+// If details' ids are their sequence numbers, the fields that refer to them have to change too.
+fn Layout.renumber_references(edit self) {
+  if @kinds.all(kind => kind.reverses is none) { return }
+  identified = @kinds.filter(kind => kind.id is not none)
+  id = identified.filter_map(kind => kind.id_control()).first() else return
+  reason = "if an id is rebuilt, every id must be exactly a number of the same sequence"
+  :sequence(sequence) = id.rule else fail BadLayout { reason }
+  for kind in identified {
+    ensure(kind.id_control() is some(its) and its.field == kind.id and its.rule == id.rule, reason)
+  }
+
+  ensure(
+    sequence.within is :file or @ids_within is :batch,
+    `ids that start again in each batch need "ids_within": "batch"`,
+  )
+
+  // Some other detail could be given the number that an outside reversal refers to.
+  ensure(not @allows_outside_reversals, "ids that are renumbered can't have outside reversals")
+  for edit kind in @kinds {
+    field = kind.reverses else continue
+    width = if @format is :fixed_width { field.width() } else { id.style.width }
+    kind.controls.push(Control {
+      field,
+      rule: :reference(sequence),
+      style: Style { ..id.style, width },
+    })
+
+    kind.controls.sort_by(control => control.field.first)
+  }
+}
+
+fn Kind.id_control(self) -> Control? {
+  id = try @id
+  @controls.first_where(control => control.field.overlaps(id))
 }

@@ -2,9 +2,9 @@
 import cli
 import io
 import system
-import ./controls
 import ./layout { BadLayout, Layout }
-import ./records { BatchFile, Invalid }
+import ./records { BatchFile }
+import ./verify
 
 // Divides a file of headers, details and trailers to meet a receiver's limits.
 data Options { command: Command }
@@ -41,11 +41,7 @@ fn read_layout(file: cli.File) -> Layout {
 fn verified(described: Layout, file: cli.File, bytes: [u8]) -> BatchFile {
   from bytes
 
-  {
-    original = records.read(described, bytes)
-    controls.verify(described, original)
-    original
-  } catch e {
+  verify.read(described, bytes) catch e {
     fail failure(:invalid, "{file.text()}: line {e.line}: {e.reason}")
   }
 }

@@ -20,7 +20,8 @@ pub data Record {
   ending: Ending,
   kind: Size,  // a position in the layout's kinds
   role: Role,
-  amount: Int,  // This is 0 unless it's a detail.
+  amount: Int,           // This is 0 unless it's a detail.
+  target: Size? = none,  // the position of the detail that it reverses, if that's in the file
 }
 
 pub data BatchFile { byte_order_mark: [u8], records: List<Record> }

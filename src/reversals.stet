@@ -1,0 +1,73 @@
+// Finds the detail that each reversal refers to.
+import ./fields { Field }
+import ./layout { Layout }
+import ./records { Record, invalid, quoted }
+
+// Sets each reversal's `target`. A reversal may come before its detail, or reverse another
+// reversal.
+pub fn resolve(layout: Layout, edit all: List<Record>) {
+  if layout.kinds.all(kind => kind.reverses is none) { return }
+  var start = 0
+  for end in 1..=all.size {
+    if end == all.size or (layout.ids_within is :batch and all[end].role is :batch_header) {
+      for (reversal, target) in links(layout, all, start, end) { all[reversal].target = target }
+      start = end
+    }
+  }
+}
+
+data Reference { index: Size, id: [u8] }
+
+// The position of each reversal among the records start..end, and that of its detail.
+fn links(layout: Layout, all: [Record], start: Size, end: Size) -> List<(Size, Size)> {
+  var references = List<Reference>(), details_by_id = Map<List<u8>, List<Size>>()
+
+  // In some formats a reversal has the same id as its detail. That doesn't make it a candidate.
+  var echoes = Set<Size>(), detail = start
+  for index in start..end {
+    if all[index].role is :detail { detail = index }
+    id = id_in(layout, all, index, layout.kinds[all[index].kind].reverses) else continue
+    references.push(Reference { index, id })
+    details_by_id[id] = []
+    if own_id(layout, all, detail) == id { echoes.add(detail) }
+  }
+
+  for index in start..end {
+    id = own_id(layout, all, index) else continue
+    if not echoes.has(index) and edit details_by_id.get(id) is some(details) { details.push(index) }
+  }
+
+  references.filter_map(reference => {
+    subject = "it reverses {quoted(reference.id)}"
+    match details_by_id.get(reference.id) else panic("every reference's id was added") {
+      [target] => (reference.index, target)
+      [first, second, ..] => fail invalid(
+        reference.index,
+        "{subject}, the id of both line {first + 1} and line {second + 1}",
+      )
+      [] => {
+        if layout.allows_outside_reversals { return none }
+        fail invalid(
+          reference.index,
+          "{subject}, but no other detail in the {layout.ids_within.name} has that id",
+        )
+      }
+    }
+  })
+}
+
+fn own_id(layout: Layout, all: [Record], index: Size) -> [u8]? {
+  from all
+
+  id_in(layout, all, index, layout.kinds[all[index].kind].id)
+}
+
+// An id without its padding, so that fields of different widths can match. A blank one is none.
+fn id_in(layout: Layout, all: [Record], index: Size, field: Field?) -> [u8]? {
+  from all
+
+  id = records.field_text(layout, all[index].text, try field, index).trim_chars(" ")
+  if id.is_empty() { return none }
+  if not id.all(byte => byte.is_digit()) { return id }
+  id[min(id.skip(0, "0"), id.size - 1)..]
+}
