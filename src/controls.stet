@@ -1,6 +1,6 @@
 // Works out a file's counts, sums and numbers from its records.
 import ./description { Scope }
-import ./fields { Span }
+import ./fields { Field, Span }
 import ./layout { Control, Layout, Sequence, Tally }
 import ./numbers
 import ./records { BatchFile, Record, invalid, quoted }
@@ -9,6 +9,19 @@ import ./records { BatchFile, Record, invalid, quoted }
 pub fn verify(layout: Layout, file: BatchFile) {
   _ = write(layout, file, (index, control, found, wanted) => {
     fail invalid(index, "field {control.field} is {quoted(found)}, but should be {quoted(wanted)}")
+  })
+}
+
+// A value that's too wide for its columns.
+pub data NoRoom { record_name: Text, field: Field, wanted: Text }
+
+// Writes out some of a verified file's records as a file of their own.
+pub fn rebuild(layout: Layout, file: BatchFile) -> List<u8> {
+  write(layout, file, (index, control, found, wanted) => {
+    if layout.format is :fixed_width and wanted.size != found.size {
+      record_name = layout.kinds[file.records[index].kind].name
+      fail NoRoom { record_name, field: control.field, wanted: wanted.utf8_lossy() }
+    }
   })
 }
 

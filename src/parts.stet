@@ -1,0 +1,95 @@
+// Builds one part from some of the original's details, and holds it to the receiver's limits.
+import ./controls { NoRoom }
+import ./layout { Layout }
+import ./records { BatchFile, Record }
+
+pub data Limits {
+  records: Int? = none,
+  bytes: Int? = none,
+  value: Int? = none,  // in the amounts' smallest unit
+}
+
+// Why some details can't be a part.
+pub type Obstacle =
+  | records(needed: Int, limit: Int)
+  | bytes(needed: Int, limit: Int)
+  | value(needed: Int, limit: Int)
+  | field(NoRoom)
+
+pub type Part {
+  pub readonly sources: List<Size>,  // the position of each of its records in the original
+  pub readonly bytes: List<u8>,
+  pub readonly record_count: Int,
+  pub readonly amount: Int,
+  pub readonly value: Int,
+}
+
+// A verified file, with the positions of its batches' headers and trailers.
+pub type Original {
+  pub readonly layout: read Layout,
+  pub readonly file: read BatchFile,
+  headers: List<Size>,
+  trailers: List<Size>,
+}
+
+pub fn Original.new(layout: Layout, file: BatchFile) -> Original {
+  var headers = List<Size>(), trailers = List<Size>()
+  for index, record in file.records {
+    if record.role is :batch_header { headers.push(index) }
+    if record.role is :batch_trailer { trailers.push(index) }
+  }
+
+  Original { layout, file, headers, trailers }
+}
+
+// Builds the part that carries the records at the positions in `cargo`, or fails with an Obstacle.
+pub fn Original.build(self, cargo: [Size], limits: Limits) -> Part {
+  sources = (cargo + @frame(cargo)).sorted()
+  if limits.records is some(limit) and sources.size > limit {
+    fail Obstacle.records(sources.size, limit)
+  }
+
+  chosen = sources.map(source => moved(@file.records[source], sources))
+  value = records.value_of(chosen)
+  if limits.value is some(limit) and value > limit { fail Obstacle.value(value, limit) }
+  amount = chosen.sum(record => record.amount)
+  bytes = controls.rebuild(@layout, BatchFile {
+    byte_order_mark: @file.byte_order_mark,
+    records: chosen,
+  }) catch NoRoom(e) {
+    fail Obstacle.field(e)
+  }
+
+  if limits.bytes is some(limit) and bytes.size > limit { fail Obstacle.bytes(bytes.size, limit) }
+  Part { record_count: sources.size, sources, bytes, amount, value }
+}
+
+// The headers and trailers that have to go around some cargo.
+fn Original.frame(self, cargo: [Size]) -> List<Size> {
+  var frame = List<Size>(), next_batch = 0
+  all = @file.records
+  if all[0].role is :file_header { frame.push(0) }
+  if all[all.size - 1].role is :file_trailer { frame.push(all.size - 1) }
+  if @headers.is_empty() { return frame }
+  for index in cargo.sorted() {
+    if index < next_batch { continue }
+    batch = @headers.partition_point(header => header <= index) - 1
+    next_batch = @headers.get(batch + 1) else all.size
+
+    // An empty batch's header is its cargo.
+    if @headers[batch] != index { frame.push(@headers[batch]) }
+    if @trailers.get(batch) is some(trailer) { frame.push(trailer) }
+  }
+
+  frame
+}
+
+// A record as it is in a part, where the detail that it reverses has a new position.
+fn moved(record: Record, sources: [Size]) -> Record {
+  from record
+
+  target = record.target else return record
+  position = sources.partition_point(source => source < target)
+  if sources.get(position) != target { panic("a reversal was parted from its detail") }
+  Record { ..record, target: position }
+}

@@ -1,0 +1,50 @@
+import ./samples { payments, payments_layout }
+import ./verify
+
+fn built(described: Layout, text: Str, cargo: [Size], limits: Limits = Limits {}) -> Text {
+  file = verify.read(described, text)
+  Original.new(described, file).build(cargo, limits).bytes.utf8_lossy()
+}
+
+const reversed_part: Str = """
+  FILE,Acme Ltd,2027-01-06,41
+  BATCH,1,Wages
+  PAY,1,"Lee, Bo",950.50
+  NOTE,1,Includes overtime
+  TOTAL,1,1,950.50
+  BATCH,2,Suppliers
+  REV,2,"Lee, Bo",950.50,1
+  TOTAL,2,1,-950.50
+  END,2,9,0.00
+
+  """
+
+test "a part has its own totals and numbers, and its reversal follows the detail's new number" {
+  expect built(payments_layout(), payments(), [3, 4, 9]) == reversed_part
+}
+
+test "a batch with nothing in the part is left out, and the next takes its number" {
+  expect built(payments_layout(), payments(), [10]).lines()[1..]
+    == ["BATCH,1,Suppliers", "PAY,1,Paper Inc,19.99", "TOTAL,1,1,19.99", "END,1,5,19.99"]
+}
+
+fn limited(limits: Limits) -> Text { built(payments_layout(), payments(), [3, 4, 9], limits) }
+
+test "a part may reach each limit exactly, with its headers and trailers, but not pass it" {
+  size = reversed_part.size
+  expect limited(Limits { records: 9, bytes: size, value: 190100 }) == reversed_part
+  expect limited(Limits { records: 8 }) fails :records(9, 8)
+  expect limited(Limits { bytes: size - 1 }) fails :bytes(_, _)
+  expect limited(Limits { value: 190099 }) fails :value(190100, 190099)
+}
+
+test "a total that's too wide for its columns is never cut short" {
+  described = layout.parse(`
+    {"records": [
+      {"role": "detail", "match": {"1": ["D"]}, "amount": "2-4"},
+      {"role": "file_trailer", "controls": [{"at": "2-4", "holds": "sum", "of": ["detail"]}]}]}
+    `)
+  text = "D999\r\nD001\r\nD-01\r\nT999"
+  expect built(described, text, [2]) == "D-01\r\nT-01"
+  expect built(described, text, [0, 1]) fails :field(NoRoom { wanted: "1000", .. })
+}
