@@ -22,7 +22,9 @@ pub fn rebuild(layout: Layout, file: BatchFile) -> List<u8> {
       record_name = layout.kinds[file.records[index].kind].name
       fail NoRoom { record_name, field: control.field, wanted: wanted.utf8_lossy() }
     }
-  })
+  }) catch records.Invalid(_) {
+    panic("a verified record has all of its fields")
+  }
 }
 
 // Writes a file out with the right value in each control field. Before it changes a field, it calls

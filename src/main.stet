@@ -1,9 +1,16 @@
 // The command line, and all reading and writing of files.
 import cli
+import file_trees
 import io
+import printf
 import system
+import ./description { Positive }
 import ./layout { BadLayout, Layout }
+import ./numbers
+import ./parts { Limits, Original, Part }
 import ./records { BatchFile }
+import ./report
+import ./split { Refusal }
 import ./verify
 
 // Divides a file of headers, details and trailers to meet a receiver's limits.
@@ -11,16 +18,28 @@ data Options { command: Command }
 
 type Command =
   | check(file: cli.File, Check)  // verify a file
+  | split(file: cli.File, Split)  // verify a file, and divide it into parts
 
 data Check {
   layout: cli.File,  // the JSON file that describes the records
 }
 
+data Split {
+  layout: cli.File,        // the JSON file that describes the records
+  out: cli.File,           // the new folder for the parts
+  max_records: Positive?,  // the most lines that a part may have
+  max_bytes: Positive?,    // the most bytes that a part may have
+  max_value: Text?,        // the most that a part's amounts may add up to, ignoring their signs
+  dry_run: Bool,           // list the parts, but write nothing
+}
+
 Options is cli.Cli { command as "COMMAND" }
+Split is cli.Cli { out as "--out FOLDER", max_value as "--max-value AMOUNT" }
 
 table Trouble | exit_code: u8 {
   invalid     | 1
   unusable    | 2
+  refused     | 3
   not_written | 4
 }
 
@@ -28,12 +47,12 @@ data Failure { trouble: Trouble, message: Text }
 
 fn failure(trouble: Trouble, message: Str) -> Failure { Failure { trouble, message } }
 
-fn read_file(file: cli.File) -> List<u8> {
+fn read_input(file: cli.File) -> List<u8> {
   io.read(file.path()) catch e { fail failure(:unusable, e.unquoted()) }
 }
 
 fn read_layout(file: cli.File) -> Layout {
-  layout.parse(read_file(file)) catch BadLayout(e) {
+  layout.parse(read_input(file)) catch BadLayout(e) {
     fail failure(:unusable, "{file.text()}: {e.reason}")
   }
 }
@@ -48,16 +67,69 @@ fn verified(described: Layout, file: cli.File, bytes: [u8]) -> BatchFile {
 
 fn check(file: cli.File, options: Check) {
   described = read_layout(options.layout)
-  bytes = read_file(file)
+  bytes = read_input(file)
   original = verified(described, file, bytes)
-  lines = original.records.size.with_noun("record", "records")
-  value = described.show_amount(records.value_of(original.records))
-  Console.print("{file.text()}: {lines}, {bytes.size} bytes, value {value}")
+  value = records.value_of(original.records)
+  print(report.summary(described, file.text(), original.records.size, bytes.size, value))
 }
+
+fn limits_of(described: Layout, options: Split) -> Limits {
+  var limits = Limits { records: options.max_records, bytes: options.max_bytes }
+  if options.max_value is some(text) {
+    limits.value = numbers.read(text, described.decimals)
+    if not (limits.value is some(value) and value >= 0) {
+      fail failure(
+        :unusable,
+        "--max-value must be an amount such as {described.show_amount(250_000)}",
+      )
+    }
+  }
+
+  if limits == Limits {} {
+    fail failure(:unusable, "give at least one of --max-records, --max-bytes and --max-value")
+  }
+
+  limits
+}
+
+fn split_file(file: cli.File, options: Split) {
+  described = read_layout(options.layout)
+  limits = limits_of(described, options)
+  bytes = read_input(file)
+  original = verified(described, file, bytes)
+  made = split.split(Original.new(described, original), limits) catch Refusal(refused) {
+    fail failure(:refused, "{file.text()} can't be split: {report.refusal(described, refused)}")
+  }
+
+  names = parts.names(file.text(), made.size)
+  if not options.dry_run { save_parts(options.out, names, made) }
+  for at, part in made {
+    print(report.summary(described, names[at], part.record_count, part.bytes.size, part.value))
+  }
+}
+
+// The folder appears whole or not at all, so nobody can upload half of a split.
+fn save_parts(folder: cli.File, names: [Text], made: [Part]) {
+  options = system.TreeOptions {
+    max_total_bytes: Size.largest(),
+    max_entries: Size.largest(),
+    mode: 0o666,
+    allow_empty_target: true,
+  }
+
+  file_trees.save_tree_with(folder.path(), options, tree => {
+    for at, part in made { tree.add_file(names[at], fill: add => add(part.bytes)) }
+  }) catch e {
+    fail failure(:not_written, "{folder.text()}: {e}")
+  }
+}
+
+fn print(line: Str) { Console.print(printf.replace_control_chars(line)) }
 
 fn run(command: Command) {
   match command {
     :check(file, options) => check(file, options)
+    :split(file, options) => split_file(file, options)
   }
 }
 

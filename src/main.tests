@@ -1,5 +1,5 @@
 // These tests run the real main on a simulated machine.
-import server/scenarios { CommandResult, run_command, write_file }
+import server/scenarios { CommandResult, read_file, run_command, write_file }
 import ./samples { changed, payments, payments_json }
 
 fn with_tool(scene: fn()) {
@@ -28,5 +28,79 @@ test "a missing file or a bad layout exits with 2" with scenarios {
     write_file("bad.json", `{"records": []}`)
     expect run_command("check pay.csv --layout bad.json")
       == stopped(2, "bad.json: no record has the role detail")
+  })
+}
+
+const split_pay: Str = "split pay.csv --layout pay.json --out out"
+
+const two_parts: Str = """
+  pay-001.csv: 10 records, 204 bytes, value 3101.00
+  pay-002.csv: 9 records, 169 bytes, value 895.24
+
+  """
+
+test "split writes the parts, and lists them" with scenarios {
+  with_tool(() => {
+    expect run_command("{split_pay} --max-records 10") == CommandResult { stdout: two_parts }
+    expect read_file("out/pay-002.csv") == """
+      FILE,Acme Ltd,2027-01-06,41
+      BATCH,1,Wages
+      PAY,1,Cy,800.00
+      TOTAL,1,1,800.00
+      BATCH,2,Suppliers
+      PAY,2,Bolts & Co,75.25
+      PAY,3,Paper Inc,19.99
+      TOTAL,2,2,95.24
+      END,2,9,895.24
+
+      """
+  })
+}
+
+test "a dry run writes nothing" with scenarios {
+  with_tool(() => {
+    expect run_command("{split_pay} --max-records 10 --dry-run").stdout == two_parts
+    expect read_file("out/pay-001.csv") is none
+  })
+}
+
+test "a refusal says which lines don't fit, and writes nothing" with scenarios {
+  with_tool(() => {
+    start = "pay.csv can't be split: a part with only"
+    expect run_command("{split_pay} --max-value 1199.99")
+      == stopped(3, "{start} line 3 would have a value of 1200.00, and the limit is 1199.99")
+    expect run_command("{split_pay} --max-bytes 150") == stopped(
+      3,
+      "{start} lines 4, 5, 10, which travel together, would have 181 bytes, and the limit is 150",
+    )
+    expect read_file("out/pay-001.csv") is none
+  })
+}
+
+test "an original with a wrong total isn't split" with scenarios {
+  with_tool(() => {
+    write_file("pay.csv", changed(payments(), "2095.24", "2095.25"))
+    expect run_command("{split_pay} --max-records 10")
+      == stopped(1, `pay.csv: line 13: field 4 is "2095.25", but should be "2095.24"`)
+    expect read_file("out/pay-001.csv") is none
+  })
+}
+
+test "the limits have to make sense" with scenarios {
+  with_tool(() => {
+    expect run_command(split_pay)
+      == stopped(2, "give at least one of --max-records, --max-bytes and --max-value")
+    expect run_command("{split_pay} --max-value={each("1.234", "-1", "lots")}")
+      == stopped(2, "--max-value must be an amount such as 2500.00")
+    expect run_command("{split_pay} --max-records 0").exit_code == 2
+  })
+}
+
+test "a folder that has files in it is left alone" with scenarios {
+  with_tool(() => {
+    _ = run_command("{split_pay} --max-records 10")
+    before = read_file("out/pay-001.csv")
+    expect run_command("{split_pay} --max-records 13") == stopped(4, "out: it already exists")
+    expect read_file("out/pay-001.csv") == before
   })
 }

@@ -1,0 +1,29 @@
+// What the commands tell their user.
+import ./layout { Layout }
+import ./split { Refusal }
+
+pub fn summary(layout: Layout, name: Str, records: Int, bytes: Int, value: Int) -> Text {
+  "{name}: {records.with_noun("record", "records")}, {bytes} bytes, value {layout.show_amount(value)}"
+}
+
+pub fn refusal(layout: Layout, refused: Refusal) -> Text {
+  need = match refused.obstacle {
+    :records(needed, limit) => "would have {needed} records, and the limit is {limit}"
+    :bytes(needed, limit) => "would have {needed} bytes, and the limit is {limit}"
+    :value(needed, limit) => "would have a value of {layout.show_amount(needed)}, and the limit is {layout.show_amount(limit)}"
+    :field(full) =>
+      "would have no room for {full.wanted} in field {full.field} of its {full.record_name}"
+  }
+
+  "a part with {contents(refused.group)} {need}"
+}
+
+const max_lines_shown = 8
+
+fn contents(group: [Size]) -> Text {
+  shown = group.first_items(max_lines_shown).map(index => "{index + 1}").join(", ")
+  if group.is_empty() { return "no details" }
+  if group.size == 1 { return "only line {shown}" }
+  more = if group.size > max_lines_shown { " and {group.size - max_lines_shown} more" } else { "" }
+  "only lines {shown}{more}, which travel together,"
+}

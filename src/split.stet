@@ -1,0 +1,65 @@
+// Decides which details go in which part.
+import ./groups
+import ./parts { Limits, Obstacle, Original, Part }
+
+// A group that doesn't fit in a part, even alone. It's empty if the file has no details.
+pub data Refusal { group: List<Size>, obstacle: Obstacle }
+
+// Fills each part with as many of the next groups as fit.
+pub fn split(original: Original, limits: Limits) -> List<Part> {
+  all = groups.of(original.file.records)
+
+  // This comes first since a net total can fit its columns though that of some of the details
+  // doesn't.
+  whole = original.build(all.flatten(), limits) catch Obstacle(obstacle) {
+    if all.is_empty() { fail Refusal { group: [], obstacle } }
+    return divide(original, all, limits)
+  }
+
+  [whole]
+}
+
+// How many bytes a part takes depends on the digits of its totals and numbers. So this doesn't
+// estimate that, but builds parts of several sizes and measures them.
+fn divide(original: Original, all: [List<Size>], limits: Limits) -> List<Part> {
+  var done = List<Part>(), start = 0, count = 1
+  while start < all.size {
+    rest = all[start..]
+    count = most_that_fit(rest.size, count, tried => {
+      _ = original.build(rest[..tried].flatten(), limits) catch Obstacle(_) { return false }
+      true
+    })
+
+    // Only a lone group can fail here, as any more than that have been tried.
+    part = original.build(rest[..count].flatten(), limits) catch Obstacle(obstacle) {
+      fail Refusal { group: rest[0], obstacle }
+    }
+
+    done.push(part)
+    start += count
+  }
+
+  done
+}
+
+// Returns a count that fits when one more doesn't, or 1 if it finds none. It works outward from the
+// guess in growing steps, and then bisects, so a good guess takes just two tries.
+fn most_that_fit<E>(available: Size, guess: Int, fits: fn(Size) -> Bool fails E) -> Size {
+  require available >= 1
+
+  var fitting = 0, too_many = available + 1, tried = min(guess, available), step = 1
+  while too_many - fitting > 1 {
+    if not (fitting < tried < too_many) { tried = (fitting + too_many) / 2 }
+    if fits(tried) {
+      fitting = tried
+      tried += step
+    } else {
+      too_many = tried
+      tried -= step
+    }
+
+    step = min(step * 2, available)
+  }
+
+  max(fitting, 1)
+}

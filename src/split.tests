@@ -1,0 +1,44 @@
+import ./samples { payments, payments_layout }
+import ./verify
+
+// The lines of the original that each part holds.
+fn lines_by_part(text: Str, limits: Limits) -> List<List<Int>> {
+  described = payments_layout()
+  file = verify.read(described, text)
+  split(Original.new(described, file), limits).map(part => part.sources.map(source => source + 1))
+}
+
+test "a file within the limits stays whole" {
+  expect lines_by_part(payments(), Limits { records: 13 }) == [List.filled_by(13, at => at + 1)]
+}
+
+test "parts are filled in order, and a reversal moves up to join its detail" {
+  expect lines_by_part(payments(), Limits { records: 10 })
+    == [[1, 2, 3, 4, 5, 7, 8, 10, 12, 13], [1, 2, 6, 7, 8, 9, 11, 12, 13]]
+  expect lines_by_part(payments(), Limits { value: 197625 })
+    == [[1, 2, 3, 7, 13], [1, 2, 4, 5, 7, 8, 10, 12, 13], [1, 2, 6, 7, 8, 9, 11, 12, 13]]
+}
+
+test "a group that doesn't fit alone is refused" {
+  expect lines_by_part(payments(), Limits { records: 8 }) fails Refusal {
+    group: [3, 4, 9],
+    obstacle: :records(9, 8),
+  }
+}
+
+test "a file with no details is one part, if that fits" {
+  text = "FILE\nEND,0,2,0.00\n"
+  expect lines_by_part(text, Limits { records: 2 }) == [[1, 2]]
+  expect lines_by_part(text, Limits { records: 1 }) fails Refusal { group: [], .. }
+}
+
+test "the search finds the most that fit, from any guess" (more: u8, guess: u8, room: u8) {
+  available = Int(more) + 1
+  var tries = 0
+  found = most_that_fit(available, guess, count => {
+    tries += 1
+    count <= room
+  })
+
+  expect found == Int(room).clamp(1, available) and tries <= 20
+}
