@@ -6,6 +6,7 @@ import printf
 import system
 import ./description { Positive }
 import ./layout { BadLayout, Layout }
+import ./manifest { Manifest }
 import ./numbers
 import ./parts { Limits, Original, Part }
 import ./records { BatchFile }
@@ -26,7 +27,7 @@ data Check {
 
 data Split {
   layout: cli.File,        // the JSON file that describes the records
-  out: cli.File,           // the new folder for the parts
+  out: cli.File,           // the new folder for the parts and their manifest
   max_records: Positive?,  // the most lines that a part may have
   max_bytes: Positive?,    // the most bytes that a part may have
   max_value: Text?,        // the most that a part's amounts may add up to, ignoring their signs
@@ -69,8 +70,8 @@ fn check(file: cli.File, options: Check) {
   described = read_layout(options.layout)
   bytes = read_input(file)
   original = verified(described, file, bytes)
-  value = records.value_of(original.records)
-  print(report.summary(described, file.text(), original.records.size, bytes.size, value))
+  value = described.show_amount(records.value_of(original.records))
+  print(report.summary(file.text(), original.records.size, bytes.size, value))
 }
 
 fn limits_of(described: Layout, options: Split) -> Limits {
@@ -96,20 +97,19 @@ fn split_file(file: cli.File, options: Split) {
   described = read_layout(options.layout)
   limits = limits_of(described, options)
   bytes = read_input(file)
-  original = verified(described, file, bytes)
-  made = split.split(Original.new(described, original), limits) catch Refusal(refused) {
+  contents = verified(described, file, bytes)
+  original = Original.new(described, contents)
+  made = split.split(original, limits) catch Refusal(refused) {
     fail failure(:refused, "{file.text()} can't be split: {report.refusal(described, refused)}")
   }
 
-  names = parts.names(file.text(), made.size)
-  if not options.dry_run { save_parts(options.out, names, made) }
-  for at, part in made {
-    print(report.summary(described, names[at], part.record_count, part.bytes.size, part.value))
-  }
+  listing = manifest.of(file.text(), bytes, original, made)
+  if not options.dry_run { save_parts(options.out, listing, made) }
+  for entry in listing.parts { print_summary(entry.file) }
 }
 
 // The folder appears whole or not at all, so nobody can upload half of a split.
-fn save_parts(folder: cli.File, names: [Text], made: [Part]) {
+fn save_parts(folder: cli.File, listing: Manifest, made: [Part]) {
   options = system.TreeOptions {
     max_total_bytes: Size.largest(),
     max_entries: Size.largest(),
@@ -118,10 +118,18 @@ fn save_parts(folder: cli.File, names: [Text], made: [Part]) {
   }
 
   file_trees.save_tree_with(folder.path(), options, tree => {
-    for at, part in made { tree.add_file(names[at], fill: add => add(part.bytes)) }
+    for at, part in made {
+      tree.add_file(listing.parts[at].file.name, fill: add => add(part.bytes))
+    }
+
+    tree.add_file(manifest.file_name, fill: add => add(listing.encode()))
   }) catch e {
     fail failure(:not_written, "{folder.text()}: {e}")
   }
+}
+
+fn print_summary(file: manifest.Summary) {
+  print(report.summary(file.name, file.records, file.bytes, file.value))
 }
 
 fn print(line: Str) { Console.print(printf.replace_control_chars(line)) }

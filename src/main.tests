@@ -42,6 +42,7 @@ const two_parts: Str = """
 test "split writes the parts, and lists them" with scenarios {
   with_tool(() => {
     expect run_command("{split_pay} --max-records 10") == CommandResult { stdout: two_parts }
+    expect (try read_file("out/manifest.json")).contains(`"name": "pay-002.csv"`)
     expect read_file("out/pay-002.csv") == """
       FILE,Acme Ltd,2027-01-06,41
       BATCH,1,Wages

@@ -93,13 +93,3 @@ fn moved(record: Record, sources: [Size]) -> Record {
   if sources.get(position) != target { panic("a reversal was parted from its detail") }
   Record { ..record, target: position }
 }
-
-// The parts of in/pay.csv are pay-001.csv and so on. The names sort in order, however many there
-// are.
-pub fn names(path: Str, count: Size) -> List<Text> {
-  name = path.cut_last('/').1 else path
-  (stem, extension) = name.cut_last('.')
-  suffix = if extension is some(text) { ".{text}" } else { "" }
-  width = max("{count}".size, 3)
-  List.filled_by(count, at => "{stem}-{(at + 1).zero_pad(width)}{suffix}")
-}

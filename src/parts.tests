@@ -48,6 +48,3 @@ test "a total that's too wide for its columns is never cut short" {
   expect built(described, text, [2]) == "D-01\r\nT-01"
   expect built(described, text, [0, 1]) fails :field(NoRoom { wanted: "1000", .. })
 }
-
-expect names("in.d/pay.2027.csv", 2) == ["pay.2027-001.csv", "pay.2027-002.csv"]
-expect names("in.d/pay", 1000)[0] == "pay-0001"

@@ -2,8 +2,8 @@
 import ./layout { Layout }
 import ./split { Refusal }
 
-pub fn summary(layout: Layout, name: Str, records: Int, bytes: Int, value: Int) -> Text {
-  "{name}: {records.with_noun("record", "records")}, {bytes} bytes, value {layout.show_amount(value)}"
+pub fn summary(name: Str, records: Int, bytes: Int, value: Str) -> Text {
+  "{name}: {records.with_noun("record", "records")}, {bytes} bytes, value {value}"
 }
 
 pub fn refusal(layout: Layout, refused: Refusal) -> Text {
