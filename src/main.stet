@@ -2,9 +2,11 @@
 import cli
 import file_trees
 import io
+import json
 import printf
 import system
 import ./description { Positive }
+import ./join
 import ./layout { BadLayout, Layout }
 import ./manifest { Manifest }
 import ./numbers
@@ -20,6 +22,7 @@ data Options { command: Command }
 type Command =
   | check(file: cli.File, Check)  // verify a file
   | split(file: cli.File, Split)  // verify a file, and divide it into parts
+  | join(folder: cli.File, Join)  // rebuild the original from a folder of parts
 
 data Check {
   layout: cli.File,  // the JSON file that describes the records
@@ -32,6 +35,10 @@ data Split {
   max_bytes: Positive?,    // the most bytes that a part may have
   max_value: Text?,        // the most that a part's amounts may add up to, ignoring their signs
   dry_run: Bool,           // list the parts, but write nothing
+}
+
+data Join {
+  out: cli.File,  // the new file for the original
 }
 
 Options is cli.Cli { command as "COMMAND" }
@@ -104,12 +111,17 @@ fn split_file(file: cli.File, options: Split) {
   }
 
   listing = manifest.of(file.text(), bytes, original, made)
-  if not options.dry_run { save_parts(options.out, listing, made) }
+  if not options.dry_run {
+    save_parts(options.out.path(), listing, made) catch e {
+      fail failure(:not_written, "{options.out.text()}: {e}")
+    }
+  }
+
   for entry in listing.parts { print_summary(entry.file) }
 }
 
 // The folder appears whole or not at all, so nobody can upload half of a split.
-fn save_parts(folder: cli.File, listing: Manifest, made: [Part]) {
+fn save_parts(folder: Path, listing: Manifest, made: [Part]) {
   options = system.TreeOptions {
     max_total_bytes: Size.largest(),
     max_entries: Size.largest(),
@@ -117,15 +129,32 @@ fn save_parts(folder: cli.File, listing: Manifest, made: [Part]) {
     allow_empty_target: true,
   }
 
-  file_trees.save_tree_with(folder.path(), options, tree => {
+  file_trees.save_tree_with(folder, options, tree => {
     for at, part in made {
       tree.add_file(listing.parts[at].file.name, fill: add => add(part.bytes))
     }
 
     tree.add_file(manifest.file_name, fill: add => add(listing.encode()))
-  }) catch e {
-    fail failure(:not_written, "{folder.text()}: {e}")
+  })
+}
+
+fn join_parts(folder: cli.File, options: Join) {
+  opened = io.Folder.open_to_read(folder.path()) catch e { fail failure(:unusable, e.unquoted()) }
+  text = opened.read(manifest.file_name) catch e { fail failure(:unusable, e.unquoted()) }
+  listing = json.decode_strict<Manifest>(text) catch e {
+    fail failure(:invalid, "{opened.name_of(manifest.file_name)}: {e}")
   }
+
+  contents = listing.parts.map(entry => opened.read(entry.file.name)) catch e {
+    fail failure(if e.reason is :missing { :invalid } else { :unusable }, e.unquoted())
+  }
+
+  bytes = join.join(listing, contents.map(part => part[..])) catch e {
+    fail failure(:invalid, "{folder.text()}: {e.reason}")
+  }
+
+  io.save_new(options.out.path(), bytes) catch e { fail failure(:not_written, e.unquoted()) }
+  print_summary(manifest.Summary { ..listing.original, name: options.out.text() })
 }
 
 fn print_summary(file: manifest.Summary) {
@@ -138,6 +167,7 @@ fn run(command: Command) {
   match command {
     :check(file, options) => check(file, options)
     :split(file, options) => split_file(file, options)
+    :join(folder, options) => join_parts(folder, options)
   }
 }
 

@@ -1,11 +1,13 @@
 // These tests run the real main on a simulated machine.
-import server/scenarios { CommandResult, read_file, run_command, write_file }
+import server/scenarios {
+  CommandResult, check_all_or_nothing, check_concurrent, read_file, run_command, write_file,
+}
 import ./samples { changed, payments, payments_json }
 
 fn with_tool(scene: fn()) {
   csv = payments()
-  json = payments_json()
-  scenarios.run(main, autostart: false, files: [("pay.csv", csv), ("pay.json", json)], scene)
+  described = payments_json()
+  scenarios.run(main, autostart: false, files: [("pay.csv", csv), ("pay.json", described)], scene)
 }
 
 fn stopped(exit_code: u8, message: Str) -> CommandResult {
@@ -42,7 +44,7 @@ const two_parts: Str = """
 test "split writes the parts, and lists them" with scenarios {
   with_tool(() => {
     expect run_command("{split_pay} --max-records 10") == CommandResult { stdout: two_parts }
-    expect (try read_file("out/manifest.json")).contains(`"name": "pay-002.csv"`)
+    expect read_file("out/manifest.json") is some(text) and text.contains(`"name": "pay-002.csv"`)
     expect read_file("out/pay-002.csv") == """
       FILE,Acme Ltd,2027-01-06,41
       BATCH,1,Wages
@@ -103,5 +105,59 @@ test "a folder that has files in it is left alone" with scenarios {
     before = read_file("out/pay-001.csv")
     expect run_command("{split_pay} --max-records 13") == stopped(4, "out: it already exists")
     expect read_file("out/pay-001.csv") == before
+  })
+}
+
+test "join gives back the original, and never overwrites a file" with scenarios {
+  with_tool(() => {
+    _ = run_command("{split_pay} --max-records 9")
+    expect run_command("join out --out back.csv")
+      == CommandResult { stdout: "back.csv: 13 records, 265 bytes, value 3996.24\n" }
+    expect read_file("back.csv") == payments()
+    write_file("back.csv", "mine")
+    expect run_command("join out --out back.csv") == stopped(4, "back.csv: it already exists")
+    expect read_file("back.csv") == "mine"
+  })
+}
+
+test "join writes nothing if a part or the manifest is damaged" with scenarios {
+  with_tool(() => {
+    _ = run_command("{split_pay} --max-records 9")
+    listing = read_file("out/manifest.json") else panic("a split writes a manifest")
+    write_file("out/pay-002.csv", "")
+    expect run_command("join out --out back.csv")
+      == stopped(1, "out: pay-002.csv has changed since it was written")
+    write_file("out/manifest.json", changed(listing, "pay-002", "gone"))
+    expect run_command("join out --out back.csv")
+      == stopped(1, "out/gone.csv: no such file or folder")
+    write_file("out/manifest.json", listing[..100])
+    expect run_command("join out --out back.csv").exit_code == 1
+    expect read_file("back.csv") is none
+  })
+}
+
+test "a manifest can't name a file outside its folder" with scenarios {
+  with_tool(() => {
+    _ = run_command("{split_pay} --max-records 13")
+    listing = read_file("out/manifest.json") else panic("a split writes a manifest")
+    write_file("out/manifest.json", changed(listing, "pay-001", "../pay"))
+    expect run_command("join out --out back.csv").exit_code == 2
+  })
+}
+
+test "whatever fails, a split leaves all of its files or none" with scenarios {
+  with_tool(() => check_all_or_nothing("{split_pay} --max-records 10"))
+}
+
+test "whatever fails, a join leaves the whole original or nothing" with scenarios {
+  with_tool(() => {
+    _ = run_command("{split_pay} --max-records 10")
+    check_all_or_nothing("join out --out back.csv")
+  })
+}
+
+test "two splits into one folder don't mix their parts" with scenarios {
+  with_tool(() => {
+    check_concurrent("{split_pay} --max-records 10", "{split_pay} --max-records 9", busy: ["busy"])
   })
 }
