@@ -17,13 +17,27 @@ pub data NoRoom { record_name: Text, field: Field, wanted: Text }
 
 // Writes out some of a verified file's records as a file of their own.
 pub fn rebuild(layout: Layout, file: BatchFile) -> List<u8> {
-  write(layout, file, (index, control, found, wanted) => {
+  var bytes = write(layout, file, (index, control, found, wanted) => {
     if layout.format is :fixed_width and wanted.size != found.size {
       record_name = layout.kinds[file.records[index].kind].name
       fail NoRoom { record_name, field: control.field, wanted: wanted.utf8_lossy() }
     }
   }) catch records.Invalid(_) {
     panic("a verified record has all of its fields")
+  }
+
+  add_filler(layout, file, edit bytes)
+  if not file.ends_with_newline { bytes.truncate(records.without_ending(bytes).0.size) }
+  bytes
+}
+
+fn add_filler(layout: Layout, file: BatchFile, edit bytes: List<u8>) {
+  (some(filler), some(length)) = (layout.filler, layout.record_length) else return
+  newline = file.records[0].ending.text
+  if not bytes.ends_with("\n") { bytes.extend(newline) }
+  for _ in 0..layout.filler_count(file.records.size) {
+    bytes.grow_by(length, filler)
+    bytes.extend(newline)
   }
 }
 
@@ -81,23 +95,42 @@ type Writer {
 data Range { start: Size = 0, end: Size = 0 }
 
 fn Writer.new(layout: Layout, file: BatchFile) -> Writer {
-  running = layout.tallies.map(tally => running_totals(tally, file.records))
+  running = layout.tallies.map(tally => running_totals(layout, tally, file.records))
   Writer { layout, records: file.records, running, bytes: copy file.byte_order_mark }
 }
 
-fn running_totals(tally: Tally, all: [Record]) -> List<Int> {
+fn running_totals(layout: Layout, tally: Tally, all: [Record]) -> List<Int> {
   var totals: List<Int> = [0], total = 0
   totals.reserve(all.size)
-  for record in all {
-    total += tally.weights[record.kind] * match tally.measure {
-      :records => 1
-      :amounts => record.amount
+  for index, record in all {
+    weight = tally.weights[record.kind]
+    match tally.measure {
+      :records => total += weight
+      :amounts => total += weight * record.amount
+      :digits(field) => if weight != 0 {
+        total = (total + hashed_digits(layout, record, field, index)) % hash_modulus
+      }
     }
 
     totals.push(total)
   }
 
   totals
+}
+
+// A hash keeps only its last digits, and none keeps more than these.
+const max_hash_digits = 18
+const hash_modulus = Int(10).pow(max_hash_digits)
+
+fn hashed_digits(layout: Layout, record: Record, field: Field, index: Int) -> Int {
+  text = records.field_text(layout, record.text, field, index)
+  digits = text.trim_chars(" ")
+  if digits.all(byte => byte.is_digit())
+      and digits.last_items(max_hash_digits).parse_digits(10) is some(number) {
+    return number
+  }
+
+  fail invalid(index, "field {field} is {quoted(text)}, but should be digits")
 }
 
 // Moves on to the record at `index`. A header may hold totals too, so this looks ahead.
@@ -120,17 +153,19 @@ fn Writer.range(self, scope: Scope) -> Range {
   }
 }
 
-fn Writer.total(self, tally: Size, start: Size, end: Size) -> Int {
-  @running[tally][end] - @running[tally][start]
+fn Writer.total(self, tally: Size, range: Range) -> Int {
+  @running[tally][range.end] - @running[tally][range.start]
 }
 
 fn Writer.number_of(self, sequence: Sequence, index: Size) -> Int {
-  sequence.start + @total(sequence.tally, @range(sequence.within).start, index)
+  sequence.start + @total(sequence.tally, Range { ..@range(sequence.within), end: index })
 }
 
 fn Writer.text_for(self, control: Control, index: Size, found: [u8]) -> List<u8> {
   number = match control.rule {
-    :total(tally, scope) => @total(tally, @range(scope).start, @range(scope).end)
+    :total(tally, scope) => @total(tally, @range(scope))
+    :hash(tally, scope, digits) => @total(tally, @range(scope)).floor_mod(Int(10).pow(digits))
+    :blocks(size) => @records.size.ceil_div(size)
     :sequence(sequence) => @number_of(sequence, index)
     :reference(sequence) => {
       target = @records[index].target else return copy found

@@ -1,4 +1,4 @@
-import ./samples { changed, payments, payments_layout }
+import ./samples { ach_layout, changed, payments, payments_layout, payroll }
 import ./verify as verified
 
 fn problem(described: Layout, text: [u8]) -> Text {
@@ -48,4 +48,29 @@ test "headers and details may hold totals, and numbers may start again" {
   expect problem(described, file) == "none"
   expect problem(described, changed(file, "A2\n", "")) == `2: field 3 is "2", but should be "1"`
   expect problem(described, changed(file, "D00", "D20")) == `8: field 2 is "2", but should be "0"`
+}
+
+test "an ACH file's hash, blocks and filler are verified" {
+  filler = "{"9".repeat(94)}\n"
+  expect problem(ach_layout(), payroll()) == "none"
+  expect problem(ach_layout(), changed(payroll(), "632123456780", "632123456790"))
+    == `9: field 11-20 is "0047611731", but should be "0047611732"`
+  expect problem(ach_layout(), changed(payroll(), "632123456780", "6321234567X0"))
+    == `4: field 4-11 is "1234567X", but should be digits`
+  expect problem(ach_layout(), changed(payroll(), "9000002000002", "9000002000001"))
+    == `15: field 8-13 is "000001", but should be "000002"`
+  expect problem(ach_layout(), payroll() + filler)
+    == "16: the last block needs 5 lines of filler, but has 6"
+  expect problem(ach_layout(), payroll() + payroll())
+    == "21: only filler can follow the file trailer"
+}
+
+test "a hash keeps the last digits of its sum" {
+  described = layout.parse(`
+    {"delimiter": "|", "records": [
+      {"role": "detail", "match": {"1": ["D"]}, "amount": "2"},
+      {"role": "file_trailer", "controls": [
+        {"at": "2", "holds": "hash", "of": ["detail"], "field": "3", "digits": 3, "width": 3}]}]}
+    `)
+  expect problem(described, "D|1|{"9".repeat(30)}\n".repeat(20) + "D|1|27\nT|007\n") == "none"
 }

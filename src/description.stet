@@ -9,12 +9,18 @@ pub type Positive = Int where it >= 1
 pub data Description {
   delimiter: Text?,
   record_length: Positive?,
+  blocks: Blocks?,
   decimals: Places = 0,
   decimal_point: Bool = false,
   ids_within: IdScope = :file,
   outside_reversals: Bool = false,
   records: List<Record>,
 }
+
+// If there's a filler, lines of that character make up the last block.
+pub data Blocks { records: BlockSize, filler: Text? }
+
+pub type BlockSize = u16 where it >= 1
 
 // Where a reversal looks for the detail that it refers to.
 pub type IdScope = file | batch
@@ -39,7 +45,13 @@ pub data Record {
 }
 
 // A field whose value depends on other records, so that it has to be rebuilt in each part.
-pub type Control = count(Count) | sum(Sum) | sequence(Sequence) | same(Same)
+pub type Control =
+  | count(Count)
+  | sum(Sum)
+  | hash(Hash)
+  | blocks(Number)
+  | sequence(Sequence)
+  | same(Same)
 
 pub type Scope = file | batch | detail
 
@@ -51,6 +63,7 @@ pub type Names = List<Text> where not it.is_empty(), "must name at least one rec
 
 pub data Count { number: Flat<Number>, of: Names }
 pub data Sum { number: Flat<Number>, of: Names, minus: List<Text> = [] }
+pub data Hash { number: Flat<Number>, of: Names, field: Field, digits: Positive? }
 pub data Sequence { number: Flat<Number>, of: Names?, within: Scope = :file, start: u32 = 1 }
 pub data Same { at: Field, field: Field, of: Role }
 

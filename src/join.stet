@@ -28,6 +28,7 @@ pub fn join(listing: Manifest, contents: [[u8]]) -> List<u8> {
     bytes.extend(line.after)
   }
 
+  bytes.extend(listing.filler)
   if digest(bytes) != listing.original.sha256 { fail wrong_manifest() }
   bytes
 }

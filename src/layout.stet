@@ -11,6 +11,8 @@ pub data BadLayout { reason: Text }
 pub type Layout {
   pub readonly format: Format,
   pub readonly record_length: Int?,
+  pub readonly block_size: Int?,
+  pub readonly filler: u8?,
   pub readonly decimals: Places,
   pub readonly written_places: Places,  // This is 0 if the decimal point is implied.
   pub readonly ids_within: IdScope,
@@ -38,6 +40,8 @@ pub fn parse(text: [u8]) -> Layout {
   var layout = Layout {
     format,
     record_length: described.record_length,
+    block_size: described.blocks.map(blocks => Int(blocks.records)),
+    filler: filler_of(described),
     decimals: described.decimals,
     written_places: if described.decimal_point { described.decimals } else { 0 },
     ids_within: described.ids_within,
@@ -56,6 +60,7 @@ pub fn parse(text: [u8]) -> Layout {
   }
 
   layout.renumber_references()
+  layout.check_hashed_fields()
   layout
 }
 
@@ -67,6 +72,11 @@ pub fn Layout.classify(self, line: [u8]) -> Size? {
     @format.get(line, condition.field) is some(text)
       and condition.choices.any(choice => choice.bytes == text)
   }))
+}
+
+// How many lines of filler follow that many records.
+pub fn Layout.filler_count(self, records: Size) -> Size {
+  if @filler is not none and @block_size is some(size) { (-records).floor_mod(size) } else { 0 }
 }
 
 // An amount as people write it, whether or not the file has decimal points.
@@ -88,6 +98,13 @@ fn format_of(delimiter: Text?) -> Format {
   :delimited(text[0])
 }
 
+fn filler_of(described: Description) -> u8? {
+  text = try (try described.blocks).filler
+  ensure(text.size == 1 and not "\r\n".has(text[0]), "the filler must be one ASCII character")
+  ensure(described.record_length is not none, "filler needs a record_length")
+  text[0]
+}
+
 fn kind_of(record: description.Record) -> Kind {
   Kind {
     name: record.name else record.role.title,
@@ -102,6 +119,7 @@ fn kind_of(record: description.Record) -> Kind {
 fn Layout.check_roles(self) {
   ensure(@has(:detail), "no record has the role detail")
   ensure(@has(:batch_header) or not @has(:batch_trailer), "a batch trailer needs a batch header")
+  ensure(@has(:file_trailer) or @filler is none, "filler needs a file trailer to follow")
 }
 
 fn Layout.check_kind(self, kind: Kind) {

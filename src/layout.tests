@@ -105,3 +105,12 @@ test "references have to be able to follow their ids" {
     `)
     == `ids that start again in each batch need "ids_within": "batch"`
 }
+
+test "blocks and hashes have to be complete" {
+  expect problem_with(`"holds": "blocks"`)
+    == "detail: only the file's header or trailer can count blocks"
+  expect problem_with(`"holds": "hash", "of": ["detail"], "field": "3-4"`)
+    == "detail: field 3-4 is rebuilt in each part, so it can't be hashed"
+  expect problem_after(`"decimals"`, `"blocks": {"records": 10, "filler": "9"}, "decimals"`)
+    == "filler needs a record_length"
+}

@@ -7,6 +7,8 @@ pub data Control { field: Field, rule: Rule, style: Style = Style {} }
 // A `tally` is a position in the layout's tallies.
 pub type Rule =
   | total(tally: Size, within: Scope)
+  | hash(tally: Size, within: Scope, digits: Places)
+  | blocks(size: Int)
   | sequence(Sequence)
   | reference(Sequence)                  // the number of the detail that the record reverses
   | same(field: Field, first_of: Scope)  // a field of the header or detail that begins the scope
@@ -17,7 +19,7 @@ pub data Sequence { tally: Size, within: Scope, start: Int }
 // Something that's added up over records. Each kind of record has a weight of 1, 0 or -1.
 pub data Tally { measure: Measure, weights: List<Int> }
 
-pub type Measure = records | amounts
+pub type Measure = records | amounts | digits(Field)
 
 // What a record's totals cover.
 table scope_of(role: Role) -> Scope {
@@ -56,6 +58,19 @@ fn Layout.control_of(edit self, at: Size, described: description.Control) -> Con
 
       tally = @add_tally(:amounts, weights)
       @number_control(sum.number.value, :total(tally, scope_of(role)), @written_places)
+    }
+    :hash(hash) => {
+      @check_field(hash.field)
+      ensure(hash.digits is not none or @format is :fixed_width, "a hash needs its digits")
+      digits = Places.of(hash.digits else hash.number.value.at.width())
+        else fail BadLayout { reason: "a hash can have at most 18 digits" }
+      tally = @add_tally(:digits(hash.field), @weights(hash.of))
+      @number_control(hash.number.value, :hash(tally, scope_of(role), digits))
+    }
+    :blocks(number) => {
+      ensure(scope_of(role) is :file, "only the file's header or trailer can count blocks")
+      size = @block_size else fail BadLayout { reason: "the layout has no blocks to count" }
+      @number_control(number, :blocks(size))
     }
     :sequence(sequence) => {
       weights = @weights(sequence.of else [role.name])
@@ -148,4 +163,17 @@ fn Layout.renumber_references(edit self) {
 fn Kind.id_control(self) -> Control? {
   id = try @id
   @controls.first_where(control => control.field.overlaps(id))
+}
+
+// A hash is worked out from the original's text, so that text has to stay as it is.
+fn Layout.check_hashed_fields(self) {
+  for tally in @tallies {
+    :digits(field) = tally.measure else continue
+    for at, kind in @kinds {
+      ensure(
+        tally.weights[at] == 0 or not kind.controls.any(control => control.field.overlaps(field)),
+        "{kind.name}: field {field} is rebuilt in each part, so it can't be hashed",
+      )
+    }
+  }
 }

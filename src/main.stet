@@ -77,8 +77,9 @@ fn check(file: cli.File, options: Check) {
   described = read_layout(options.layout)
   bytes = read_input(file)
   original = verified(described, file, bytes)
+  lines = original.records.size + described.filler_count(original.records.size)
   value = described.show_amount(records.value_of(original.records))
-  print(report.summary(file.text(), original.records.size, bytes.size, value))
+  print(report.summary(file.text(), lines, bytes.size, value))
 }
 
 fn limits_of(described: Layout, options: Split) -> Limits {

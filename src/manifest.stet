@@ -8,7 +8,11 @@ import ./records
 
 pub const file_name: Str = "manifest.json"
 
-pub data Manifest { original: Summary, parts: List<Entry> }
+pub data Manifest {
+  original: Summary,
+  parts: List<Entry>,
+  filler: Text = "",  // the original's lines after its file trailer
+}
 
 pub data Summary {
   name: Text,
@@ -97,7 +101,8 @@ pub fn of(path: Str, bytes: [u8], original: Original, made: [Part]) -> Manifest 
     sha256: digest(bytes),
   }
 
-  Manifest { original: whole, parts: entries }
+  filler = concat(original_lines[all.size..]).into_text() else panic("filler is ASCII")
+  Manifest { original: whole, parts: entries, filler }
 }
 
 pub fn Manifest.encode(self) -> Text { "{json.pretty(json.encode(self))}\n" }

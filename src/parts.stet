@@ -19,7 +19,7 @@ pub type Obstacle =
 pub type Part {
   pub readonly sources: List<Size>,  // the position of each of its records in the original
   pub readonly bytes: List<u8>,
-  pub readonly record_count: Int,
+  pub readonly record_count: Int,  // with any filler
   pub readonly amount: Int,
   pub readonly value: Int,
 }
@@ -45,23 +45,25 @@ pub fn Original.new(layout: Layout, file: BatchFile) -> Original {
 // Builds the part that carries the records at the positions in `cargo`, or fails with an Obstacle.
 pub fn Original.build(self, cargo: [Size], limits: Limits) -> Part {
   sources = (cargo + @frame(cargo)).sorted()
-  if limits.records is some(limit) and sources.size > limit {
-    fail Obstacle.records(sources.size, limit)
+  record_count = sources.size + @layout.filler_count(sources.size)
+  if limits.records is some(limit) and record_count > limit {
+    fail Obstacle.records(record_count, limit)
   }
 
   chosen = sources.map(source => moved(@file.records[source], sources))
   value = records.value_of(chosen)
   if limits.value is some(limit) and value > limit { fail Obstacle.value(value, limit) }
   amount = chosen.sum(record => record.amount)
-  bytes = controls.rebuild(@layout, BatchFile {
+  file = BatchFile {
     byte_order_mark: @file.byte_order_mark,
     records: chosen,
-  }) catch NoRoom(e) {
-    fail Obstacle.field(e)
+    ends_with_newline: @file.ends_with_newline,
   }
 
+  bytes = controls.rebuild(@layout, file) catch NoRoom(e) { fail Obstacle.field(e) }
+
   if limits.bytes is some(limit) and bytes.size > limit { fail Obstacle.bytes(bytes.size, limit) }
-  Part { record_count: sources.size, sources, bytes, amount, value }
+  Part { sources, bytes, record_count, amount, value }
 }
 
 // The headers and trailers that have to go around some cargo.

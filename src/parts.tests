@@ -1,4 +1,4 @@
-import ./samples { payments, payments_layout }
+import ./samples { ach_layout, payments, payments_layout, payroll }
 import ./verify
 
 fn built(described: Layout, text: Str, cargo: [Size], limits: Limits = Limits {}) -> Text {
@@ -47,4 +47,22 @@ test "a total that's too wide for its columns is never cut short" {
   text = "D999\r\nD001\r\nD-01\r\nT999"
   expect built(described, text, [2]) == "D-01\r\nT-01"
   expect built(described, text, [0, 1]) fails :field(NoRoom { wanted: "1000", .. })
+}
+
+test "filler makes up a part's last block, and counts toward its limits" {
+  lines = built(ach_layout(), payroll(), [10]).lines().map(line => "{line[..55]}")
+  expect lines[4] == "9000001000001000000010012345678000000050000000000000000"
+  expect lines.size == 10 and lines[5..].all(line => line == "9".repeat(55))
+  expect built(ach_layout(), payroll(), [10], Limits { records: 9 }) fails :records(10, 9)
+  expect built(ach_layout(), payroll(), [10], Limits { bytes: 949 }) fails :bytes(950, 949)
+}
+
+test "a part ends with a newline only if the original does" {
+  described = layout.parse(`
+    {"record_length": 1, "blocks": {"records": 3, "filler": "#"}, "records": [
+      {"role": "file_trailer", "match": {"1": ["T"]}}, {"role": "detail", "amount": "1"}]}
+    `)
+  expect built(described, "1\r\n2\r\nT", [0]) == "1\r\nT\r\n#"
+  expect built(described, "1\n2\n3\nT\n#\n#", [0, 1]) == "1\n2\nT"
+  expect built(described, "1\n2\n3\nT\n#\n#\n", [0]) == "1\nT\n#\n"
 }

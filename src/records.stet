@@ -24,7 +24,11 @@ pub data Record {
   target: Size? = none,  // the position of the detail that it reverses, if that's in the file
 }
 
-pub data BatchFile { byte_order_mark: [u8], records: List<Record> }
+pub data BatchFile {
+  byte_order_mark: [u8],
+  records: List<Record>,  // This leaves out any filler.
+  ends_with_newline: Bool,
+}
 
 const utf8_mark: Str = "\u{feff}"
 
@@ -33,7 +37,9 @@ pub fn read(layout: Layout, bytes: [u8]) -> BatchFile {
 
   body = bytes.strip_prefix(utf8_mark) else bytes
   var records = List<Record>(), previous: Role? = none, value = 0
-  for index, line in lines_of(body) {
+  lines = lines_of(body)
+  for index, line in lines {
+    if previous == :file_trailer and layout.filler is not none { break }
     record = read_record(layout, line, index)
     if not may_follow(layout, previous, record.role) {
       place = if previous is some(role) { "follow the {role.title} above" } else { "come first" }
@@ -52,7 +58,9 @@ pub fn read(layout: Layout, bytes: [u8]) -> BatchFile {
     fail invalid(records.size, "the file ends without a {role.title}")
   }
 
-  BatchFile { byte_order_mark: bytes[..bytes.size - body.size], records }
+  check_filler(layout, lines, records.size)
+  byte_order_mark = bytes[..bytes.size - body.size]
+  BatchFile { byte_order_mark, records, ends_with_newline: bytes.ends_with("\n") }
 }
 
 // Each line keeps its ending.
@@ -75,7 +83,7 @@ pub fn field_text(layout: Layout, text: [u8], field: Field, index: Int) -> [u8] 
 
 pub fn quoted(text: [u8]) -> Text { "\"{text.utf8_lossy()}\"" }
 
-fn without_ending(line: [u8]) -> ([u8], Ending) {
+pub fn without_ending(line: [u8]) -> ([u8], Ending) {
   if line.strip_suffix("\r\n") is some(text) { return (text, :crlf) }
   if line.strip_suffix("\n") is some(text) { (text, :lf) } else { (line, :missing) }
 }
@@ -103,6 +111,24 @@ fn read_record(layout: Layout, line: [u8], index: Int) -> Record {
   }
 
   Record { text, ending, kind, role: layout.kinds[kind].role, amount }
+}
+
+fn check_filler(layout: Layout, lines: [[u8]], record_count: Size) {
+  for index in record_count..lines.size {
+    (text, _) = without_ending(lines[index])
+    if text.size != layout.record_length or not text.all(byte => byte == layout.filler) {
+      fail invalid(index, "only filler can follow the file trailer")
+    }
+  }
+
+  found = lines.size - record_count
+  wanted = layout.filler_count(record_count)
+  if found != wanted {
+    fail invalid(
+      record_count,
+      "the last block needs {wanted.with_noun("line", "lines")} of filler, but has {found}",
+    )
+  }
 }
 
 // A file is its header, its batches and its trailer. A batch is its header, its details with their

@@ -1,0 +1,50 @@
+{
+  "record_length": 94,
+  "blocks": { "records": 10, "filler": "9" },
+  "decimals": 2,
+  "records": [
+    {
+      "role": "file_header", "match": { "1": ["1"] }
+    },
+    {
+      "role": "batch_header", "match": { "1": ["5"] },
+      "controls": [{ "at": "88-94", "holds": "sequence" }]
+    },
+    {
+      "name": "credit", "role": "detail", "match": { "1": ["6"], "3": ["1", "2", "3", "4"] },
+      "amount": "30-39"
+    },
+    {
+      "name": "debit", "role": "detail", "match": { "1": ["6"], "3": ["6", "7", "8", "9"] },
+      "amount": "30-39"
+    },
+    {
+      "role": "addendum", "match": { "1-3": ["705"] },
+      "controls": [
+        { "at": "84-87", "holds": "sequence", "within": "detail" },
+        { "at": "88-94", "holds": "same", "field": "88-94", "of": "detail" }
+      ]
+    },
+    {
+      "role": "batch_trailer", "match": { "1": ["8"] },
+      "controls": [
+        { "at": "5-10", "holds": "count", "of": ["detail", "addendum"] },
+        { "at": "11-20", "holds": "hash", "field": "4-11", "of": ["detail"] },
+        { "at": "21-32", "holds": "sum", "of": ["debit"] },
+        { "at": "33-44", "holds": "sum", "of": ["credit"] },
+        { "at": "88-94", "holds": "same", "field": "88-94", "of": "batch_header" }
+      ]
+    },
+    {
+      "role": "file_trailer", "match": { "1": ["9"] },
+      "controls": [
+        { "at": "2-7", "holds": "count", "of": ["batch_header"] },
+        { "at": "8-13", "holds": "blocks" },
+        { "at": "14-21", "holds": "count", "of": ["detail", "addendum"] },
+        { "at": "22-31", "holds": "hash", "field": "4-11", "of": ["detail"] },
+        { "at": "32-43", "holds": "sum", "of": ["debit"] },
+        { "at": "44-55", "holds": "sum", "of": ["credit"] }
+      ]
+    }
+  ]
+}
