@@ -4,7 +4,10 @@
   "decimals": 2,
   "records": [
     {
-      "role": "file_header", "match": { "1": ["1"] }
+      "role": "file_header", "match": { "1": ["1"] },
+      "controls": [
+        { "at": "34", "holds": "file_number", "symbols": "ABCDEFGHIJKLMNOPQRSTUVWXYZ0123456789" }
+      ]
     },
     {
       "role": "batch_header", "match": { "1": ["5"] },

@@ -4,7 +4,8 @@
   "decimal_point": true,
   "records": [
     {
-      "role": "file_header", "match": { "1": ["FILE"] }
+      "role": "file_header", "match": { "1": ["FILE"] },
+      "controls": [{ "at": "4", "holds": "file_number" }]
     },
     {
       "role": "batch_header", "match": { "1": ["BATCH"] },

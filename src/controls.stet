@@ -7,20 +7,26 @@ import ./records { BatchFile, Record, invalid, quoted }
 
 // Fails at the first control field that isn't what the records call for.
 pub fn verify(layout: Layout, file: BatchFile) {
-  _ = write(layout, file, (index, control, found, wanted) => {
+  _ = write(layout, file, 0, (index, control, found, wanted) => {
     fail invalid(index, "field {control.field} is {quoted(found)}, but should be {quoted(wanted)}")
-  })
+  }) catch NoRoom(_) {
+    panic("a file has room for its own file number")
+  }
 }
 
 // A value that's too wide for its columns.
 pub data NoRoom { record_name: Text, field: Field, wanted: Text }
 
-// Writes out some of a verified file's records as a file of their own.
-pub fn rebuild(layout: Layout, file: BatchFile) -> List<u8> {
-  var bytes = write(layout, file, (index, control, found, wanted) => {
+fn no_room(layout: Layout, record: Record, control: Control, wanted: Str) -> NoRoom {
+  NoRoom { record_name: layout.kinds[record.kind].name, field: control.field, wanted }
+}
+
+// Writes out some of a verified file's records as a file of their own. `part_index` is how many
+// parts come before it.
+pub fn rebuild(layout: Layout, file: BatchFile, part_index: Size) -> List<u8> {
+  var bytes = write(layout, file, part_index, (index, control, found, wanted) => {
     if layout.format is :fixed_width and wanted.size != found.size {
-      record_name = layout.kinds[file.records[index].kind].name
-      fail NoRoom { record_name, field: control.field, wanted: wanted.utf8_lossy() }
+      fail no_room(layout, file.records[index], control, wanted.utf8_lossy())
     }
   }) catch records.Invalid(_) {
     panic("a verified record has all of its fields")
@@ -46,9 +52,10 @@ fn add_filler(layout: Layout, file: BatchFile, edit bytes: List<u8>) {
 fn write<E>(
   layout: Layout,
   file: BatchFile,
+  part_index: Size,
   on_change: fn(Int, Control, [u8], [u8]) fails E,
 ) -> List<u8> {
-  var writer = Writer.new(layout, file)
+  var writer = Writer.new(layout, file, part_index)
   for index, record in file.records {
     writer.enter(index)
     start = writer.bytes.size
@@ -85,6 +92,7 @@ fn says_the_same(found: [u8], wanted: [u8], control: Control) -> Bool {
 type Writer {
   layout: read Layout,
   records: [Record],
+  part_index: Size,
   running: List<List<Int>>,  // for each tally, its total before each record, and after the last
   batch: Range = Range {},   // the records of the current batch
   detail: Range = Range {},  // the current detail and its addenda
@@ -94,9 +102,9 @@ type Writer {
 
 data Range { start: Size = 0, end: Size = 0 }
 
-fn Writer.new(layout: Layout, file: BatchFile) -> Writer {
+fn Writer.new(layout: Layout, file: BatchFile, part_index: Size) -> Writer {
   running = layout.tallies.map(tally => running_totals(layout, tally, file.records))
-  Writer { layout, records: file.records, running, bytes: copy file.byte_order_mark }
+  Writer { layout, records: file.records, part_index, running, bytes: copy file.byte_order_mark }
 }
 
 fn running_totals(layout: Layout, tally: Tally, all: [Record]) -> List<Int> {
@@ -173,6 +181,18 @@ fn Writer.text_for(self, control: Control, index: Size, found: [u8]) -> List<u8>
       if numbers.read(found, 0) == renumbered { return copy found }
       renumbered
     }
+    :file_number => {
+      first = numbers.read(found, 0)
+        else fail invalid(index, "field {control.field} is {quoted(found)}, but should be a number")
+      first.checked_add(@part_index) else fail @out_of_file_numbers(control)
+    }
+    :file_symbol(symbols) => {
+      first = symbols.bytes.find_where(symbol => found == [symbol]) else fail invalid(
+        index,
+        "field {control.field} is {quoted(found)}, but should be one of {symbols}",
+      )
+      return [symbols.get(first + @part_index) else fail @out_of_file_numbers(control)]
+    }
     :same(field, scope) => {
       // This reads what was written, since the field may have just been renumbered.
       parent = @range(scope).start
@@ -182,4 +202,8 @@ fn Writer.text_for(self, control: Control, index: Size, found: [u8]) -> List<u8>
   }
 
   numbers.write(number, control.style).into_bytes()
+}
+
+fn Writer.out_of_file_numbers(self, control: Control) -> NoRoom {
+  no_room(@layout, @records[0], control, "the file number of part {@part_index + 1}")
 }

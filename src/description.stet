@@ -52,6 +52,7 @@ pub type Control =
   | blocks(Number)
   | sequence(Sequence)
   | same(Same)
+  | file_number(FileNumber)
 
 pub type Scope = file | batch | detail
 
@@ -65,6 +66,7 @@ pub data Count { number: Flat<Number>, of: Names }
 pub data Sum { number: Flat<Number>, of: Names, minus: List<Text> = [] }
 pub data Hash { number: Flat<Number>, of: Names, field: Field, digits: Positive? }
 pub data Sequence { number: Flat<Number>, of: Names?, within: Scope = :file, start: u32 = 1 }
+pub data FileNumber { number: Flat<Number>, symbols: Text? }
 pub data Same { at: Field, field: Field, of: Role }
 
 pub Description is Json

@@ -92,8 +92,8 @@ fn format_of(delimiter: Text?) -> Format {
   text = delimiter else return :fixed_width
   ensure(text.size == 1, "the delimiter must be one ASCII character")
   ensure(
-    not (text[0].is_digit() or "\"\r\n+-. ".has(text[0])),
-    "the delimiter can't be a quote, a space, a line break or part of a number",
+    not (text[0].is_digit() or text[0].is_letter() or "\"\r\n+-. ".has(text[0])),
+    "the delimiter can't be a letter, a quote, a space, a line break or part of a number",
   )
   :delimited(text[0])
 }

@@ -10,8 +10,10 @@ pub type Rule =
   | hash(tally: Size, within: Scope, digits: Places)
   | blocks(size: Int)
   | sequence(Sequence)
-  | reference(Sequence)                  // the number of the detail that the record reverses
+  | reference(Sequence)  // the number of the detail that the record reverses
   | same(field: Field, first_of: Scope)  // a field of the header or detail that begins the scope
+  | file_number  // the original's in the first part, and one more in each part after it
+  | file_symbol(symbols: Text)  // the same, counted through these characters
 
 // A record's number is `start`, plus the records that the tally counts before it in the scope.
 pub data Sequence { tally: Size, within: Scope, start: Int }
@@ -79,6 +81,19 @@ fn Layout.control_of(edit self, at: Size, described: description.Control) -> Con
       tally = @add_tally(:records, weights)
       numbering = Sequence { tally, within: sequence.within, start: sequence.start }
       @number_control(sequence.number.value, :sequence(numbering))
+    }
+    :file_number(file_number) => {
+      ensure(role is :file_header, "only the file header has a file number")
+      symbols =
+        file_number.symbols else return @number_control(file_number.number.value, :file_number)
+      ensure(
+        symbols.bytes.all(
+          symbol => (symbol.is_letter() or symbol.is_digit())
+            and symbols.bytes.count(other => other == symbol) == 1
+        ),
+        "symbols must be different letters or digits",
+      )
+      Control { field: file_number.number.value.at, rule: :file_symbol(symbols) }
     }
     :same(same) => {
       ensure(

@@ -46,7 +46,7 @@ test "split writes the parts, and lists them" with scenarios {
     expect run_command("{split_pay} --max-records 10") == CommandResult { stdout: two_parts }
     expect read_file("out/manifest.json") is some(text) and text.contains(`"name": "pay-002.csv"`)
     expect read_file("out/pay-002.csv") == """
-      FILE,Acme Ltd,2027-01-06,41
+      FILE,Acme Ltd,2027-01-06,42
       BATCH,1,Wages
       PAY,1,Cy,800.00
       TOTAL,1,1,800.00

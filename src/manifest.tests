@@ -13,7 +13,8 @@ test "the manifest says where each part's lines came from, and what they were" {
   second = made.parts[1]
   expect second.file.name == "pay-002.csv" and second.file.amount == "895.24"
   expect "{second.lines}" == "[1-2, 6-9, 11-13]"
-  expect second.restore.map(patch => "{patch}")[..2] == ["3:4:5:3", "4:8:15:3%2C2950.5"]
+  expect second.restore.map(patch => "{patch}")[..3]
+    == ["1:26:27:1", "3:4:5:3", "4:8:15:3%2C2950.5"]
   expect json.decode_strict<Manifest>(made.encode()) == made
 }
 

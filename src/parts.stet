@@ -43,7 +43,8 @@ pub fn Original.new(layout: Layout, file: BatchFile) -> Original {
 }
 
 // Builds the part that carries the records at the positions in `cargo`, or fails with an Obstacle.
-pub fn Original.build(self, cargo: [Size], limits: Limits) -> Part {
+// `index` is how many parts come before it.
+pub fn Original.build(self, cargo: [Size], index: Size, limits: Limits) -> Part {
   sources = (cargo + @frame(cargo)).sorted()
   record_count = sources.size + @layout.filler_count(sources.size)
   if limits.records is some(limit) and record_count > limit {
@@ -60,7 +61,7 @@ pub fn Original.build(self, cargo: [Size], limits: Limits) -> Part {
     ends_with_newline: @file.ends_with_newline,
   }
 
-  bytes = controls.rebuild(@layout, file) catch NoRoom(e) { fail Obstacle.field(e) }
+  bytes = controls.rebuild(@layout, file, index) catch NoRoom(e) { fail Obstacle.field(e) }
 
   if limits.bytes is some(limit) and bytes.size > limit { fail Obstacle.bytes(bytes.size, limit) }
   Part { sources, bytes, record_count, amount, value }

@@ -3,7 +3,7 @@ import ./verify
 
 fn built(described: Layout, text: Str, cargo: [Size], limits: Limits = Limits {}) -> Text {
   file = verify.read(described, text)
-  Original.new(described, file).build(cargo, limits).bytes.utf8_lossy()
+  Original.new(described, file).build(cargo, 0, limits).bytes.utf8_lossy()
 }
 
 const reversed_part: Str = """

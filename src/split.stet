@@ -11,7 +11,7 @@ pub fn split(original: Original, limits: Limits) -> List<Part> {
 
   // This comes first since a net total can fit its columns though that of some of the details
   // doesn't.
-  whole = original.build(all.flatten(), limits) catch Obstacle(obstacle) {
+  whole = original.build(all.flatten(), 0, limits) catch Obstacle(obstacle) {
     if all.is_empty() { fail Refusal { group: [], obstacle } }
     return divide(original, all, limits)
   }
@@ -26,12 +26,15 @@ fn divide(original: Original, all: [List<Size>], limits: Limits) -> List<Part> {
   while start < all.size {
     rest = all[start..]
     count = most_that_fit(rest.size, count, tried => {
-      _ = original.build(rest[..tried].flatten(), limits) catch Obstacle(_) { return false }
+      _ = original.build(rest[..tried].flatten(), done.size, limits) catch Obstacle(_) {
+        return false
+      }
+
       true
     })
 
     // Only a lone group can fail here, as any more than that have been tried.
-    part = original.build(rest[..count].flatten(), limits) catch Obstacle(obstacle) {
+    part = original.build(rest[..count].flatten(), done.size, limits) catch Obstacle(obstacle) {
       fail Refusal { group: rest[0], obstacle }
     }
 

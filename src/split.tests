@@ -1,4 +1,5 @@
-import ./samples { payments, payments_layout }
+import ./records
+import ./samples { ach_layout, changed, payments, payments_layout, payroll }
 import ./verify
 
 // The lines of the original that each part holds.
@@ -27,7 +28,7 @@ test "a group that doesn't fit alone is refused" {
 }
 
 test "a file with no details is one part, if that fits" {
-  text = "FILE\nEND,0,2,0.00\n"
+  text = "FILE,,,1\nEND,0,2,0.00\n"
   expect lines_by_part(text, Limits { records: 2 }) == [[1, 2]]
   expect lines_by_part(text, Limits { records: 1 }) fails Refusal { group: [], .. }
 }
@@ -41,4 +42,19 @@ test "the search finds the most that fit, from any guess" (more: u8, guess: u8, 
   })
 
   expect found == Int(room).clamp(1, available) and tries <= 20
+}
+
+// The file ID modifier of each part, when the original has the one that's given.
+fn modifiers(first: Str) -> List<Text> {
+  described = ach_layout()
+  text = changed(payroll(), "0930A", "0930{first}")
+  file = verify.read(described, text)
+  split(Original.new(described, file), Limits { records: 10 })
+    .map(part => part.bytes[33..34].utf8_lossy())
+}
+
+test "each part has the next file number, so that none looks like a duplicate" {
+  expect modifiers("A") == ["A", "B"] and modifiers("Z") == ["Z", "0"]
+  expect modifiers("9") fails Refusal { obstacle: :field(_), .. }
+  expect modifiers("?") fails records.Invalid { line: 1, .. }
 }
