@@ -5,6 +5,7 @@ import io
 import json
 import printf
 import system
+import ./audit
 import ./description { Positive }
 import ./join
 import ./layout { BadLayout, Layout }
@@ -112,8 +113,13 @@ fn split_file(file: cli.File, options: Split) {
   }
 
   listing = manifest.of(file.text(), bytes, original, made)
+  manifest_text = listing.encode()
+  audit.check(original, bytes, made, manifest_text) catch e {
+    fail failure(:refused, "{file.text()} can't be split: {e.reason}")
+  }
+
   if not options.dry_run {
-    save_parts(options.out.path(), listing, made) catch e {
+    save_parts(options.out.path(), listing, made, manifest_text) catch e {
       fail failure(:not_written, "{options.out.text()}: {e}")
     }
   }
@@ -122,7 +128,7 @@ fn split_file(file: cli.File, options: Split) {
 }
 
 // The folder appears whole or not at all, so nobody can upload half of a split.
-fn save_parts(folder: Path, listing: Manifest, made: [Part]) {
+fn save_parts(folder: Path, listing: Manifest, made: [Part], manifest_text: Str) {
   options = system.TreeOptions {
     max_total_bytes: Size.largest(),
     max_entries: Size.largest(),
@@ -135,7 +141,7 @@ fn save_parts(folder: Path, listing: Manifest, made: [Part]) {
       tree.add_file(listing.parts[at].file.name, fill: add => add(part.bytes))
     }
 
-    tree.add_file(manifest.file_name, fill: add => add(listing.encode()))
+    tree.add_file(manifest.file_name, fill: add => add(manifest_text))
   })
 }
 
