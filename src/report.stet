@@ -3,7 +3,7 @@ import ./layout { Layout }
 import ./split { Refusal }
 
 pub fn summary(name: Str, records: Int, bytes: Int, value: Str) -> Text {
-  "{name}: {records.with_noun("record", "records")}, {bytes} bytes, value {value}"
+  "{name}: {records.with_noun("record", "records")}, {bytes.with_commas()} bytes, value {value}"
 }
 
 pub fn refusal(layout: Layout, refused: Refusal) -> Text {

@@ -1,0 +1,112 @@
+#!/usr/bin/env python3
+"""Splits and joins a large ACH file and a large delimited one with the built program, $PROGRAM,
+and checks the parts without its help. It runs in an empty folder. An argument sets the size."""
+import json
+import os
+import random
+import subprocess
+import sys
+import time
+from pathlib import Path
+
+EXAMPLES = Path(__file__).resolve().parent.parent / "examples"
+DETAILS = int(sys.argv[1]) if len(sys.argv) > 1 else 200_000
+rng = random.Random(1)
+
+
+def run(*arguments):
+    start = time.monotonic()
+    subprocess.run([os.environ["PROGRAM"], *map(str, arguments)], check=True, stdout=subprocess.DEVNULL)
+    print(f"{time.monotonic() - start:.1f} s: {arguments[0]} {arguments[1]} {arguments[-2]} {arguments[-1]}")
+
+
+def split_and_join(name, text, layout, option, limit):
+    """Returns the text of each part."""
+    Path(name).write_text(text)
+    folder = Path(f"{name}{option}")
+    run("split", name, "--layout", EXAMPLES / layout, "--out", folder, option, limit)
+    run("join", folder, "--out", f"{folder}.joined")
+    assert Path(f"{folder}.joined").read_text() == text
+    entries = json.loads((folder / "manifest.json").read_text())["parts"]
+    assert len(entries) > 1
+    return [(folder / entry["file"]["name"]).read_text() for entry in entries]
+
+
+def ach_totals(lines):
+    details = [line for line in lines if line[0] == "6"]
+    entry_hash = sum(int(line[3:11]) for line in details) % 10**10
+    debits = sum(int(line[29:39]) for line in details if line[2] == "7")
+    credits = sum(int(line[29:39]) for line in details if line[2] == "2")
+    return f"{entry_hash:010}{debits:012}{credits:012}"
+
+
+def ach_file(batches, modifier):
+    lines = ["1".ljust(33) + modifier]
+    for number, batch in enumerate(batches, 1):
+        trailer = f"8200{len(batch):06}{ach_totals(batch)}"
+        lines += ["5".ljust(87) + f"{number:07}", *batch, trailer.ljust(87) + f"{number:07}"]
+    entries = [line for batch in batches for line in batch]
+    lines.append(f"9{len(batches):06}{len(lines) // 10 + 1:06}{len(entries):08}{ach_totals(entries)}")
+    lines += ["9" * 94] * (-len(lines) % 10)
+    return "".join(line.ljust(94) + "\n" for line in lines)
+
+
+def ach_batches(text):
+    batches = []
+    for line in text.splitlines():
+        if line[0] == "5":
+            batches.append([])
+        elif line[0] in "67":
+            batches[-1].append(line)
+    return batches
+
+
+def check_ach():
+    batches = [[]]
+    for trace in range(1, DETAILS + 1):
+        if rng.random() < 0.001:
+            batches.append([])
+        start = f"62{rng.choice('27')}{rng.randrange(10**9):09}".ljust(29)
+        batches[-1].append(f"{start}{rng.randrange(100_000):010}".ljust(87) + f"{trace:07}")
+        if rng.random() < 0.2:
+            batches[-1].append("705".ljust(83) + f"0001{trace:07}")
+    text = ach_file(batches, "A")
+    for option, limit, measure in [
+        ("--max-records", DETAILS // 8, lambda part: part.count("\n")),
+        ("--max-bytes", len(text) // 3, len),
+    ]:
+        parts = split_and_join("big.ach", text, "ach.json", option, limit)
+        for index, part in enumerate(parts):
+            assert measure(part) <= limit
+            assert part == ach_file(ach_batches(part), chr(ord("A") + index))
+        assert [line for part in parts for batch in ach_batches(part) for line in batch] == [
+            line for batch in batches for line in batch
+        ]
+
+
+def check_reversals():
+    """A tenth of the details reverse one that may be far away. Each is named for its first number."""
+    lines, total = ["FILE,Acme,today,1", "BATCH,1,all"], 0
+    for number in range(1, DETAILS + 1):
+        amount = rng.randrange(1000)
+        if number > 1 and rng.random() < 0.1:
+            target = rng.randrange(1, number)
+            lines.append(f"REV,{number},{number},{amount}.00,{target},{target}")
+            total -= amount
+        else:
+            lines.append(f"PAY,{number},{number},{amount}.00")
+            total += amount
+    lines += [f"TOTAL,1,{DETAILS},{total}.00", f"END,1,{DETAILS + 4},{total}.00", ""]
+    limit, names, net = 500_000, [], 0
+    for part in split_and_join("big.csv", "\n".join(lines), "payments.json", "--max-value", limit):
+        rows = [line.split(",") for line in part.splitlines()]
+        details = rows[2:-2]
+        assert sum(int(row[3][:-3]) for row in details) <= limit
+        assert all(details[int(row[4]) - 1][2] == row[5] for row in details if row[0] == "REV")
+        names += [int(row[2]) for row in details]
+        net += int(rows[-1][3][:-3])
+    assert sorted(names) == list(range(1, DETAILS + 1)) and net == total
+
+
+check_ach()
+check_reversals()
