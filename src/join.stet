@@ -8,6 +8,7 @@ pub data Damaged { reason: Text }
 // `contents` has the bytes of each part that the manifest lists.
 pub fn join(listing: Manifest, contents: [[u8]]) -> List<u8> {
   require contents.size == listing.parts.size
+  claim if succeeds { digest(result) == listing.original.sha256 }
 
   var lines = List<Line>()
   for at, entry in listing.parts {

@@ -103,6 +103,14 @@ fn limits_of(described: Layout, options: Split) -> Limits {
 }
 
 fn split_file(file: cli.File, options: Split) {
+  claim before save_parts(_, _, saved, text) {
+    audit.check(made: saved, manifest_text: text) returned _
+  }
+
+  claim before save_parts(_, _, _, _) { verified returned _ }
+  claim if options.dry_run { save_parts never called }
+  claim never uses files except [files.read, save_parts]
+
   described = read_layout(options.layout)
   limits = limits_of(described, options)
   bytes = read_input(file)

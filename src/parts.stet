@@ -24,6 +24,22 @@ pub type Part {
   pub readonly value: Int,
 }
 
+pub spec fn is_within(part: Part, limits: Limits) -> Bool {
+  part.record_count <= (limits.records else part.record_count)
+    and part.bytes.size <= (limits.bytes else part.bytes.size)
+    and part.value <= (limits.value else part.value)
+}
+
+// The amount of the record at a position.
+pub spec fn amount_at(all: [Record], index: Int) -> Int { all.get(index)?.amount else 0 }
+
+// A part's figures are those of the records that it was built from.
+pub spec fn is_measured(part: Part, original: Original) -> Bool {
+  part.record_count >= part.sources.size
+    and part.amount == part.sources.sum(source => amount_at(original.file.records, source))
+    and part.value == part.sources.sum(source => amount_at(original.file.records, source).abs())
+}
+
 // A verified file, with the positions of its batches' headers and trailers.
 pub type Original {
   pub readonly layout: read Layout,
@@ -45,6 +61,9 @@ pub fn Original.new(layout: Layout, file: BatchFile) -> Original {
 // Builds the part that carries the records at the positions in `cargo`, or fails with an Obstacle.
 // `index` is how many parts come before it.
 pub fn Original.build(self, cargo: [Size], index: Size, limits: Limits) -> Part {
+  claim if succeeds { is_within(result, limits) }
+  claim if succeeds { is_measured(result, self) }
+
   sources = (cargo + @frame(cargo)).sorted()
   record_count = sources.size + @layout.filler_count(sources.size)
   if limits.records is some(limit) and record_count > limit {

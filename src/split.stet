@@ -1,12 +1,17 @@
 // Decides which details go in which part.
 import ./groups
-import ./parts { Limits, Obstacle, Original, Part }
+import ./parts { Limits, Obstacle, Original, Part, is_measured, is_within }
 
 // A group that doesn't fit in a part, even alone. It's empty if the file has no details.
 pub data Refusal { group: List<Size>, obstacle: Obstacle }
 
 // Fills each part with as many of the next groups as fit.
 pub fn split(original: Original, limits: Limits) -> List<Part> {
+  // No part is over a limit.
+  claim if succeeds {
+    every part in result { is_within(part, limits) and is_measured(part, original) }
+  }
+
   all = groups.of(original.file.records)
 
   // This comes first since a net total can fit its columns though that of some of the details
@@ -22,6 +27,10 @@ pub fn split(original: Original, limits: Limits) -> List<Part> {
 // How many bytes a part takes depends on the digits of its totals and numbers. So this doesn't
 // estimate that, but builds parts of several sizes and measures them.
 fn divide(original: Original, all: [List<Size>], limits: Limits) -> List<Part> {
+  claim if succeeds {
+    every part in result { is_within(part, limits) and is_measured(part, original) }
+  }
+
   var done = List<Part>(), start = 0, count = 1
   while start < all.size {
     rest = all[start..]
@@ -49,6 +58,7 @@ fn divide(original: Original, all: [List<Size>], limits: Limits) -> List<Part> {
 // guess in growing steps, and then bisects, so a good guess takes just two tries.
 fn most_that_fit<E>(available: Size, guess: Int, fits: fn(Size) -> Bool fails E) -> Size {
   require available >= 1
+  claim if succeeds { 1 <= result <= available }
 
   var fitting = 0, too_many = available + 1, tried = min(guess, available), step = 1
   while too_many - fitting > 1 {
