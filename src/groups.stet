@@ -5,13 +5,68 @@ import ./records { Record }
 // group is a detail with its addenda, and all that's tied to them through any chain of reversals.
 // A batch with no details is a group too, which its header stands for, so that it isn't lost.
 pub fn of(all: [Record]) -> List<List<Size>> {
-  leader = leaders(all.size, ties(all))
-  var cargo = List<Size>()
-  for index in 0..all.size {
-    if is_cargo(all, index) { cargo.push(index) }
+  claim every group in result { is_whole(all, group) }
+
+  grouped(cargo(all), leaders(all.size, ties(all)))
+}
+
+// The positions of the records that go in just one part.
+fn cargo(all: [Record]) -> List<Size> {
+  claim every index in result { index < all.size }
+  claim every index in 0..all.size {
+    if is_payload(all, index) { result.has(index) }
   }
 
-  cargo.group_by(index => leader[index]).values()
+  var found = List<Size>()
+  for index in 0..all.size {
+    invariant every each in found { each < index }
+    invariant every done in 0..index {
+      if is_payload(all, done) { found.has(done) }
+    }
+
+    if is_cargo(all, index) { found.push(index) }
+  }
+
+  found
+}
+
+fn grouped(positions: [Size], leader: [Size]) -> List<List<Size>> {
+  require every index in positions { index < leader.size }
+  claim every group in result {
+    every one in group {
+      every other in positions {
+        if leader[one] == leader[other] { group.has(other) }
+      }
+    }
+  }
+
+  positions.group_by(index => leader[index]).values()
+}
+
+// Whether a position is that of a detail or an addendum.
+pub spec fn is_payload(all: [Record], index: Int) -> Bool {
+  0 <= index < all.size and all[index].role is :detail | :addendum
+}
+
+// Whether the first record is an addendum that follows the second, or a reversal of it.
+pub spec fn belongs_to(all: [Record], one: Int, other: Int) -> Bool {
+  is_payload(all, one)
+    and is_payload(all, other)
+    and ((all[one].role is :addendum and other == one - 1) or all[one].target == other)
+}
+
+// Whether some positions include either both or neither of any two records that belong together.
+pub spec fn is_whole(all: [Record], chosen: [Size]) -> Bool {
+  every one in 0..all.size {
+    every other in 0..all.size {
+      if belongs_to(all, one, other) { chosen.has(one) == chosen.has(other) }
+    }
+  }
+}
+
+pub proof fn joined_is_whole(all: [Record], groups: [List<Size>]) {
+  require every group in groups { is_whole(all, group) }
+  claim is_whole(all, groups.flat_map(group => group))
 }
 
 fn is_cargo(all: [Record], index: Size) -> Bool {
@@ -26,6 +81,12 @@ fn is_cargo(all: [Record], index: Size) -> Bool {
 data Tie { one: Size, other: Size }
 
 fn ties(all: [Record]) -> List<Tie> {
+  claim every one in 0..all.size {
+    every other in 0..all.size {
+      if belongs_to(all, one, other) { result.has(Tie { one, other }) }
+    }
+  }
+
   var found = List<Tie>()
   for index, record in all {
     if record.role is :addendum and index > 0 { found.push(Tie { one: index, other: index - 1 }) }
@@ -37,22 +98,50 @@ fn ties(all: [Record]) -> List<Tie> {
 
 // For each record, the first record of its group. This is a union-find.
 fn leaders(count: Size, tied: [Tie]) -> List<Size> {
+  require every tie in tied { tie.one < count and tie.other < count }
+  claim result.size == count
+  claim every tie in tied { result[tie.one] == result[tie.other] }
+
   var parent: List<Size> = List.filled_by(count, index => index)
-  for tie in tied {
-    one = root(edit parent, tie.one)
-    other = root(edit parent, tie.other)
+  spec var roots = parent
+  for at, tie in tied {
+    invariant parent.size == count and has_roots(parent, roots)
+    invariant every done in tied[..at] { roots[done.one] == roots[done.other] }
+
+    one = root(edit parent, tie.one, proof_only(roots))
+    other = root(edit parent, tie.other, proof_only(roots))
     parent[max(one, other)] = min(one, other)
+    spec roots = roots.map(its => if its == max(one, other) { min(one, other) } else { its })
   }
 
   // A parent comes before its children, so it already points at the root.
-  for index in 0..count { parent[index] = parent[parent[index]] }
+  for index in 0..count {
+    invariant parent.size == count and has_roots(parent, roots)
+    invariant every done in 0..index { parent[done] == roots[done] }
+
+    parent[index] = parent[parent[index]]
+  }
+
   parent
 }
 
+// Whether following parents from each record leads to the root that's listed for it.
+spec fn has_roots(parent: [Size], roots: [Size]) -> Bool {
+  roots.size == parent.size and every at in 0..parent.size {
+    parent[at] <= at and roots[parent[at]] == roots[at] and (parent[at] != at or roots[at] == at)
+  }
+}
+
 // Halves the path as it goes, so that a long chain of reversals isn't walked again and again.
-fn root(edit parent: List<Size>, from: Size) -> Size {
+fn root(edit parent: List<Size>, from: Size, roots: ProofOnly<List<Size>>) -> Size {
+  proved require from < parent.size and has_roots(parent, roots)
+  claim has_roots(parent, roots) and result < parent.size and result == roots[from]
+  claim roots[result] == result
+
   var at = from
   while parent[at] != at {
+    invariant has_roots(parent, roots) and at < parent.size and roots[at] == roots[from]
+
     parent[at] = parent[parent[at]]
     at = parent[at]
   }

@@ -1,5 +1,6 @@
 // Builds one part from some of the original's details, and holds it to the receiver's limits.
 import ./controls { NoRoom }
+import ./groups { is_payload }
 import ./layout { Layout }
 import ./records { BatchFile, Record }
 
@@ -47,6 +48,7 @@ pub type Original {
   headers: List<Size>,
   trailers: List<Size>,
 }
+  claim every index in @headers + @trailers { not is_payload(@file.records, index) }
 
 pub fn Original.new(layout: Layout, file: BatchFile) -> Original {
   var headers = List<Size>(), trailers = List<Size>()
@@ -63,6 +65,13 @@ pub fn Original.new(layout: Layout, file: BatchFile) -> Original {
 pub fn Original.build(self, cargo: [Size], index: Size, limits: Limits) -> Part {
   claim if succeeds { is_within(result, limits) }
   claim if succeeds { is_measured(result, self) }
+
+  // A part has the details and addenda that it was given, and no others.
+  claim if succeeds {
+    every payload in 0..@file.records.size {
+      if is_payload(@file.records, payload) { result.sources.has(payload) == cargo.has(payload) }
+    }
+  }
 
   sources = (cargo + @frame(cargo)).sorted()
   record_count = sources.size + @layout.filler_count(sources.size)
@@ -88,6 +97,8 @@ pub fn Original.build(self, cargo: [Size], index: Size, limits: Limits) -> Part 
 
 // The headers and trailers that have to go around some cargo.
 fn Original.frame(self, cargo: [Size]) -> List<Size> {
+  claim every index in result { not is_payload(@file.records, index) }
+
   var frame = List<Size>(), next_batch = 0
   all = @file.records
   if all[0].role is :file_header { frame.push(0) }

@@ -1,5 +1,5 @@
 // Decides which details go in which part.
-import ./groups
+import ./groups { is_whole }
 import ./parts { Limits, Obstacle, Original, Part, is_measured, is_within }
 
 // A group that doesn't fit in a part, even alone. It's empty if the file has no details.
@@ -12,7 +12,13 @@ pub fn split(original: Original, limits: Limits) -> List<Part> {
     every part in result { is_within(part, limits) and is_measured(part, original) }
   }
 
+  // No detail is parted from an addendum or a reversal.
+  claim if succeeds {
+    every part in result { is_whole(original.file.records, part.sources) }
+  }
+
   all = groups.of(original.file.records)
+  proof groups.joined_is_whole(original.file.records, all)
 
   // This comes first since a net total can fit its columns though that of some of the details
   // doesn't.
@@ -27,12 +33,19 @@ pub fn split(original: Original, limits: Limits) -> List<Part> {
 // How many bytes a part takes depends on the digits of its totals and numbers. So this doesn't
 // estimate that, but builds parts of several sizes and measures them.
 fn divide(original: Original, all: [List<Size>], limits: Limits) -> List<Part> {
+  proved require every group in all { is_whole(original.file.records, group) }
+  claim if succeeds {
+    every part in result { is_whole(original.file.records, part.sources) }
+  }
+
   claim if succeeds {
     every part in result { is_within(part, limits) and is_measured(part, original) }
   }
 
   var done = List<Part>(), start = 0, count = 1
   while start < all.size {
+    invariant every part in done { is_whole(original.file.records, part.sources) }
+
     rest = all[start..]
     count = most_that_fit(rest.size, count, tried => {
       _ = original.build(rest[..tried].flatten(), done.size, limits) catch Obstacle(_) {
@@ -41,6 +54,8 @@ fn divide(original: Original, all: [List<Size>], limits: Limits) -> List<Part> {
 
       true
     })
+
+    proof groups.joined_is_whole(original.file.records, rest[..count])
 
     // Only a lone group can fail here, as any more than that have been tried.
     part = original.build(rest[..count].flatten(), done.size, limits) catch Obstacle(obstacle) {
