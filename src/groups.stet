@@ -1,3 +1,5 @@
+part groups_proofs
+
 // Works out which records have to travel together.
 import ./records { Record }
 
@@ -6,23 +8,35 @@ import ./records { Record }
 // A batch with no details is a group too, which its header stands for, so that it isn't lost.
 pub fn of(all: [Record]) -> List<List<Size>> {
   claim every group in result { is_whole(all, group) }
+  claim result.sum(group => amount_of(all, group)) == all.sum(record => record.amount)
+  claim every index in 0..all.size {
+    if is_payload(all, index) { result.sum(group => times(group, index)) == 1 }
+  }
 
-  grouped(cargo(all), leaders(all.size, ties(all)))
+  positions = cargo(all)
+  groups = by_leader(positions, leaders(all.size, ties(all)))
+  proof same_amount(all, groups, positions)
+  groups
 }
 
 // The positions of the records that go in just one part.
 fn cargo(all: [Record]) -> List<Size> {
   claim every index in result { index < all.size }
   claim every index in 0..all.size {
-    if is_payload(all, index) { result.has(index) }
+    if is_payload(all, index) { result.has(index) and times(result, index) == 1 }
   }
+
+  claim amount_of(all, result) == all.sum(record => record.amount)
 
   var found = List<Size>()
   for index in 0..all.size {
     invariant every each in found { each < index }
+    invariant every later in index..all.size { times(found, later) == 0 }
     invariant every done in 0..index {
-      if is_payload(all, done) { found.has(done) }
+      if is_payload(all, done) { found.has(done) and times(found, done) == 1 }
     }
+
+    invariant amount_of(all, found) == all[..index].sum(record => record.amount)
 
     if is_cargo(all, index) { found.push(index) }
   }
@@ -30,8 +44,12 @@ fn cargo(all: [Record]) -> List<Size> {
   found
 }
 
-fn grouped(positions: [Size], leader: [Size]) -> List<List<Size>> {
+fn by_leader(positions: [Size], leader: [Size]) -> List<List<Size>> {
   require every index in positions { index < leader.size }
+  claim every group in result {
+    every index in group { index < leader.size }
+  }
+
   claim every group in result {
     every one in group {
       every other in positions {
@@ -40,33 +58,27 @@ fn grouped(positions: [Size], leader: [Size]) -> List<List<Size>> {
     }
   }
 
-  positions.group_by(index => leader[index]).values()
-}
-
-// Whether a position is that of a detail or an addendum.
-pub spec fn is_payload(all: [Record], index: Int) -> Bool {
-  0 <= index < all.size and all[index].role is :detail | :addendum
-}
-
-// Whether the first record is an addendum that follows the second, or a reversal of it.
-pub spec fn belongs_to(all: [Record], one: Int, other: Int) -> Bool {
-  is_payload(all, one)
-    and is_payload(all, other)
-    and ((all[one].role is :addendum and other == one - 1) or all[one].target == other)
-}
-
-// Whether some positions include either both or neither of any two records that belong together.
-pub spec fn is_whole(all: [Record], chosen: [Size]) -> Bool {
-  every one in 0..all.size {
-    every other in 0..all.size {
-      if belongs_to(all, one, other) { chosen.has(one) == chosen.has(other) }
-    }
+  claim every index in 0..leader.size {
+    result.sum(group => times(group, index)) == times(positions, index)
   }
-}
 
-pub proof fn joined_is_whole(all: [Record], groups: [List<Size>]) {
-  require every group in groups { is_whole(all, group) }
-  claim is_whole(all, groups.flat_map(group => group))
+  groups = positions.group_by(index => leader[index])
+  prove every index in positions { groups.has(leader[index]) }
+  prove every first, group in groups {
+    identical(group, positions.filter(index => leader[index] == first))
+  }
+
+  prove every wanted in 0..leader.size {
+    groups.values().sum(group => times(group, wanted)) == times(positions, wanted)
+  } by {
+    sum_by_groups(positions, index => leader[index], groups, each => if each == wanted {
+      1
+    } else {
+      0
+    })
+  }
+
+  groups.values()
 }
 
 fn is_cargo(all: [Record], index: Size) -> Bool {

@@ -1,6 +1,6 @@
 // Builds one part from some of the original's details, and holds it to the receiver's limits.
 import ./controls { NoRoom }
-import ./groups { is_payload }
+import ./groups { amount_at, amount_of, is_payload, times }
 import ./layout { Layout }
 import ./records { BatchFile, Record }
 
@@ -31,13 +31,10 @@ pub spec fn is_within(part: Part, limits: Limits) -> Bool {
     and part.value <= (limits.value else part.value)
 }
 
-// The amount of the record at a position.
-pub spec fn amount_at(all: [Record], index: Int) -> Int { all.get(index)?.amount else 0 }
-
 // A part's figures are those of the records that it was built from.
 pub spec fn is_measured(part: Part, original: Original) -> Bool {
-  part.record_count >= part.sources.size
-    and part.amount == part.sources.sum(source => amount_at(original.file.records, source))
+  part.record_count == part.sources.size + original.layout.filler_count(part.sources.size)
+    and part.amount == amount_of(original.file.records, part.sources)
     and part.value == part.sources.sum(source => amount_at(original.file.records, source).abs())
 }
 
@@ -69,11 +66,17 @@ pub fn Original.build(self, cargo: [Size], index: Size, limits: Limits) -> Part 
   // A part has the details and addenda that it was given, and no others.
   claim if succeeds {
     every payload in 0..@file.records.size {
-      if is_payload(@file.records, payload) { result.sources.has(payload) == cargo.has(payload) }
+      if is_payload(@file.records, payload) {
+        result.sources.has(payload) == cargo.has(payload)
+          and times(result.sources, payload) == times(cargo, payload)
+      }
     }
   }
 
+  claim if succeeds { result.amount == amount_of(@file.records, cargo) }
+
   sources = (cargo + @frame(cargo)).sorted()
+  proof groups.about_framed(@file.records, cargo, @frame(cargo), sources)
   record_count = sources.size + @layout.filler_count(sources.size)
   if limits.records is some(limit) and record_count > limit {
     fail Obstacle.records(record_count, limit)

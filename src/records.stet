@@ -20,9 +20,9 @@ pub data Record {
   ending: Ending,
   kind: Size,  // a position in the layout's kinds
   role: Role,
-  amount: Int,           // This is 0 unless it's a detail.
+  amount: Int,
   target: Size? = none,  // the position of the detail that it reverses, if that's in the file
-}
+} where role is :detail or amount == 0
 
 pub data BatchFile {
   byte_order_mark: [u8],

@@ -1,5 +1,5 @@
 // Decides which details go in which part.
-import ./groups { is_whole }
+import ./groups { amount_of, is_payload, is_whole, times }
 import ./parts { Limits, Obstacle, Original, Part, is_measured, is_within }
 
 // A group that doesn't fit in a part, even alone. It's empty if the file has no details.
@@ -17,8 +17,22 @@ pub fn split(original: Original, limits: Limits) -> List<Part> {
     every part in result { is_whole(original.file.records, part.sources) }
   }
 
+  // Every detail and addendum is in just one part, once.
+  claim if succeeds {
+    every index in 0..original.file.records.size {
+      if is_payload(original.file.records, index) {
+        result.sum(part => times(part.sources, index)) == 1
+      }
+    }
+  }
+
+  // The parts' amounts sum exactly to the original's.
+  claim if succeeds {
+    result.sum(part => part.amount) == original.file.records.sum(record => record.amount)
+  }
+
   all = groups.of(original.file.records)
-  proof groups.joined_is_whole(original.file.records, all)
+  proof groups.about_joined(original.file.records, all)
 
   // This comes first since a net total can fit its columns though that of some of the details
   // doesn't.
@@ -42,9 +56,31 @@ fn divide(original: Original, all: [List<Size>], limits: Limits) -> List<Part> {
     every part in result { is_within(part, limits) and is_measured(part, original) }
   }
 
+  claim if succeeds {
+    every index in 0..original.file.records.size {
+      if is_payload(original.file.records, index) {
+        result.sum(part => times(part.sources, index)) == all.sum(group => times(group, index))
+      }
+    }
+  }
+
+  claim if succeeds {
+    result.sum(part => part.amount) == all.sum(group => amount_of(original.file.records, group))
+  }
+
   var done = List<Part>(), start = 0, count = 1
   while start < all.size {
     invariant every part in done { is_whole(original.file.records, part.sources) }
+
+    invariant 0 <= start <= all.size
+    invariant done.sum(part => part.amount)
+      == all[..start].sum(group => amount_of(original.file.records, group))
+    invariant every index in 0..original.file.records.size {
+      if is_payload(original.file.records, index) {
+        done.sum(part => times(part.sources, index))
+          == all[..start].sum(group => times(group, index))
+      }
+    }
 
     rest = all[start..]
     count = most_that_fit(rest.size, count, tried => {
@@ -55,7 +91,7 @@ fn divide(original: Original, all: [List<Size>], limits: Limits) -> List<Part> {
       true
     })
 
-    proof groups.joined_is_whole(original.file.records, rest[..count])
+    proof groups.about_joined(original.file.records, rest[..count])
 
     // Only a lone group can fail here, as any more than that have been tried.
     part = original.build(rest[..count].flatten(), done.size, limits) catch Obstacle(obstacle) {
