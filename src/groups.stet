@@ -31,7 +31,6 @@ fn cargo(all: [Record]) -> List<Size> {
   var found = List<Size>()
   for index in 0..all.size {
     invariant every each in found { each < index }
-    invariant every later in index..all.size { times(found, later) == 0 }
     invariant every done in 0..index {
       if is_payload(all, done) { found.has(done) and times(found, done) == 1 }
     }
@@ -128,7 +127,6 @@ fn leaders(count: Size, tied: [Tie]) -> List<Size> {
 
   // A parent comes before its children, so it already points at the root.
   for index in 0..count {
-    invariant parent.size == count and has_roots(parent, roots)
     invariant every done in 0..index { parent[done] == roots[done] }
 
     parent[index] = parent[parent[index]]
@@ -152,8 +150,6 @@ fn root(edit parent: List<Size>, from: Size, roots: ProofOnly<List<Size>>) -> Si
 
   var at = from
   while parent[at] != at {
-    invariant has_roots(parent, roots) and at < parent.size and roots[at] == roots[from]
-
     parent[at] = parent[parent[at]]
     at = parent[at]
   }

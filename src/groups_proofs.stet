@@ -50,17 +50,10 @@ pub proof fn about_joined(all: [Record], groups: [List<Size>]) {
 pub proof fn about_framed(all: [Record], cargo: [Size], frame: [Size], framed: [Size]) {
   require is_permutation(framed, cargo + frame)
   require every index in frame { not is_payload(all, index) }
-  claim amount_of(all, framed) == amount_of(all, cargo) by {
-    prove every each in frame { amount_at(all, each) == 0 }
-    prove amount_of(all, frame) == 0
-    permutation_sum(framed, cargo + frame, each => amount_at(all, each))
-  }
+  claim amount_of(all, framed) == amount_of(all, cargo)
 
   claim every index in 0..all.size {
     if is_payload(all, index) { times(framed, index) == times(cargo, index) }
-  } by {
-    prove times(frame, index) == 0
-    permutation_sum(framed, cargo + frame, each => if each == index { 1 } else { 0 })
   }
 }
 

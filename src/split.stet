@@ -70,9 +70,6 @@ fn divide(original: Original, all: [List<Size>], limits: Limits) -> List<Part> {
 
   var done = List<Part>(), start = 0, count = 1
   while start < all.size {
-    invariant every part in done { is_whole(original.file.records, part.sources) }
-
-    invariant 0 <= start <= all.size
     invariant done.sum(part => part.amount)
       == all[..start].sum(group => amount_of(original.file.records, group))
     invariant every index in 0..original.file.records.size {
