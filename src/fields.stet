@@ -1,7 +1,7 @@
 // Finds a field in a line, which has either fixed columns or delimited cells.
 
 // A range of columns, or one cell, counted from 1 as a format's manual counts them.
-pub data Field { first: Int, last: Int } where 1 <= first <= last
+pub data Field { first: Size, last: Size } where 1 <= first <= last
 
 pub Field is Shown {
   fn text(self) -> Text {
@@ -14,13 +14,13 @@ pub Field is FromText {
 
   fn read(text: Str) -> Field? {
     (from, to) = text.cut('-')
-    first = try from.parse_digits(10)
-    last = try (to else from).parse_digits(10)
+    first = try Size.of(try from.parse_digits(10))
+    last = try Size.of(try (to else from).parse_digits(10))
     if 1 <= first <= last { Field { first, last } } else { none }
   }
 }
 
-pub fn Field.width(self) -> Int { @last - @first + 1 }
+pub fn Field.width(self) -> Size { @last - @first + 1 }
 
 pub fn Field.overlaps(self, other: Field) -> Bool { @first <= other.last and other.first <= @last }
 

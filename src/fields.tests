@@ -6,6 +6,7 @@ fn cell(line: Str, position: Str) -> Text? {
 
 expect field("30-39").width() == 10 and "{field("7-7")}" == "7"
 expect Field.read(each("", "0", "3-2", "1-", "-1", "a", "1-2-3")) is none
+expect Field.read("2-999999999999999999") is none
 expect field("1-3").overlaps(field("3-4")) and not field("1-3").overlaps(field("4"))
 
 test "columns count from 1, and include the last" {

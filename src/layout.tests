@@ -114,3 +114,11 @@ test "blocks and hashes have to be complete" {
   expect problem_after(`"decimals"`, `"blocks": {"records": 10, "filler": "9"}, "decimals"`)
     == "filler needs a record_length"
 }
+
+test "a layout with any position in it is read or refused" (first: Int, last: Int, is_hash: Bool) {
+  rule = if is_hash { `"hash", "of": ["all"], "field": "1"` } else { `"sequence"` }
+  control = "\{\"at\": \"{first}-{last}\", \"holds\": {rule}}"
+  _ = problem(
+    changed(`{"records": [{"role": "detail", "amount": "1", "controls": [C]}]}`, "C", control)
+  )
+}
