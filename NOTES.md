@@ -18,3 +18,30 @@
 4. Every part's counts, sums and numbers are right, and an original whose own are wrong isn't split.
 5. Joining gives back the original byte for byte, or else it fails and writes nothing.
 6. A split writes all of its parts or none, and no command overwrites a file.
+
+## Other rules
+- Within a part, records keep the original's order. Details that travel together go in the part
+  that's being filled when the first of them is reached.
+- A split is refused if a detail, with all that travels with it, doesn't fit in a part by itself.
+- A part is also closed early if a total would be too wide for its columns. A total is never cut
+  short. If a lone detail's total is too wide, the split may be refused even though some other mix
+  of details would have fitted.
+- A part's sum may be negative when the original's isn't. It's written with a minus sign first.
+- A split is refused if it runs out of file numbers. The sender has to avoid giving a later file a
+  number that a part has used.
+- A batch with no details is kept, in one part. A file with no details makes one part.
+- A reversal may come before its detail, be in another batch, reverse another reversal or carry its
+  detail's own id. Its amount isn't compared with the detail's.
+- Ids are compared without surrounding spaces, and ids of only digits without leading zeros. Two
+  details may share an id, unless a reversal refers to it.
+- A reference that's renumbered is padded as the id is. Ids that are renumbered can't be used with
+  `outside_reversals`, since another detail could be given the outside number.
+- A control in the original has to be padded as the layout says. A sum may leave out zeros after
+  its decimal point. An amount with too many places is refused, and never rounded.
+- The amounts, ignoring their signs, have to add up to less than 2^63 of their smallest unit.
+- A record is one line, ended by LF or CR LF, in any encoding that extends ASCII. An empty line, or
+  a quoted cell that runs over a line, is an error. Verifying stops at the first error.
+- Each line keeps its ending. Every part has a byte-order mark, or lacks its last line ending, if
+  the original does.
+- The manifest holds the original text of each stretch of a line that was changed, so it should be
+  kept as private as the parts.

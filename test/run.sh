@@ -24,6 +24,21 @@ cp "$examples"/* .
 expect_exit 0 "$PROGRAM" check payments.csv --layout payments.json
 expect_text out '13 records'
 
+expect_exit 0 "$PROGRAM" split payments.csv --layout payments.json --out parts \
+  --max-records 10 --max-value 2000.00
+expect_exit 0 "$PROGRAM" check parts/payments-002.csv --layout payments.json
+expect_exit 0 "$PROGRAM" join parts --out rejoined.csv
+cmp payments.csv rejoined.csv
+expect_exit 4 "$PROGRAM" join parts --out rejoined.csv
+
+rm parts/payments-002.csv
+expect_exit 1 "$PROGRAM" join parts --out incomplete.csv
+test ! -e incomplete.csv
+
+expect_exit 3 "$PROGRAM" split payroll.ach --layout ach.json --out ach --max-records 9
+expect_text err 'would have 10 records, and the limit is 9'
+test ! -e ach
+
 expect_exit 2 "$PROGRAM" check missing --layout payments.json
 expect_text err 'no such file or folder'
 
