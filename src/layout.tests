@@ -1,3 +1,5 @@
+import random
+import ./drawn_layouts
 import ./samples { changed, payments_json }
 
 fn problem(text: Str) -> Text {
@@ -121,4 +123,9 @@ test "a layout with any position in it is read or refused" (first: Int, last: In
   _ = problem(
     changed(`{"records": [{"role": "detail", "amount": "1", "controls": [C]}]}`, "C", control)
   )
+}
+
+test "a drawn layout is accepted" (seed: u32) {
+  var rng = random.new(seed)
+  expect problem(drawn_layouts.draw(edit rng).json()) == "none"
 }
