@@ -1,0 +1,208 @@
+// Draws a file for a drawn layout, and writes out any of its lines as a file with its own controls.
+// This is slow and plain, and shares no code with the program.
+import random { Rng }
+import ./drawn_layouts { Column, Reach, Shape, Tag, coin, details, pick }
+
+// A line knows its batch and its detail by label, and not by where it is in a file.
+pub data Line {
+  key: Int,  // its position in the original
+  tag: Tag,
+  batch: Int?,
+  detail: Int?,
+  account: Int,
+  units: Int = 0,
+  id: Text = "",  // This is used only if the layout keeps its ids.
+  reverses: Link = :nothing,
+  ending: Text,
+}
+
+pub type Link = nothing | outside | detail(key: Int)
+
+pub data Drawn {
+  shape: Shape,
+  lines: List<Line> = [],
+  has_mark: Bool,
+  has_last_ending: Bool,
+  has_quotes: Bool,
+  endings: List<Text>,
+  first_number: Int,
+}
+
+pub fn draw(edit rng: Rng) -> Drawn {
+  var file = Drawn {
+    shape: drawn_layouts.draw(edit rng),
+    has_mark: rng.chance(0.2),
+    has_last_ending: rng.chance(0.7),
+    has_quotes: rng.chance(0.3),
+    endings: pick<List<Text>>(edit rng, [["\n"], ["\r\n"], ["\n", "\r\n"]]),
+    first_number: pick(edit rng, [0, 1, 3, 98]),
+  }
+
+  file.add(edit rng, :file_header, none, none)
+  batches = if file.shape.tags.has(:batch_header) { rng.between(1, 4) } else { 1 }
+  for batch in 0..batches { file.add_batch(edit rng, batch, 14 / batches) }
+  file.add(edit rng, :file_trailer, none, none)
+  if file.lines.is_empty() { file.add(edit rng, :payment, 0, 0) }
+  file.link(edit rng)
+  file
+}
+
+// Does nothing if the layout has no such record.
+fn Drawn.add(edit self, edit rng: Rng, tag: Tag, batch: Int?, detail: Int?) {
+  if not @shape.tags.has(tag) { return }
+  @lines.push(Line {
+    key: @lines.size,
+    tag,
+    batch,
+    detail,
+    account: rng.below(100_000),
+    ending: pick(edit rng, @endings),
+  })
+}
+
+fn Drawn.add_batch(edit self, edit rng: Rng, batch: Int, most: Int) {
+  @add(edit rng, :batch_header, batch, none)
+  for number in 0..rng.between(0, most) {
+    key = @lines.size
+    @add(edit rng, if rng.chance(0.25) { :refund } else { :payment }, batch, key)
+    @lines[key].units = rng.between(-9_999, 99_999) / pick(edit rng, [1, 1, 100, 100_000])
+    @lines[key].id = if @shape.ids_in_batch { "i{number}" } else { "i{key}" }
+    while rng.chance(0.3) {
+      @add(edit rng, if rng.chance(0.4) { :correction } else { :note }, batch, key)
+    }
+  }
+
+  @add(edit rng, :batch_trailer, batch, none)
+}
+
+// A reversal may refer to any other detail that's in reach, before it or after.
+fn Drawn.link(edit self, edit rng: Rng) {
+  for at in 0..@lines.size {
+    line = @lines[at]
+    if line.tag is not :refund | :correction { continue }
+    others = @lines.filter(
+      other => details.has(other.tag)
+        and other.key != line.detail
+        and (other.batch == line.batch or not @shape.ids_in_batch)
+    )
+    if not others.is_empty() and rng.chance(0.7) {
+      @lines[at].reverses = :detail(pick(edit rng, others).key)
+    } else if @shape.allows_outside and coin(edit rng) {
+      @lines[at].reverses = :outside
+    }
+  }
+}
+
+// The file that holds `lines`, and has `index` parts before it. Returns none if it has no number.
+pub fn Drawn.text(self, lines: [Line], index: Int) -> Text? {
+  @text_of(lines, try @cells(lines, index))
+}
+
+pub fn Drawn.cells(self, lines: [Line], index: Int) -> List<List<Text>>? {
+  var rows = List<List<Text>>()
+  for line in lines {
+    var row = List<Text>()
+    for column in @shape.columns_of(line.tag) { row.push(try @cell(lines, line, column, index)) }
+    rows.push(row)
+  }
+
+  rows
+}
+
+pub fn Drawn.text_of(self, lines: [Line], rows: [List<Text>]) -> Text {
+  var text: Text = if @has_mark { "\u{feff}" } else { "" }, ending = ""
+  width = if @shape.has_length { drawn_layouts.line_width } else { 0 }
+  for at, row in rows {
+    text.add(ending)
+    text.add(match @shape.delimiter {
+      some(between) => row.map(cell => @quoted(cell, between)).join(between)
+      none => row.join("").pad_end(width, '~')
+    })
+
+    ending = lines[at].ending
+  }
+
+  // A last line that has no ending takes the first line's if filler has to follow it.
+  usual = lines[0].ending
+  if not @has_last_ending
+      and not @has_filler(@lines.size)
+      and lines.last()?.key == @lines.size - 1 {
+    ending = usual
+  }
+
+  var count = lines.size
+  while @has_filler(count) {
+    text.add("{ending}{"#".repeat(width)}")
+    ending = usual
+    count += 1
+  }
+
+  if @has_last_ending { text + ending } else { text }
+}
+
+fn Drawn.has_filler(self, after: Int) -> Bool {
+  @shape.has_filler and after % (@shape.block else 1) != 0
+}
+
+fn Drawn.quoted(self, cell: Str, delimiter: Str) -> Text {
+  if @has_quotes or cell.contains(delimiter) { "\"{cell.replace("\"", "\"\"")}\"" } else { cell }
+}
+
+fn Drawn.cell(self, lines: [Line], line: Line, column: Column, index: Int) -> Text? {
+  covered = within(lines, line, line.tag.covers)
+  places = if @shape.has_point { @shape.decimals } else { 0 }
+  match column.content {
+    :tag => "{Int(line.tag)}"
+    :account => line.account.zero_pad(column.width)
+    :name => "Lee, \"Bo\" | {line.key};".pad_end(column.width, '.')
+    :amount => number(line.units, column, places)
+    :kept_id => line.id.pad_end(column.width)
+    :reference => match line.reverses {
+      :nothing => " ".repeat(column.width)
+      :outside => "gone".pad_end(column.width)
+      :detail(key) => @cell(lines, @lines[key], @shape.columns_of(:payment)[@shape.number_at()], 0)
+    }
+    :count(of) => number(covered.count(other => of.has(other.tag)), column)
+    :sum(of, minus) => number(units(covered, of) - units(covered, minus), column, places)
+    :hash(of, digits) => {
+      total = covered.filter(other => of.has(other.tag)).sum(other => other.account)
+      number(total % Int(10).pow(digits), column)
+    }
+    :blocks => number((lines.size - 1) / (@shape.block else panic("it has blocks")) + 1, column)
+    :sequence(of, reach, start) => {
+      before = within(lines, line, reach).count(other => of.has(other.tag) and other.key < line.key)
+      number(start + before, column)
+    }
+    :same(tag, at) => {
+      parent = within(lines, line, tag.covers).first_where(other => other.tag.role == tag.role)
+        else panic("a line has its parent")
+      @cell(lines, parent, @shape.columns_of(tag)[at], index)
+    }
+    :file_number => number(@first_number + index, column)
+    :file_symbol => "{Char(try drawn_layouts.symbols.get(@first_number % 7 + index))}"
+  }
+}
+
+fn within(lines: [Line], line: Line, reach: Reach) -> List<Line> {
+  lines.filter(other => match reach {
+    :file => true
+    :batch => other.batch == line.batch
+    :detail => other.detail == line.detail
+  })
+}
+
+fn units(lines: [Line], of: [Tag]) -> Int {
+  lines.filter(line => of.has(line.tag)).sum(line => line.units)
+}
+
+fn number(value: Int, column: Column, places: Int = 0) -> Text {
+  var digits = value.abs().zero_pad(places + 1)
+  if places > 0 { digits.insert(digits.size - places, ".") }
+  sign = if value < 0 { "-" } else if column.is_signed { "+" } else { "" }
+  padding = max(column.width - sign.size - digits.size, 0)
+  if column.has_spaces {
+    "{" ".repeat(padding)}{sign}{digits}"
+  } else {
+    "{sign}{"0".repeat(padding)}{digits}"
+  }
+}
