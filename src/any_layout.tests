@@ -1,8 +1,12 @@
 // Compares the program with a slow model, on layouts and files that are drawn at random.
 import random
-import ./drawn_files { Drawn }
-import ./drawn_layouts { pick }
+import ./audit
+import ./drawn_files { Drawn, Line }
+import ./drawn_layouts { coin, pick }
 import ./layout
+import ./manifest
+import ./parts { Limits, Original }
+import ./split { Refusal }
 import ./verify
 
 fn Drawn.original(self) -> Text { @text(@lines, 0) else panic("an original has a number") }
@@ -45,4 +49,136 @@ test "a drawn file with any one control wrong doesn't pass" (seed: u32) {
 
     panic("column {at + 1} of line {line.key + 1} of {problem} is wrong, but passed")
   }
+}
+
+// The key of the line that stands for this one: its detail, or the header of a batch that has none.
+fn Drawn.carrier(self, line: Line) -> Int? {
+  is_empty = not @lines.any(other => other.batch == line.batch and other.detail is not none)
+  if line.tag is :batch_header and is_empty { line.key } else { line.detail }
+}
+
+// The carriers that have to travel together, in the order in which the groups begin.
+fn Drawn.groups(self) -> List<List<Int>> {
+  var groups = List<List<Int>>()
+  for first in @lines.filter_map(line => @carrier(line)) {
+    if groups.any(group => group.has(first)) { continue }
+    var group: List<Int> = [first]
+    for _ in @lines {
+      for line in @lines {
+        (some(detail), :detail(target)) = (line.detail, line.reverses) else continue
+        if group.has(detail) or group.has(target) {
+          group.push_unique(detail)
+          group.push_unique(target)
+        }
+      }
+    }
+
+    groups.push(group)
+  }
+
+  groups
+}
+
+// Returns none if those carriers can't be a part.
+fn Drawn.part(self, carriers: [Int], index: Int, limits: Limits) -> Text? {
+  batches = carriers.map(key => @lines[key].batch)
+  lines = @lines.filter(line => match line.tag.covers {
+    :file => true
+    :batch => batches.has(line.batch)
+    :detail => line.detail is some(key) and carriers.has(key)
+  })
+
+  text = try @text(lines, index)
+  fits = text.lines().size <= (limits.records else Int.max_value())
+    and text.size <= (limits.bytes else Int.max_value())
+    and lines.sum(line => line.units.abs()) <= (limits.value else Int.max_value())
+  if fits { text } else { none }
+}
+
+// Returns none if the split has to be refused. A drawn line is longer than all that its amount can
+// take off the totals, so a part that's too large doesn't fit again with more in it.
+fn Drawn.expected_parts(self, limits: Limits) -> List<Text>? {
+  var done = List<Text>(), current = List<Int>()
+  for group in @groups() {
+    if not current.is_empty() and @part(current + group, done.size, limits) is none {
+      done.push(try @part(current, done.size, limits))
+      current.clear()
+    }
+
+    current.extend(group)
+  }
+
+  done + [try @part(current, done.size, limits)]
+}
+
+fn Drawn.actual_parts(self, limits: Limits) -> List<Text>? {
+  described = layout.parse(@shape.json())
+  text = @original()
+  file = verify.read(described, text)
+  original = Original.new(described, file)
+  made = split.split(original, limits) catch Refusal(_) { return none }
+  audit.check(original, text, made, manifest.of("in", text, original, made).encode())
+  made.map(part => part.bytes.utf8_lossy())
+}
+
+// Each limit is a share of the whole file, so that most of them bite. Returns the number of parts.
+fn compare(file: Drawn, edit rng: random.Rng) -> Int {
+  text = file.original()
+  value = file.lines.sum(line => line.units.abs())
+  limits = Limits {
+    records: if coin(edit rng) { share(edit rng, text.lines().size) } else { none },
+    bytes: if coin(edit rng) { share(edit rng, text.size) } else { none },
+    value: if coin(edit rng) { share(edit rng, value) } else { none },
+  }
+
+  expected = file.expected_parts(limits)
+  expect file.actual_parts(limits) == expected
+  expected?.size else 0
+}
+
+fn share(edit rng: random.Rng, whole: Int) -> Int { rng.between(whole / 3, whole) }
+
+test "a split of a drawn file matches the model" (seed: u32) {
+  var rng = random.new(seed)
+  file = drawn_files.draw(edit rng)
+  _ = compare(file, edit rng)
+}
+
+// What the model is meant to reach. A change to the drawing could lose one of these unnoticed.
+fn Drawn.features(self) -> List<(Str, Bool)> {
+  in_headers = [drawn_layouts.Tag.file_header, :batch_header]
+    .filter(tag => @shape.tags.has(tag))
+    .flat_map(tag => @shape.columns_of(tag))
+  reversals = @lines.filter(line => line.reverses is :detail(_))
+  [
+    ("fixed width", @shape.delimiter is none),
+    ("quoted cells", @shape.delimiter is not none and @has_quotes),
+    ("filler", @shape.has_filler),
+    ("filler and no last ending", @shape.has_filler and not @has_last_ending),
+    ("a hash in a header", in_headers.any(column => column.content is :hash(_, _))),
+    ("a sum in a header", in_headers.any(column => column.content is :sum(_, _))),
+    ("ids within a batch", @shape.ids_in_batch and @shape.renumbers_ids and reversals.size > 0),
+    ("an addendum that reverses", reversals.any(line => line.tag is :correction)),
+    ("an outside reversal", @lines.any(line => line.reverses is :outside)),
+    ("an empty batch", @lines.any(line => line.detail is none and @carrier(line) is not none)),
+    ("no file header", not @shape.tags.has(:file_header)),
+    ("no batch header", not @shape.tags.has(:batch_header)),
+    ("no batch trailer", @shape.tags.has(:batch_header) and not @shape.tags.has(:batch_trailer)),
+    ("no file trailer", not @shape.tags.has(:file_trailer)),
+  ]
+}
+
+test "every feature is in some drawn files that split into several parts" {
+  var rng = random.new(1), reached = Map<Text, Int>(), refusals = 0
+  for _ in 0..500 {
+    file = drawn_files.draw(edit rng)
+    count = compare(file, edit rng)
+    if count == 0 { refusals += 1 }
+    for (name, is_there) in file.features() {
+      reached.get_or_insert(name, 0) += if is_there and count > 1 { 1 } else { 0 }
+    }
+  }
+
+  expect reached.filter_map((name, count) => if count < 3 { name } else { none }) == []
+  expect refusals >= 10
 }
