@@ -42,6 +42,7 @@
 - A record is one line, ended by LF or CR LF, in any encoding that extends ASCII. An empty line, or
   a quoted cell that runs over a line, is an error. Verifying stops at the first error.
 - Each line keeps its ending. Every part has a byte-order mark, or lacks its last line ending, if
-  the original does.
+  the original does. A split is refused if a part would begin with a line whose own first bytes
+  would be taken for one.
 - The manifest holds the original text of each stretch of a line that was changed, so it should be
   kept as private as the parts.

@@ -1,6 +1,5 @@
-import ./layout { Layout }
 import ./parts { Limits }
-import ./samples { payments, payments_layout }
+import ./samples { ach_layout, payments, payments_layout, payroll }
 import ./split
 
 // Splits a file, and audits the parts after `spoil` has had its way with them.
@@ -29,4 +28,42 @@ test "renumbering can't turn a record into another kind" {
     `)
   expect verdict(described, "155\n255\n", Limits { records: 1 }, _ => {})
     == "line 1 of part 2 wouldn't read back: it would be a different record"
+}
+
+// The verdict on the example file's split, after one change to its second part.
+fn verdict_after(from: Str, to: Str) -> Text {
+  verdict(
+    payments_layout(),
+    payments(),
+    Limits { records: 10 },
+    made => parts.change(edit made[1], from, to),
+  )
+}
+
+fn changed_at(line: Int, part: Int) -> Text {
+  "line {line} of part {part} wouldn't read back: it would be changed outside its controls"
+}
+
+test "a part with a wrong name, account or date doesn't pass, though it would join" {
+  expect verdict_after("Cy", "Di") == changed_at(3, 2)
+  expect verdict_after("19.99", "19.99,") == changed_at(7, 2)
+  expect verdict_after("PAY,1,", `PAY,"1",`) == changed_at(3, 2)
+  expect verdict_after("2027-01-06", "2027-01-07") == changed_at(1, 2)
+  expect verdict(ach_layout(), payroll(), Limits { records: 10 }, made => {
+    parts.change(edit made[0], "0764012511003", "0764012511009")
+  }) == changed_at(6, 1)
+}
+
+test "a part keeps its line endings, and has a byte-order mark only if the original does" {
+  different =
+    "line 1 of part 2 wouldn't read back: the part wouldn't begin and end as the original does"
+  expect verdict_after("Wages\n", "Wages\r\n") == changed_at(2, 2)
+  expect verdict_after("FILE", "\u{feff}FILE") == different
+  expect verdict_after("9,895.24\n", "9,895.24") == different
+}
+
+test "a line that begins like a byte-order mark can't begin a part, where it would be misread" {
+  described = layout.parse(`{"records": [{"role": "detail", "amount": "7"}]}`)
+  expect verdict(described, "Ann   1\n\u{feff}Bo 2222\n", Limits { records: 1 }, _ => {})
+    == changed_at(1, 2)
 }

@@ -1,4 +1,4 @@
-import ./samples { ach_layout, payments, payments_layout, payroll }
+import ./samples { ach_layout, changed, payments, payments_layout, payroll }
 import ./verify
 
 fn built(described: Layout, text: Str, cargo: [Size], limits: Limits = Limits {}) -> Text {
@@ -65,4 +65,9 @@ test "a part ends with a newline only if the original does" {
   expect built(described, "1\r\n2\r\nT", [0]) == "1\r\nT\r\n#"
   expect built(described, "1\n2\n3\nT\n#\n#", [0, 1]) == "1\n2\nT"
   expect built(described, "1\n2\n3\nT\n#\n#\n", [0]) == "1\nT\n#\n"
+}
+
+// Spoils a part as a fault in building it might, for the tests of the audit.
+pub fn change(edit part: Part, from: Str, to: Str) {
+  part.bytes = changed(part.bytes.utf8_lossy(), from, to).into_bytes()
 }
