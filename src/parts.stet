@@ -1,3 +1,5 @@
+part parts_proofs
+
 // Builds one part from some of the original's details, and holds it to the receiver's limits.
 import ./controls { NoRoom }
 import ./groups { amount_at, amount_of, is_payload, times }
@@ -38,6 +40,31 @@ pub spec fn is_measured(part: Part, original: Original) -> Bool {
     and part.value == part.sources.sum(source => amount_at(original.file.records, source).abs())
 }
 
+// Whether a position is that of a batch header.
+pub spec fn is_header(all: [Record], index: Int) -> Bool {
+  0 <= index < all.size and all[index].role is :batch_header
+}
+
+// Whether `header` is the nearest batch header above a detail or an addendum.
+pub spec fn is_header_of(all: [Record], header: Int, index: Int) -> Bool {
+  is_header(all, header)
+    and is_payload(all, index)
+    and header < index
+    and every between in header + 1..index { not is_header(all, between) }
+}
+
+// Whether the nearest batch header above each detail and addendum in a part is the one that it had
+// in the original.
+pub spec fn keeps_batches(all: [Record], sources: [Size]) -> Bool {
+  every at, source in sources {
+    every header in 0..all.size {
+      if is_header_of(all, header, source) {
+        sources[..at].last_where(above => is_header(all, above)) == header
+      }
+    }
+  }
+}
+
 // A verified file, with the positions of its batches' headers and trailers.
 pub type Original {
   pub readonly layout: read Layout,
@@ -46,10 +73,13 @@ pub type Original {
   trailers: List<Size>,
 }
   claim every index in @headers + @trailers { not is_payload(@file.records, index) }
+  claim lists_headers(@file.records, @headers, @file.records.size)
 
 pub fn Original.new(layout: Layout, file: BatchFile) -> Original {
   var headers = List<Size>(), trailers = List<Size>()
   for index, record in file.records {
+    invariant lists_headers(file.records, headers, index)
+
     if record.role is :batch_header { headers.push(index) }
     if record.role is :batch_trailer { trailers.push(index) }
   }
@@ -74,9 +104,13 @@ pub fn Original.build(self, cargo: [Size], index: Size, limits: Limits) -> Part 
   }
 
   claim if succeeds { result.amount == amount_of(@file.records, cargo) }
+  claim if succeeds {
+    result.sources.is_sorted() and keeps_batches(@file.records, result.sources)
+  }
 
   sources = (cargo + @frame(cargo)).sorted()
   proof groups.about_framed(@file.records, cargo, @frame(cargo), sources)
+  proof own_header_is_nearest(@file.records, sources)
   record_count = sources.size + @layout.filler_count(sources.size)
   if limits.records is some(limit) and record_count > limit {
     fail Obstacle.records(record_count, limit)
@@ -101,16 +135,23 @@ pub fn Original.build(self, cargo: [Size], index: Size, limits: Limits) -> Part 
 // The headers and trailers that have to go around some cargo.
 fn Original.frame(self, cargo: [Size]) -> List<Size> {
   claim every index in result { not is_payload(@file.records, index) }
+  claim every index in cargo { has_header(@file.records, cargo + result, index) }
 
   var frame = List<Size>(), next_batch = 0
   all = @file.records
   if all[0].role is :file_header { frame.push(0) }
   if all[all.size - 1].role is :file_trailer { frame.push(all.size - 1) }
   if @headers.is_empty() { return frame }
-  for index in cargo.sorted() {
+  ordered = cargo.sorted()
+  for at, index in ordered {
+    invariant every done, each in ordered {
+      if done < at or each < next_batch { has_header(all, cargo + frame, each) }
+    }
+
     if index < next_batch { continue }
     batch = @headers.partition_point(header => header <= index) - 1
     next_batch = @headers.get(batch + 1) else all.size
+    proof only_header(all, @headers, batch)
 
     // An empty batch's header is its cargo.
     if @headers[batch] != index { frame.push(@headers[batch]) }

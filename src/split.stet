@@ -1,6 +1,6 @@
 // Decides which details go in which part.
 import ./groups { amount_of, is_payload, is_whole, times }
-import ./parts { Limits, Obstacle, Original, Part, is_measured, is_within }
+import ./parts { Limits, Obstacle, Original, Part, is_measured, is_within, keeps_batches }
 
 // A group that doesn't fit in a part, even alone. It's empty if the file has no details.
 pub data Refusal { group: List<Size>, obstacle: Obstacle }
@@ -15,6 +15,13 @@ pub fn split(original: Original, limits: Limits) -> List<Part> {
   // No detail is parted from an addendum or a reversal.
   claim if succeeds {
     every part in result { is_whole(original.file.records, part.sources) }
+  }
+
+  // Records keep their order, and each detail is under the batch header that it had.
+  claim if succeeds {
+    every part in result {
+      part.sources.is_sorted() and keeps_batches(original.file.records, part.sources)
+    }
   }
 
   // Every detail and addendum is in just one part, once.
@@ -54,6 +61,12 @@ fn divide(original: Original, all: [List<Size>], limits: Limits) -> List<Part> {
 
   claim if succeeds {
     every part in result { is_within(part, limits) and is_measured(part, original) }
+  }
+
+  claim if succeeds {
+    every part in result {
+      part.sources.is_sorted() and keeps_batches(original.file.records, part.sources)
+    }
   }
 
   claim if succeeds {
