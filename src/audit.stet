@@ -2,8 +2,9 @@
 // and joined as the join command would join them.
 import json
 import ./join
-import ./layout { Layout }
+import ./layout { Control, Layout }
 import ./manifest { Manifest }
+import ./numbers
 import ./parts { Original, Part }
 import ./records { Record, invalid }
 import ./verify
@@ -13,8 +14,9 @@ pub data Unsound { reason: Text }
 
 // `bytes` is the whole of the original.
 pub fn check(original: Original, bytes: [u8], made: [Part], manifest_text: Str) {
+  original_parents = parents(original.file.records)
   for at, part in made {
-    check_part(original, part) catch e {
+    check_part(original, original_parents, part, at) catch e {
       fail Unsound { reason: "line {e.line} of part {at + 1} wouldn't read back: {e.reason}" }
     }
   }
@@ -32,12 +34,14 @@ pub fn check(original: Original, bytes: [u8], made: [Part], manifest_text: Str) 
   }
 }
 
-fn check_part(original: Original, part: Part) {
+// `index` is how many parts come before this one.
+fn check_part(original: Original, original_parents: [Size?], part: Part, index: Size) {
   file = verify.read(original.layout, part.bytes)
   if file.records.size != part.sources.size {
     fail invalid(file.records.size, "lines are missing or extra")
   }
 
+  part_parents = parents(file.records)
   for at, record in file.records {
     source = original.file.records[part.sources[at]]
     if record.kind != source.kind or record.amount != source.amount {
@@ -46,6 +50,10 @@ fn check_part(original: Original, part: Part) {
 
     if not is_copy(original.layout, source, record) {
       fail invalid(at, "it would be changed outside its controls")
+    }
+
+    if part_parents[at].map(parent => part.sources[parent]) != original_parents[part.sources[at]] {
+      fail invalid(at, "it would be under a different header or detail")
     }
 
     if record.target.map(target => part.sources[target]) != source.target {
@@ -57,6 +65,43 @@ fn check_part(original: Original, part: Part) {
       or file.ends_with_newline != original.file.ends_with_newline {
     fail invalid(0, "the part wouldn't begin and end as the original does")
   }
+
+  if not has_file_number(original.layout, original.file.records[0], file.records[0], index) {
+    fail invalid(0, "it would have the wrong file number")
+  }
+}
+
+// The position of each addendum's detail, and of the batch header of each detail and batch trailer.
+fn parents(all: [Record]) -> List<Size?> {
+  var found = List<Size?>(), header: Size? = none, detail: Size? = none
+  found.reserve(all.size)
+  for index, record in all {
+    if record.role is :batch_header { header = index }
+    if record.role is :detail { detail = index }
+    found.push(match record.role {
+      :addendum => detail
+      :detail | :batch_trailer => header
+      :file_header | :batch_header | :file_trailer => none
+    })
+  }
+
+  found
+}
+
+// Verifying accepts any file number, so this compares the first records of the original and a part.
+fn has_file_number(layout: Layout, source: Record, record: Record, index: Size) -> Bool {
+  layout.kinds[source.kind].controls.all(control => {
+    if control.rule is not :file_number | :file_symbol(_) { return true }
+    was = file_number(layout, source, control) else return false
+    now = file_number(layout, record, control) else return false
+    now.checked_sub(was) == index
+  })
+}
+
+fn file_number(layout: Layout, header: Record, control: Control) -> Int? {
+  text = try layout.format.get(header.text, control.field)
+  :file_symbol(symbols) = control.rule else return numbers.read(text, 0)
+  symbols.bytes.find_bytes(text)
 }
 
 // Whether a record of a part is the same as its source, apart from what its controls hold. Joining

@@ -67,3 +67,34 @@ test "a line that begins like a byte-order mark can't begin a part, where it wou
   expect verdict(described, "Ann   1\n\u{feff}Bo 2222\n", Limits { records: 1 }, _ => {})
     == changed_at(1, 2)
 }
+
+// Two batches, each with a detail and its addendum, are split into two parts. Then one line of the
+// second is swapped for its like from the first.
+fn verdict_with_swap(at: Size, from: Str, to: Str) -> Text {
+  described = layout.parse(`
+    {"records": [
+      {"role": "batch_header", "match": {"1": ["H"]}},
+      {"role": "detail", "match": {"1": ["D"]}, "amount": "2"},
+      {"role": "addendum", "match": {"1": ["A"]}},
+      {"role": "batch_trailer"}]}
+    `)
+  verdict(described, "H1\nD1\nA1\nT1\nH2\nD2\nA2\nT2\n", Limits { records: 4 }, made => {
+    parts.change(edit made[1], from, to)
+    parts.change_source(edit made[1], at, at)
+  })
+}
+
+test "a record under another batch's header, or an addendum under another detail, doesn't pass" {
+  problem = "of part 2 wouldn't read back: it would be under a different header or detail"
+  expect verdict_with_swap(0, "H2", "H1") == "line 2 {problem}"
+  expect verdict_with_swap(2, "A2", "A1") == "line 3 {problem}"
+  expect verdict_with_swap(3, "T2", "T1") == "line 4 {problem}"
+}
+
+test "a part with the wrong file number doesn't pass" {
+  problem = "line 1 of part 2 wouldn't read back: it would have the wrong file number"
+  expect verdict_after(",42", each(",41", ",43")) == problem
+  expect verdict(ach_layout(), payroll(), Limits { records: 10 }, made => {
+    parts.change(edit made[1], "0930B", "0930A")
+  }) == problem
+}

@@ -67,7 +67,9 @@ test "a part ends with a newline only if the original does" {
   expect built(described, "1\n2\n3\nT\n#\n#\n", [0]) == "1\nT\n#\n"
 }
 
-// Spoils a part as a fault in building it might, for the tests of the audit.
+// These spoil a part as a fault in building it might, for the tests of the audit.
 pub fn change(edit part: Part, from: Str, to: Str) {
   part.bytes = changed(part.bytes.utf8_lossy(), from, to).into_bytes()
 }
+
+pub fn change_source(edit part: Part, at: Size, source: Size) { part.sources[at] = source }
