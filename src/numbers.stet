@@ -39,6 +39,14 @@ pub fn write(units: Int, style: Style) -> Text {
   }
 }
 
+// Whether a field can stand for the text that's wanted there. The padding has to match, or the
+// parts would be written differently from the original. But a sum may leave out zeros after its
+// point.
+pub fn says_the_same(found: [u8], wanted: [u8], places: Places) -> Bool {
+  found == wanted
+    or (places > 0 and wanted.starts_with(found) and read(found, places) == read(wanted, places))
+}
+
 fn with_point(units: Int, places: Places) -> Text {
   if places == 0 { return "{units}" }
   scale = Int(10).pow(places)

@@ -1,6 +1,6 @@
 // Reads a file's lines as records, and checks that they come in a possible order.
 import ./description { Role }
-import ./fields { Field, Span }
+import ./fields { Field }
 import ./layout { Layout }
 import ./numbers
 
@@ -70,15 +70,10 @@ pub fn lines_of(bytes: [u8]) -> List<[u8]> { bytes.split_inclusive('\n') }
 pub fn value_of(records: [Record]) -> Int { records.sum(record => record.amount.abs()) }
 
 // Finds a field of the record at `index`, or fails if the line is too short to have it.
-pub fn locate(layout: Layout, text: [u8], field: Field, index: Int) -> Span {
-  layout.format.locate(text, field) else fail invalid(index, "the line ends before field {field}")
-}
-
 pub fn field_text(layout: Layout, text: [u8], field: Field, index: Int) -> [u8] {
   from text
 
-  span = locate(layout, text, field, index)
-  text[span.start..span.end]
+  layout.format.get(text, field) else fail invalid(index, "the line ends before field {field}")
 }
 
 pub fn quoted(text: [u8]) -> Text { "\"{text.utf8_lossy()}\"" }

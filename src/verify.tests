@@ -1,8 +1,7 @@
 import ./samples { ach_layout, changed, payments, payments_layout, payroll }
-import ./verify as verified
 
 fn problem(described: Layout, text: [u8]) -> Text {
-  _ = verified.read(described, text) catch e { return "{e.line}: {e.reason}" }
+  _ = read(described, text) catch e { return "{e.line}: {e.reason}" }
   "none"
 }
 
