@@ -2,7 +2,7 @@ part layout_controls
 
 // What a file's records look like, once the sender's description has been checked.
 import json
-import ./description { Description, IdScope, Role, Scope }
+import ./description { Description, IdScope, Positive, Role, Scope }
 import ./fields { Field, Format }
 import ./numbers { Places, Style }
 
@@ -11,7 +11,7 @@ pub data BadLayout { reason: Text }
 pub type Layout {
   pub readonly format: Format,
   pub readonly record_length: Int?,
-  pub readonly block_size: Int?,
+  pub readonly block_size: Positive?,
   pub readonly filler: u8?,
   pub readonly decimals: Places,
   pub readonly written_places: Places,  // This is 0 if the decimal point is implied.
@@ -40,7 +40,7 @@ pub fn parse(text: [u8]) -> Layout {
   var layout = Layout {
     format,
     record_length: described.record_length,
-    block_size: described.blocks.map(blocks => Int(blocks.records)),
+    block_size: described.blocks.map(blocks => Positive(blocks.records)),
     filler: filler_of(described),
     decimals: described.decimals,
     written_places: if described.decimal_point { described.decimals } else { 0 },

@@ -8,7 +8,7 @@ pub data Control { field: Field, rule: Rule, style: Style = Style {} }
 pub type Rule =
   | total(tally: Size, within: Scope)
   | hash(tally: Size, within: Scope, digits: Places)
-  | blocks(size: Int)
+  | blocks(size: Positive)
   | sequence(Sequence)
   | reference(Sequence)  // the number of the detail that the record reverses
   | same(field: Field, first_of: Scope)  // a field of the header or detail that begins the scope

@@ -4,11 +4,36 @@ import ./layout { Control, Layout }
 import ./numbers
 import ./records { BatchFile, Invalid, Record, field_text, invalid, quoted }
 import ./reversals
-import ./totals { Totals }
+import ./totals { Totals, is_due, start_of }
+
+// Whether every count, sum, hash, sequence number and repeated field holds what the records call
+// for.
+pub spec fn has_right_controls(layout: Layout, all: [Record]) -> Bool {
+  every index in 0..all.size { is_right_record(layout, all, index) }
+}
+
+spec fn is_right_record(layout: Layout, all: [Record], index: Int) -> Bool {
+  record = all.get(index) else return false
+  kind = layout.kinds.get(record.kind) else return false
+  every control in kind.controls { is_right(layout, all, index, control) }
+}
+
+spec fn is_right(layout: Layout, all: [Record], index: Int, control: Control) -> Bool {
+  record = all.get(index) else return false
+  text = layout.format.get(record.text, control.field) else return false
+  match control.rule {
+    :total(_, _) | :hash(_, _, _) | :blocks(_) | :sequence(_) => numbers.read(
+      text, control.style.places,
+    ) is some(number) and is_due(layout, all, index, control.rule, number)
+    :same(field, scope) => layout.format.get(all[start_of(all, scope, index)].text, field) == text
+    :reference(_) | :file_number | :file_symbol(_) => true
+  }
+}
 
 // Fails with a `records.Invalid` at the first problem.
 pub fn read(layout: Layout, bytes: [u8]) -> BatchFile {
   from bytes
+  claim if succeeds { has_right_controls(layout, result.records) }
 
   var file = records.read(layout, bytes)
   reversals.resolve(layout, edit file.records)
@@ -17,14 +42,29 @@ pub fn read(layout: Layout, bytes: [u8]) -> BatchFile {
 }
 
 fn check_controls(layout: Layout, all: [Record]) {
+  claim if succeeds { has_right_controls(layout, all) }
+
   var due = Totals.new(layout, all)
   for index, record in all {
-    for control in layout.kinds[record.kind].controls { check_control(edit due, index, control) }
+    // The prover can find these, but only by a long search.
+    invariant identical(due.layout, layout) and identical(due.records, all)
+    invariant every done in 0..index { is_right_record(layout, all, done) }
+
+    controls = layout.kinds[record.kind].controls
+    for at, control in controls {
+      // The same goes for these.
+      invariant identical(due.layout, layout) and identical(due.records, all)
+      invariant every done in controls[..at] { is_right(layout, all, index, done) }
+
+      check_control(edit due, index, control)
+    }
   }
 }
 
 fn check_control(edit due: Totals, index: Size, control: Control) {
   require index < due.records.size
+  claim identical(due.layout, old due.layout) and identical(due.records, old due.records)
+  claim if succeeds { is_right(due.layout, due.records, index, control) }
 
   layout = due.layout
   all = due.records
