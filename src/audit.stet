@@ -12,8 +12,33 @@ import ./verify
 // A layout can cause this, if a renumbered field makes a line match another kind of record.
 pub data Unsound { reason: Text }
 
+// How many lines a receiver would count. The last may lack its ending.
+pub spec fn line_count(bytes: [u8]) -> Int {
+  bytes.count_of('\n') + if bytes.is_empty() or bytes.last() == '\n' { 0 } else { 1 }
+}
+
+// Whether a part's bytes make a valid file, which has the figures that the part gives for itself,
+// and a copy of each record that it was built from.
+pub spec fn reads_back(original: Original, part: Part) -> Bool {
+  verify.read(original.layout, part.bytes) returns file
+    and verify.has_right_controls(original.layout, file.records)
+    and part.record_count == line_count(part.bytes)
+    and part.amount == file.records.sum(record => record.amount)
+    and part.value == file.records.sum(record => record.amount.abs())
+    and file.records.size == part.sources.size
+    and every at, record in file.records { is_copy_of(original, part.sources[at], record) }
+}
+
+spec fn is_copy_of(original: Original, position: Int, record: Record) -> Bool {
+  original.file.records.get(position) is some(source) and is_copy(original.layout, source, record)
+}
+
 // `bytes` is the whole of the original.
 pub fn check(original: Original, bytes: [u8], made: [Part], manifest_text: Str) {
+  claim if succeeds {
+    every part in made { reads_back(original, part) }
+  }
+
   original_parents = parents(original.file.records)
   for at, part in made {
     check_part(original, original_parents, part, at) catch e {
@@ -36,6 +61,8 @@ pub fn check(original: Original, bytes: [u8], made: [Part], manifest_text: Str) 
 
 // `index` is how many parts come before this one.
 fn check_part(original: Original, original_parents: [Size?], part: Part, index: Size) {
+  claim if succeeds { reads_back(original, part) }
+
   file = verify.read(original.layout, part.bytes)
   if file.records.size != part.sources.size {
     fail invalid(file.records.size, "lines are missing or extra")
@@ -43,6 +70,8 @@ fn check_part(original: Original, original_parents: [Size?], part: Part, index: 
 
   part_parents = parents(file.records)
   for at, record in file.records {
+    invariant every done in 0..at { is_copy_of(original, part.sources[done], file.records[done]) }
+
     source = original.file.records[part.sources[at]]
     if record.kind != source.kind or record.amount != source.amount {
       fail invalid(at, "it would be a different record")
@@ -69,6 +98,20 @@ fn check_part(original: Original, original_parents: [Size?], part: Part, index: 
   if not has_file_number(original.layout, original.file.records[0], file.records[0], index) {
     fail invalid(0, "it would have the wrong file number")
   }
+
+  // The limits were applied to these figures, and the manifest reports them.
+  if part.record_count != count_lines(part.bytes)
+      or part.amount != file.records.sum(record => record.amount)
+      or part.value != records.value_of(file.records) {
+    fail invalid(0, "the part wouldn't have the size or the value that was worked out for it")
+  }
+}
+
+fn count_lines(bytes: [u8]) -> Int {
+  claim result == line_count(bytes)
+
+  is_open = bytes.last() is some(last) and last != '\n'
+  bytes.count(byte => byte == '\n') + if is_open { 1 } else { 0 }
 }
 
 // The position of each addendum's detail, and of the batch header of each detail and batch trailer.

@@ -98,3 +98,10 @@ test "a part with the wrong file number doesn't pass" {
     parts.change(edit made[1], "0930B", "0930A")
   }) == problem
 }
+
+test "a part whose figures aren't those of its bytes doesn't pass" {
+  (lines, amount, value) = each((-1, 0, 0), (0, 1, 0), (0, 0, -1))
+  expect verdict(ach_layout(), payroll(), Limits { records: 10 }, made => {
+    parts.change_figures(edit made[1], lines, amount, value)
+  }).ends_with("the part wouldn't have the size or the value that was worked out for it")
+}

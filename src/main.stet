@@ -102,7 +102,24 @@ fn limits_of(described: Layout, options: Split) -> Limits {
   limits
 }
 
+// Whether a file is within each limit on the command line. This measures the bytes themselves, and
+// doesn't go through `limits_of` or a part's own figures.
+spec fn obeys(options: Split, described: Layout, bytes: [u8]) -> Bool {
+  (if options.max_records is some(most) { audit.line_count(bytes) <= most })
+    and (if options.max_bytes is some(most) { bytes.size <= most })
+    and if options.max_value is some(text) {
+      numbers.read(text, described.decimals) is some(most)
+        and verify.read(described, bytes) returns file
+        and file.records.sum(record => record.amount.abs()) <= most
+    }
+}
+
 fn split_file(file: cli.File, options: Split) {
+  claim before save_parts(_, _, saved, _) {
+    last read_layout(options.layout) returned described
+      and every part in saved { obeys(options, described, part.bytes) }
+  }
+
   claim before save_parts(_, _, saved, text) {
     audit.check(made: saved, manifest_text: text) returned _
   }

@@ -99,6 +99,21 @@ test "the limits have to make sense" with scenarios {
   })
 }
 
+test "a part may reach each limit that's given, and is never one over it" with scenarios {
+  with_tool(() => {
+    write_file("pay.ach", samples.payroll())
+    write_file("ach.json", samples.ach_json())
+
+    // This layout's decimal point is implied, but that of --max-value is still written.
+    (option, whole, less) =
+      each(("records", "20", "19"), ("bytes", "1900", "1899"), ("value", "5640.50", "5640.49"))
+    command = "split pay.ach --layout ach.json --out out --dry-run --max-{option}"
+    expect run_command("{command} {whole}").stdout
+      == "pay-001.ach: 20 records, 1,900 bytes, value 5640.50\n"
+    expect run_command("{command} {less}").stdout.lines().size == 2
+  })
+}
+
 test "a folder that has files in it is left alone" with scenarios {
   with_tool(() => {
     _ = run_command("{split_pay} --max-records 10")

@@ -73,3 +73,9 @@ pub fn change(edit part: Part, from: Str, to: Str) {
 }
 
 pub fn change_source(edit part: Part, at: Size, source: Size) { part.sources[at] = source }
+
+pub fn change_figures(edit part: Part, records: Int, amount: Int, value: Int) {
+  part.record_count += records
+  part.amount += amount
+  part.value += value
+}

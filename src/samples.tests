@@ -3,7 +3,7 @@ import ./layout { Layout }
 
 const payments_json_bytes: [u8] = embed "../examples/payments.json"
 const payments_bytes: [u8] = embed "../examples/payments.csv"
-const ach_json: [u8] = embed "../examples/ach.json"
+const ach_json_bytes: [u8] = embed "../examples/ach.json"
 const payroll_bytes: [u8] = embed "../examples/payroll.ach"
 
 pub fn payments_json() -> Text { payments_json_bytes.utf8_lossy() }
@@ -14,7 +14,9 @@ pub fn payments_layout() -> Layout { layout.parse(payments_json()) }
 
 pub fn payroll() -> Text { payroll_bytes.utf8_lossy() }
 
-pub fn ach_layout() -> Layout { layout.parse(ach_json) }
+pub fn ach_json() -> Text { ach_json_bytes.utf8_lossy() }
+
+pub fn ach_layout() -> Layout { layout.parse(ach_json()) }
 
 // Changes the one place where a text has `from`.
 pub fn changed(text: Str, from: Str, to: Str) -> Text {
