@@ -17,6 +17,22 @@ import ./report
 import ./split { Refusal }
 import ./verify
 
+// No command overwrites or removes a file. A split makes a new folder, and a join a new file.
+claim never uses files except [files.read, file_trees.save_tree_with, add_file, io.save_new]
+claim before file_trees.save_tree_with(_, options, _) { not options.replace_target }
+
+// Nothing is saved without the checks that these make.
+claim never uses save_parts except [split_file]
+claim never uses file_trees.save_tree_with except [save_parts]
+claim never uses io.save_new except [join_parts]
+
+// A split's limits are those on the command line.
+claim before split_file(_, given) {
+  any cli.read<Options>(_, _, _, _, _) returned options {
+    options.command is :split(_, asked) and identical(asked, given)
+  }
+}
+
 // Divides a file of headers, details and trailers to meet a receiver's limits.
 data Options { command: Command }
 
@@ -124,6 +140,15 @@ fn split_file(file: cli.File, options: Split) {
     audit.check(made: saved, manifest_text: text) returned _
   }
 
+  // The parts are those of the file that was verified, and were compared with that file.
+  claim before save_parts(_, _, saved, _) {
+    last verified returned contents
+      and last split.split(original, _) returned divided
+      and identical(original.file, contents)
+      and identical(divided, saved)
+      and every part in saved { audit.reads_back(original, part) }
+  }
+
   claim before save_parts(_, _, _, _) { verified returned _ }
   claim if options.dry_run { save_parts never called }
   claim never uses files except [files.read, save_parts]
@@ -154,6 +179,17 @@ fn split_file(file: cli.File, options: Split) {
 
 // The folder appears whole or not at all, so nobody can upload half of a split.
 fn save_parts(folder: Path, listing: Manifest, made: [Part], manifest_text: Str) {
+  // The folder holds each part in turn, under its name in the manifest, and then the manifest.
+  claim before add_file(_, name, bytes) {
+    if made.get(add_file.calls.size) is some(part) {
+      bytes == part.bytes and name == listing.parts[add_file.calls.size].file.name
+    } else {
+      bytes == manifest_text.bytes and name == manifest.file_name
+    }
+  }
+
+  claim if succeeds { add_file.calls.size == made.size + 1 }
+
   options = system.TreeOptions {
     max_total_bytes: Size.largest(),
     max_entries: Size.largest(),
@@ -162,15 +198,22 @@ fn save_parts(folder: Path, listing: Manifest, made: [Part], manifest_text: Str)
   }
 
   file_trees.save_tree_with(folder, options, tree => {
-    for at, part in made {
-      tree.add_file(listing.parts[at].file.name, fill: add => add(part.bytes))
-    }
-
-    tree.add_file(manifest.file_name, fill: add => add(manifest_text))
+    for at, part in made { add_file(edit tree, listing.parts[at].file.name, part.bytes) }
+    add_file(edit tree, manifest.file_name, manifest_text)
   })
 }
 
+fn add_file(edit tree: file_trees.TreeWriter, name: Str, bytes: [u8]) {
+  tree.add_file(name, fill: add => add(bytes))
+}
+
 fn join_parts(folder: cli.File, options: Join) {
+  // A file is written only if it has the digest that the manifest gives for the original.
+  claim before io.save_new(_, saved) {
+    last json.decode_strict<Manifest>(_) returned listed
+      and manifest.digest(saved) == listed.original.sha256
+  }
+
   opened = io.Folder.open_to_read(folder.path()) catch e { fail failure(:unusable, e.unquoted()) }
   text = opened.read(manifest.file_name) catch e { fail failure(:unusable, e.unquoted()) }
   listing = json.decode_strict<Manifest>(text) catch e {
