@@ -1,4 +1,8 @@
 // Writes out a part's records, with the counts, sums and numbers that they call for.
+import ./copies {
+  Values, consists_of, has_values, is_file_of, is_padded, line_with, lines_with, span_of,
+  start_with,
+}
 import ./fields { Field, Span }
 import ./layout { Control, Layout }
 import ./numbers
@@ -12,51 +16,53 @@ fn no_room(layout: Layout, record: Record, control: Control, wanted: Str) -> NoR
   NoRoom { record_name: layout.kinds[record.kind].name, field: control.field, wanted }
 }
 
+pub data Rebuilt {
+  bytes: List<u8>,
+  values: ProofOnly<List<Values>>,  // for each record
+}
+
 // Writes out some of a verified file's records as a file of their own. `part_index` is how many
 // parts come before it.
-pub fn rebuild(layout: Layout, file: BatchFile, part_index: Size) -> List<u8> {
-  var bytes = write(layout, file, part_index)
+pub fn rebuild(layout: Layout, file: BatchFile, part_index: Size) -> Rebuilt {
+  claim if succeeds {
+    is_file_of(layout, result.bytes, file.byte_order_mark, file.records, result.values)
+  }
+
+  due = Totals.new(layout, file.records) catch _ { panic("a verified record can be hashed") }
+  var writer = Writer { due, part_index, bytes: copy file.byte_order_mark }
+  for index in 0..file.records.size {
+    invariant identical(writer.due.layout, layout) and identical(writer.due.records, file.records)
+    invariant has_values(layout, file.records[..index], writer.values)
+    invariant writer.bytes == file.byte_order_mark + lines_with(layout, file.records, writer.values)
+
+    writer.add(index)
+  }
+
+  Rebuilt { bytes: finished(layout, file, take writer.bytes), values: writer.values }
+}
+
+// Adds any filler, and leaves off the last line's ending if the original does.
+fn finished(layout: Layout, file: BatchFile, take lines: List<u8>) -> List<u8> {
+  claim consists_of(layout, result, lines)
+
+  var bytes = lines
   add_filler(layout, file, edit bytes)
   if not file.ends_with_newline { bytes.truncate(records.without_ending(bytes).0.size) }
   bytes
 }
 
 fn add_filler(layout: Layout, file: BatchFile, edit bytes: List<u8>) {
+  claim is_padded(layout, bytes, old bytes)
+
   (some(filler), some(length)) = (layout.filler, layout.record_length) else return
   newline = file.records[0].ending.text
   if not bytes.ends_with("\n") { bytes.extend(newline) }
   for _ in 0..layout.filler_count(file.records.size) {
+    invariant is_padded(layout, bytes, old bytes)
+
     bytes.grow_by(length, filler)
     bytes.extend(newline)
   }
-}
-
-fn write(layout: Layout, file: BatchFile, part_index: Size) -> List<u8> {
-  due = Totals.new(layout, file.records) catch _ { panic("a verified record can be hashed") }
-  var writer = Writer { due, part_index, bytes: copy file.byte_order_mark }
-  for index, record in file.records {
-    start = writer.bytes.size
-    var copied = 0
-    for control in layout.kinds[record.kind].controls {
-      span = layout.format.locate(record.text, control.field) else panic("it was verified")
-      found = record.text[span.start..span.end]
-      wanted = writer.text_for(control, index, found)
-      if numbers.says_the_same(found, wanted, control.style.places) { continue }
-      if layout.format is :fixed_width and wanted.size != found.size {
-        fail no_room(layout, record, control, wanted.utf8_lossy())
-      }
-
-      writer.bytes.extend(record.text[copied..span.start])
-      writer.bytes.extend(wanted)
-      copied = span.end
-    }
-
-    writer.bytes.extend(record.text[copied..])
-    writer.lines.push(Span { start, end: writer.bytes.size })
-    writer.bytes.extend(record.ending.text)
-  }
-
-  take writer.bytes
 }
 
 type Writer {
@@ -64,6 +70,57 @@ type Writer {
   part_index: Size,
   bytes: List<u8>,
   lines: List<Span> = [],  // where each record that has been written is in `bytes`
+  values: ProofOnly<List<Values>> = proof_only([]),
+}
+
+fn Writer.add(edit self, index: Size) {
+  require index < @due.records.size
+  claim identical(@due.layout, old @due.layout) and identical(@due.records, old @due.records)
+  claim if succeeds {
+    @values.last() is some(added)
+      and identical(@values, old @values + [added])
+      and has_values(@due.layout, [@due.records[index]], [added])
+      and @bytes == old @bytes + line_with(@due.layout, @due.records[index], added)
+  }
+
+  layout = @due.layout
+  record = @due.records[index]
+  controls = layout.kinds[record.kind].controls
+  start = @bytes.size
+  var copied = 0
+  spec var texts: List<List<u8>> = []
+  for at, control in controls {
+    invariant identical(@due.layout, old @due.layout) and identical(@due.records, old @due.records)
+    invariant identical(@values, old @values) and texts.size == at
+    invariant copied == (span_of(layout, record.text, controls, at - 1)?.end else 0)
+    invariant @bytes == old @bytes + start_with(layout, record.text, controls, texts)
+
+    span = layout.format.locate(record.text, control.field) else panic("it was verified")
+    text = @new_text(control, index, record.text[span.start..span.end])
+    @bytes.extend(record.text[copied..span.start])
+    @bytes.extend(text)
+    copied = span.end
+    spec texts = texts + [text]
+  }
+
+  @bytes.extend(record.text[copied..])
+  @lines.push(Span { start, end: @bytes.size })
+  @bytes.extend(record.ending.text)
+  @values = proof_only(@values + [Values { texts }])
+}
+
+// What a control should hold in place of the text that's `found` there.
+fn Writer.new_text(edit self, control: Control, index: Size, found: [u8]) -> List<u8> {
+  claim identical(@due.layout, old @due.layout) and identical(@due.records, old @due.records)
+
+  wanted = @text_for(control, index, found)
+  if found == wanted { return wanted }
+  if numbers.says_the_same(found, wanted, control.style.places) { return copy found }
+  if @due.layout.format is :fixed_width and wanted.size != found.size {
+    fail no_room(@due.layout, @due.records[index], control, wanted.utf8_lossy())
+  }
+
+  wanted
 }
 
 fn Writer.text_for(edit self, control: Control, index: Size, found: [u8]) -> List<u8> {

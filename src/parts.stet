@@ -2,6 +2,7 @@ part parts_proofs
 
 // Builds one part from some of the original's details, and holds it to the receiver's limits.
 import ./controls { NoRoom }
+import ./copies { Values }
 import ./groups { amount_at, amount_of, is_payload, times }
 import ./layout { Layout }
 import ./records { BatchFile, Record }
@@ -25,6 +26,20 @@ pub type Part {
   pub readonly record_count: Int,  // with any filler
   pub readonly amount: Int,
   pub readonly value: Int,
+  pub readonly control_values: ProofOnly<List<Values>>,  // for each of its records
+}
+
+// Whether a part's bytes are the lines that it was built from, changed only in their controls.
+pub spec fn has_same_text(part: Part, original: Original) -> Bool {
+  all = original.file.records
+  (every source in part.sources { source < all.size })
+    and copies.is_file_of(
+      original.layout,
+      part.bytes,
+      original.file.byte_order_mark,
+      part.sources.map(source => all[source]),
+      part.control_values,
+    )
 }
 
 pub spec fn is_within(part: Part, limits: Limits) -> Bool {
@@ -92,6 +107,7 @@ pub fn Original.new(layout: Layout, file: BatchFile) -> Original {
 pub fn Original.build(self, cargo: [Size], index: Size, limits: Limits) -> Part {
   claim if succeeds { is_within(result, limits) }
   claim if succeeds { is_measured(result, self) }
+  claim if succeeds { has_same_text(result, self) }
 
   // A part has the details and addenda that it was given, and no others.
   claim if succeeds {
@@ -126,10 +142,17 @@ pub fn Original.build(self, cargo: [Size], index: Size, limits: Limits) -> Part 
     ends_with_newline: @file.ends_with_newline,
   }
 
-  bytes = controls.rebuild(@layout, file, index) catch NoRoom(e) { fail Obstacle.field(e) }
+  rebuilt = controls.rebuild(@layout, file, index) catch NoRoom(e) { fail Obstacle.field(e) }
+  proof copies.same_lines(
+    @layout,
+    file.records,
+    sources.map(source => @file.records[source]),
+    rebuilt.values,
+  )
+  bytes = take rebuilt.bytes
 
   if limits.bytes is some(limit) and bytes.size > limit { fail Obstacle.bytes(bytes.size, limit) }
-  Part { sources, bytes, record_count, amount, value }
+  Part { sources, bytes, record_count, amount, value, control_values: rebuilt.values }
 }
 
 // The headers and trailers that have to go around some cargo.
@@ -164,6 +187,7 @@ fn Original.frame(self, cargo: [Size]) -> List<Size> {
 // A record as it is in a part, where the detail that it reverses has a new position.
 fn moved(record: Record, sources: [Size]) -> Record {
   from record
+  claim identical(result, Record { ..record, target: result.target })
 
   target = record.target else return record
   position = sources.partition_point(source => source < target)

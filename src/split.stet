@@ -1,6 +1,8 @@
 // Decides which details go in which part.
 import ./groups { amount_of, is_payload, is_whole, times }
-import ./parts { Limits, Obstacle, Original, Part, is_measured, is_within, keeps_batches }
+import ./parts {
+  Limits, Obstacle, Original, Part, has_same_text, is_measured, is_within, keeps_batches,
+}
 
 // A group that doesn't fit in a part, even alone. It's empty if the file has no details.
 pub data Refusal { group: List<Size>, obstacle: Obstacle }
@@ -10,6 +12,11 @@ pub fn split(original: Original, limits: Limits) -> List<Part> {
   // No part is over a limit.
   claim if succeeds {
     every part in result { is_within(part, limits) and is_measured(part, original) }
+  }
+
+  // No record is changed outside its controls.
+  claim if succeeds {
+    every part in result { has_same_text(part, original) }
   }
 
   // No detail is parted from an addendum or a reversal.
@@ -75,6 +82,10 @@ fn divide(original: Original, all: [List<Size>], limits: Limits) -> List<Part> {
         result.sum(part => times(part.sources, index)) == all.sum(group => times(group, index))
       }
     }
+  }
+
+  claim if succeeds {
+    every part in result { has_same_text(part, original) }
   }
 
   claim if succeeds {
