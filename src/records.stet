@@ -32,13 +32,37 @@ pub data BatchFile {
 
 const utf8_mark: Str = "\u{feff}"
 
+// Whether a record has all of a line's bytes, and the amount that's written in it.
+spec fn is_read_from(layout: Layout, record: Record, line: [u8]) -> Bool {
+  kind = layout.kinds.get(record.kind) else return false
+  record.text + record.ending.text.bytes == line
+    and record.role == kind.role
+    and match kind.amount {
+      some(field) => layout.format.get(record.text, field) is some(written)
+        and numbers.read(written, layout.written_places) == record.amount
+      none => record.amount == 0
+    }
+}
+
+// Whether there's a record for each of a file's lines, apart from the filler that they call for.
+pub spec fn has_every_line(layout: Layout, file: BatchFile, bytes: [u8]) -> Bool {
+  if not file.byte_order_mark.is_prefix_of(bytes) { return false }
+  lines = lines_of(bytes[file.byte_order_mark.size..])
+  lines.size == file.records.size + layout.filler_count(file.records.size)
+    and every at, record in file.records { is_read_from(layout, record, lines[at]) }
+}
+
 pub fn read(layout: Layout, bytes: [u8]) -> BatchFile {
   from bytes
+  claim if succeeds { has_every_line(layout, result, bytes) }
 
   body = bytes.strip_prefix(utf8_mark) else bytes
   var records = List<Record>(), previous: Role? = none, value = 0
   lines = lines_of(body)
   for index, line in lines {
+    invariant records.size == index
+    invariant every at, record in records { is_read_from(layout, record, lines[at]) }
+
     if previous == :file_trailer and layout.filler is not none { break }
     record = read_record(layout, line, index)
     if not may_follow(layout, previous, record.role) {
@@ -85,6 +109,7 @@ pub fn without_ending(line: [u8]) -> ([u8], Ending) {
 
 fn read_record(layout: Layout, line: [u8], index: Int) -> Record {
   from line
+  claim if succeeds { is_read_from(layout, result, line) }
 
   (text, ending) = without_ending(line)
   if text.is_empty() { fail invalid(index, "the line is empty") }

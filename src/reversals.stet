@@ -3,9 +3,17 @@ import ./fields { Field }
 import ./layout { Layout }
 import ./records { Record, invalid, quoted }
 
+spec fn differs_only_in_targets(all: [Record], before: [Record]) -> Bool {
+  all.size == before.size and every at, record in all {
+    identical(record, Record { ..before[at], target: record.target })
+  }
+}
+
 // Sets each reversal's `target`. A reversal may come before its detail, or reverse another
 // reversal.
 pub fn resolve(layout: Layout, edit all: List<Record>) {
+  claim differs_only_in_targets(all, old all)
+
   if layout.kinds.all(kind => kind.reverses is none) { return }
   var start = 0
   for end in 1..=all.size {

@@ -33,6 +33,7 @@ spec fn is_right(layout: Layout, all: [Record], index: Int, control: Control) ->
 // Fails with a `records.Invalid` at the first problem.
 pub fn read(layout: Layout, bytes: [u8]) -> BatchFile {
   from bytes
+  claim if succeeds { records.has_every_line(layout, result, bytes) }
   claim if succeeds { has_right_controls(layout, result.records) }
 
   var file = records.read(layout, bytes)
