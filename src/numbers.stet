@@ -43,8 +43,11 @@ pub fn write(units: Int, style: Style) -> Text {
 // parts would be written differently from the original. But a sum may leave out zeros after its
 // point.
 pub fn says_the_same(found: [u8], wanted: [u8], places: Places) -> Bool {
-  found == wanted
-    or (places > 0 and wanted.starts_with(found) and read(found, places) == read(wanted, places))
+  if found == wanted { return true }
+  places > 0
+    and wanted.starts_with(found)
+    and found.size >= wanted.find_or_end('.')
+    and read(found, places) == read(wanted, places)
 }
 
 fn with_point(units: Int, places: Places) -> Text {

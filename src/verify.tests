@@ -73,3 +73,15 @@ test "a hash keeps the last digits of its sum" {
     `)
   expect problem(described, "D|1|{"9".repeat(30)}\n".repeat(20) + "D|1|27\nT|007\n") == "none"
 }
+
+test "a sum of zero has to be padded like any other" {
+  described = layout.parse(`
+    {"delimiter": ",", "decimals": 2, "decimal_point": true, "records": [
+      {"role": "detail", "match": {"1": ["D"]}, "amount": "2"},
+      {"role": "file_trailer", "controls": [{"at": "2", "holds": "sum", "of": ["detail"], "width": 6}]}]}
+    `)
+  expect problem(described, "D,0\nT,{each("000.00", "000.0", "000")}\n") == "none"
+  short = each("0", "00")
+  expect problem(described, "D,0\nT,{short}\n")
+    == "2: field 2 is \"{short}\", but should be \"000.00\""
+}
