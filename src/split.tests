@@ -1,6 +1,7 @@
 import ./records
 import ./samples { ach_layout, changed, payments, payments_layout, payroll }
 import ./verify
+import ./layout
 
 // The lines of the original that each part holds.
 fn lines_by_part(text: Str, limits: Limits) -> List<List<Int>> {
@@ -57,4 +58,16 @@ test "each part has the next file number, so that none looks like a duplicate" {
   expect modifiers("A") == ["A", "B"] and modifiers("Z") == ["Z", "0"]
   expect modifiers("9") fails Refusal { obstacle: :field(_), .. }
   expect modifiers("?") fails records.Invalid { line: 1, .. }
+}
+
+test "a part is closed early if its total would be too wide for its columns" {
+  described = layout.parse(`
+    {"records": [
+      {"role": "detail", "match": {"1": ["D"]}, "amount": "2-4"},
+      {"role": "file_trailer", "controls": [{"at": "2-4", "holds": "sum", "of": ["detail"]}]}]}
+    `)
+  file = verify.read(described, "D999\nD001\nD-01\nT999\n")
+  expect split(Original.new(described, file), Limits { records: 3 })
+      .map(part => part.bytes.utf8_lossy())
+    == ["D999\nT999\n", "D001\nD-01\nT000\n"]
 }
