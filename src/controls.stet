@@ -31,7 +31,6 @@ pub fn rebuild(layout: Layout, file: BatchFile, part_index: Size) -> Rebuilt {
   due = Totals.new(layout, file.records) catch _ { panic("a verified record can be hashed") }
   var writer = Writer { due, part_index, bytes: copy file.byte_order_mark }
   for index in 0..file.records.size {
-    invariant identical(writer.due.layout, layout) and identical(writer.due.records, file.records)
     invariant has_values(layout, file.records[..index], writer.values)
     invariant writer.bytes == file.byte_order_mark + lines_with(layout, file.records, writer.values)
 
@@ -58,8 +57,6 @@ fn add_filler(layout: Layout, file: BatchFile, edit bytes: List<u8>) {
   newline = file.records[0].ending.text
   if not bytes.ends_with("\n") { bytes.extend(newline) }
   for _ in 0..layout.filler_count(file.records.size) {
-    invariant is_padded(layout, bytes, old bytes)
-
     bytes.grow_by(length, filler)
     bytes.extend(newline)
   }
@@ -90,7 +87,6 @@ fn Writer.add(edit self, index: Size) {
   var copied = 0
   spec var texts: List<List<u8>> = []
   for at, control in controls {
-    invariant identical(@due.layout, old @due.layout) and identical(@due.records, old @due.records)
     invariant identical(@values, old @values) and texts.size == at
     invariant copied == (span_of(layout, record.text, controls, at - 1)?.end else 0)
     invariant @bytes == old @bytes + start_with(layout, record.text, controls, texts)

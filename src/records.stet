@@ -60,7 +60,10 @@ pub fn read(layout: Layout, bytes: [u8]) -> BatchFile {
   var records = List<Record>(), previous: Role? = none, value = 0
   lines = lines_of(body)
   for index, line in lines {
+    // Each line so far has become one record, in the same position.
     invariant records.size == index
+
+    // The prover can find this, but only by a long search.
     invariant every at, record in records { is_read_from(layout, record, lines[at]) }
 
     if previous == :file_trailer and layout.filler is not none { break }

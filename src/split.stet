@@ -94,6 +94,7 @@ fn divide(original: Original, all: [List<Size>], limits: Limits) -> List<Part> {
 
   var done = List<Part>(), start = 0, count = 1
   while start < all.size {
+    // The finished parts hold the amounts of just the groups before `start`.
     invariant done.sum(part => part.amount)
       == all[..start].sum(group => amount_of(original.file.records, group))
     invariant every index in 0..original.file.records.size {

@@ -125,7 +125,6 @@ pub fn Totals.range(edit self, scope: Scope, index: Size) -> Range {
   claim result.start == start_of(@records, scope, index)
   claim result.end == end_of(@records, scope, index)
 
-  proof one_scope(@records, :file, Range { start: 0, end: @records.size })
   match scope {
     :file => Range { start: 0, end: @records.size }
     :batch => {
