@@ -13,8 +13,10 @@
 ## Rules that must always hold
 1. No part is over a limit, with its headers, trailers and filler counted.
 2. No payment is lost, sent twice or changed, so the parts' amounts sum exactly to the original's.
-3. A detail is in the same part as its addenda and its reversals, and a reversal still refers to the
-   same detail after renumbering.
+   Only the fields that the layout calls controls may differ from the original, and a reversal's
+   reference if its detail was renumbered.
+3. A detail is under its own batch's header, and in the same part as its addenda and its reversals.
+   A reversal still refers to the same detail after renumbering.
 4. Every part's counts, sums and numbers are right, and an original whose own are wrong isn't split.
 5. Joining gives back the original byte for byte, or else it fails and writes nothing.
 6. A split writes all of its parts or none, and no command overwrites a file.

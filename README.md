@@ -26,7 +26,7 @@ It makes the folder, which must be new or empty, with payments-001.csv and so on
 | 3 | The split is refused. The message names the lines that don't fit |
 | 4 | The output couldn't be written |
 
-Files are held in memory. An ACH file of a million details (114 MB) takes 3 to 5 seconds and 530 MB.
+Files are held in memory. An ACH file of a million details (114 MB) takes 4 to 8 seconds and 550 MB.
 
 ## Describing a file
 
@@ -76,20 +76,73 @@ aren't padded unless they have a `width`. `"signed": true` writes a plus sign to
 
 ## What's proved and what's tested
 
-**Proved,** for every split that succeeds, about the records as they were read:
-- No part is over a limit on records, bytes or value.
-- Every detail and addendum is in exactly one part, once.
-- The parts' amounts sum exactly to the original's.
+### Proved
+
+Of every file that passes verification:
+- Each line but the filler is read as a record, with all its bytes and the amount in its field.
+- Its counts, sums, hashes, block counts, sequence numbers and `same` fields are what its records
+  call for. The arithmetic is proved against plain definitions, in src/totals.stet.
+
+Of every split that succeeds:
+- Every detail and addendum is in exactly one part, once, and records keep their order.
+- **No record is changed outside its controls.** A part's bytes are the original's byte-order mark,
+  its records' lines with new text in only their control fields, and then nothing but filler
+  characters and line endings. A reference to a renumbered id counts as a control.
+- The parts' amounts, as read from the original, sum exactly to the original's.
+- A detail is under its own batch's header.
 - A detail is in the same part as its addenda, and as each reversal that was found to refer to it.
+- No part has more bytes than `--max-bytes`. The records that a part is built from, with the filler
+  that they call for, are within `--max-records` and `--max-value`.
 
-It's also proved that a dry run writes nothing, and that parts are saved only after the original has
-been verified and the check below has passed.
+Of the commands:
+- Parts are saved only after the original has been verified and the read-back below has passed. The
+  bytes that are handed over to be saved are the ones that were read back, each under its name in
+  the manifest.
+- A dry run writes nothing.
+- The only ways of writing that are used are those that refuse to replace a file.
 
-**Checked on every run.** Before `split` writes anything, it reads each part back, verifies its
-controls, compares its amounts and reversals with the original's, and joins the parts to compare
-them with the original. `join` checks the SHA-256 of each part and of its result.
+### Where the proofs stop
 
-**Only tested:** reading layouts, records and amounts; finding the detail that a reversal refers to;
-working out control values and filler; that a split succeeds when it should; and that a kill, a
-power cut or a failing disk leaves all of the output or none. Splits are compared with a slow model
-in src/model.tests, and test/large.py checks large ones independently.
+They don't say that a good file passes or that a split succeeds, or that the program never panics
+and always finishes. They trust the compiler, the standard library and the operating system. They
+also take these jobs as the code does them, so a mistake in one would leave them all true:
+- reading a layout, which decides what's a control, and which kinds and records it covers;
+- cutting a file into lines, telling a line's kind, and finding a field in it;
+- reading the digits of an amount, a limit, a control or a hashed field;
+- finding the detail that a reversal refers to;
+- working out how many lines of filler are due.
+
+What's written *into* a part's controls isn't proved. That's left to the read-back.
+
+### Checked on every run
+
+Before `split` writes anything, it reads each part's bytes back. This doesn't run the writer, though
+the two share the proved arithmetic, the jobs above and the padding of numbers. The split is refused
+unless:
+- the part passes verification, so its controls are right;
+- its bytes have the number of lines, the amount and the value that the limits were applied to;
+- each record has its source's kind, amount, line ending and text outside the controls;
+- each detail and batch trailer is under its own batch's header, each addendum follows its own
+  detail, and each reversal refers to the same detail as before;
+- its file number is the next one, and it begins and ends as the original does;
+- joining the parts by the manifest gives back the original.
+
+It's proved that the first two checks can't be skipped, so no saved part has a wrong count or sum,
+or is over a limit on the command line. But that holds because it's checked: a mistake in the writer
+would show as a refused split.
+
+`join` checks the SHA-256 of each part and of its result. It's proved that it writes nothing that
+lacks the digest that the manifest gives for the original.
+
+### Only tested
+
+The five jobs above; how a control is padded; the figures and digests in the manifest; that a good
+file passes and a split succeeds when it should; and that a kill, a power cut or a failing disk
+leaves all of the output or none.
+
+src/any_layout.tests draws layouts and files at random, and compares verifying and splitting with a
+slow model. It draws fixed-width and delimited records, filler, hashes, totals in headers, ids
+within a batch, addenda that reverse, and layouts that lack a header or a trailer, and tests that
+each turns up. src/model.tests has a second model, for one layout, and tries damaged files too.
+src/audit.tests spoils parts to see that the read-back refuses them. test/large.py checks large
+splits independently.
