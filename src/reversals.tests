@@ -55,3 +55,10 @@ test "ids may belong to their batch" {
 test "a layout may allow the reversal of a detail from another file" {
   expect found("H;D,1,a,;D,1,b,z;D,1,c,a", `"outside_reversals": true,`) == "4>2"
 }
+
+test "a reversal of an outside detail, whose id it carries, may be reversed in turn" {
+  options = `"outside_reversals": true,`
+  expect found("H;D,1,a,a;D,1,x,;D,1,b,a", options) == "4>2"
+  expect found("H;D,1,a,a;D,1,x,;D,1,a,a", options) == "4>2"
+  expect found("H;D,1,b,a;D,1,a,;A,a", options) == "2>3"
+}
