@@ -34,6 +34,8 @@
 - A batch with no details is kept, in one part. A file with no details makes one part.
 - A reversal may come before its detail, be in another batch, reverse another reversal or carry its
   detail's own id. Its amount isn't compared with the detail's.
+- If a reversal carries the id of a detail that's outside the file, every other reversal of that id
+  travels with it, since there's no telling which of the two is meant.
 - Ids are compared without surrounding spaces, and ids of only digits without leading zeros. Two
   details may share an id, unless a reversal refers to it.
 - A reference that's renumbered is padded as the id is. Ids that are renumbered can't be used with

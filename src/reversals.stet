@@ -24,20 +24,25 @@ pub fn resolve(layout: Layout, edit all: List<Record>) {
   }
 }
 
-data Reference { index: Size, id: [u8] }
+// `detail` is the reversal itself, or the detail that it's an addendum of.
+data Reference { index: Size, detail: Size, id: [u8] }
 
 // The position of each reversal among the records start..end, and that of its detail.
 fn links(layout: Layout, all: [Record], start: Size, end: Size) -> List<(Size, Size)> {
   var references = List<Reference>(), details_by_id = Map<List<u8>, List<Size>>()
 
-  // In some formats a reversal has the same id as its detail. That doesn't make it a candidate.
-  var echoes = Set<Size>(), detail = start
+  // In some formats a reversal has the same id as its detail. Such an echo is a candidate only if
+  // the detail is outside the file.
+  var echoes = Set<Size>(), first_echo_by_id = Map<List<u8>, Size>(), detail = start
   for index in start..end {
     if all[index].role is :detail { detail = index }
     id = id_in(layout, all, index, layout.kinds[all[index].kind].reverses) else continue
-    references.push(Reference { index, id })
+    references.push(Reference { index, detail, id })
     details_by_id[id] = []
-    if own_id(layout, all, detail) == id { echoes.add(detail) }
+    if own_id(layout, all, detail) == id {
+      echoes.add(detail)
+      if not first_echo_by_id.has(id) { first_echo_by_id[id] = detail }
+    }
   }
 
   for index in start..end {
@@ -54,11 +59,17 @@ fn links(layout: Layout, all: [Record], start: Size, end: Size) -> List<(Size, S
         "{subject}, the id of both line {first + 1} and line {second + 1}",
       )
       [] => {
-        if layout.allows_outside_reversals { return none }
-        fail invalid(
-          reference.index,
-          "{subject}, but no other detail in the {layout.ids_within.name} has that id",
-        )
+        if not layout.allows_outside_reversals {
+          fail invalid(
+            reference.index,
+            "{subject}, but no other detail in the {layout.ids_within.name} has that id",
+          )
+        }
+
+        // This may mean the outside detail or any echo of it, so they all go with the first.
+        echo = try first_echo_by_id.get(reference.id)
+        if echo == reference.detail { return none }
+        (reference.index, echo)
       }
     }
   })
