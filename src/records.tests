@@ -54,3 +54,13 @@ test "amounts that can't be added exactly are refused" {
   expect problem(details_only(), "9223372036854775807\n-1\n")
     == "2: the amounts up to here add up to more than 63 bits"
 }
+
+test "a text to match may have a quote, which a quoted cell doubles" {
+  described = layout.parse(`
+    {"delimiter": ",", "records": [
+      {"name": "nail", "role": "detail", "match": {"2": ["5\" nail"]}, "amount": "1"},
+      {"name": "other", "role": "detail", "amount": "1"}]}
+    `)
+  text = [`1,5" nail`, `1,"5"" nail"`, `1,5"" nail`].join("\n")
+  expect read(described, text).records.map(record => record.kind) == [0, 0, 1]
+}

@@ -62,3 +62,9 @@ test "a reversal of an outside detail, whose id it carries, may be reversed in t
   expect found("H;D,1,a,a;D,1,x,;D,1,a,a", options) == "4>2"
   expect found("H;D,1,b,a;D,1,a,;A,a", options) == "2>3"
 }
+
+test "an id is the same however its cell is quoted" {
+  options = each("", `"outside_reversals": true,`)
+  expect found(`H;D,1,"a",;D,1,b,"a"  ;D,1,c, "a";D,1,d,""  `, options) == "3>2 4>2"
+  expect found(`H;D,1,5" nail,;D,1,b,"5"" nail"`, options) == "3>2"
+}
