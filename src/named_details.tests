@@ -2,7 +2,7 @@
 // the links as they're found, so this goes by the ids alone, and draws ones that often collide.
 import random { Rng }
 import ./audit
-import ./drawn_layouts { coin }
+import ./drawn_layouts { coin, pick }
 import ./layout
 import ./manifest
 import ./parts { Limits, Original }
@@ -14,7 +14,7 @@ import ./verify
 // An id is a position in `ids`.
 data Line { tag: Text, batch: Int, id: Size? = none, reverses: Size? = none }
 
-const ids: List<Text> = ["a", "b", "c", "d", "e", "7"]
+const ids: List<Text> = ["a", "b", `a"`, `"a"`, "c,d", "7"]
 
 fn draw_id(edit rng: Rng, chance: F64) -> Size? {
   if rng.chance(chance) { rng.below(ids.size) } else { none }
@@ -37,7 +37,21 @@ fn draw_lines(edit rng: Rng) -> List<Line> {
   lines
 }
 
-fn cell(id: Size?) -> Text { ids[id else return ""] }
+// Any of the ways to write an id, with or without quotes and padding.
+fn cell(edit rng: Rng, id: Size?) -> Text {
+  var text: Text = if id is some(at) { ids[at] } else { "" }
+  if text == "7" { text = "0".repeat(rng.below(3)) + text }
+  if not (text.has(',') or text.starts_with("\"")) and coin(edit rng) {
+    return "{spaces(edit rng)}{text}{spaces(edit rng)}"
+  }
+
+  // Only a quote that begins its cell can hide a delimiter.
+  before = if text.has(',') { "" } else { spaces(edit rng) }
+  inside = "{spaces(edit rng)}{text.replace("\"", "\"\"")}{spaces(edit rng)}"
+  "{before}\"{inside}\"{spaces(edit rng)}"
+}
+
+fn spaces(edit rng: Rng) -> Text { pick<Text>(edit rng, ["", "", " ", "  "]) }
 
 fn layout_text(allows_outside: Bool, ids_in_batch: Bool) -> Text {
   scope = if ids_in_batch { "batch" } else { "file" }
@@ -59,7 +73,11 @@ fn check_drawn(edit rng: Rng) -> Int {
   lines = draw_lines(edit rng)
   ids_in_batch = coin(edit rng)
   described = layout.parse(layout_text(coin(edit rng), ids_in_batch))
-  text = lines.map(line => "{line.tag},1,{cell(line.id)},{cell(line.reverses)}\n").join("")
+  var text = ""
+  for line in lines {
+    text.add("{line.tag},1,{cell(edit rng, line.id)},{cell(edit rng, line.reverses)}\n")
+  }
+
   file = verify.read(described, text) catch records.Invalid(e) {
     expect e.reason.starts_with("it reverses")
     return 0
