@@ -36,8 +36,10 @@
   detail's own id. Its amount isn't compared with the detail's.
 - If a reversal carries the id of a detail that's outside the file, every other reversal of that id
   travels with it, since there's no telling which of the two is meant.
-- Ids are compared without surrounding spaces, and ids of only digits without leading zeros. Two
-  details may share an id, unless a reversal refers to it.
+- Ids are compared without the spaces and a cell's quotes around them, and ids of only digits
+  without leading zeros. Two details may share an id, unless a reversal refers to it.
+- Quotes hide a delimiter only if the first is the cell's first byte. Between them, two quotes stand
+  for one in an id or a text to match. A `same` field has to double its quotes as its source does.
 - A reference that's renumbered is padded as the id is. Ids that are renumbered can't be used with
   `outside_reversals`, since another detail could be given the outside number.
 - A control in the original has to be padded as the layout says. A sum may leave out zeros after

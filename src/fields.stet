@@ -31,6 +31,12 @@ pub data Span { start: Size, end: Size } where start <= end
 
 // Returns none if the line is too short. A quoted cell's span leaves out its quotes.
 pub fn Format.locate(self, line: [u8], field: Field) -> Span? {
+  span = try @locate_whole(line, field)
+  if not @is_quoted(line[span.start..span.end]) { return span }
+  Span { start: span.start + 1, end: span.end - 1 }
+}
+
+fn Format.locate_whole(self, line: [u8], field: Field) -> Span? {
   :delimited(delimiter) = self else {
     if field.last > line.size { return none }
     return Span { start: field.first - 1, end: field.last }
@@ -42,9 +48,11 @@ pub fn Format.locate(self, line: [u8], field: Field) -> Span? {
     if start > line.size { return none }
   }
 
-  end = try cell_end(line, start, delimiter)
-  is_quoted = end - start >= 2 and line[start] == '"' and line[end - 1] == '"'
-  if is_quoted { Span { start: start + 1, end: end - 1 } } else { Span { start, end } }
+  Span { start, end: try cell_end(line, start, delimiter) }
+}
+
+fn Format.is_quoted(self, whole: [u8]) -> Bool {
+  self is :delimited(_) and whole.size >= 2 and whole[0] == '"' and whole[whole.size - 1] == '"'
 }
 
 pub fn Format.get(self, line: [u8], field: Field) -> [u8]? {
@@ -52,6 +60,26 @@ pub fn Format.get(self, line: [u8], field: Field) -> [u8]? {
 
   span = try @locate(line, field)
   line[span.start..span.end]
+}
+
+// A field with any quotes that it has.
+pub fn Format.get_whole(self, line: [u8], field: Field) -> [u8]? {
+  from line
+
+  span = try @locate_whole(line, field)
+  line[span.start..span.end]
+}
+
+// The text that a whole field stands for. Inside a cell's quotes, two quotes stand for one.
+pub fn Format.unquote(self, whole: [u8]) -> List<u8> {
+  if @is_quoted(whole) { whole[1..whole.size - 1].replace(`""`, `"`) } else { copy whole }
+}
+
+// Whether a whole field stands for a text. This copies nothing unless it has to.
+pub fn Format.stands_for(self, whole: [u8], text: [u8]) -> Bool {
+  if not @is_quoted(whole) { return whole == text }
+  inside = whole[1..whole.size - 1]
+  if inside.has('"') { @unquote(whole) == text } else { inside == text }
 }
 
 // Whether a quoted cell runs on past the end of the line.

@@ -69,8 +69,8 @@ pub fn Layout.has(self, role: Role) -> Bool { @kinds.any(kind => kind.role == ro
 // Returns the position of the first kind whose conditions the line meets.
 pub fn Layout.classify(self, line: [u8]) -> Size? {
   @kinds.find_where(kind => kind.conditions.all(condition => {
-    @format.get(line, condition.field) is some(text)
-      and condition.choices.any(choice => choice.bytes == text)
+    @format.get_whole(line, condition.field) is some(whole)
+      and condition.choices.any(choice => @format.stands_for(whole, choice))
   }))
 }
 

@@ -100,7 +100,11 @@ pub fn value_of(records: [Record]) -> Int { records.sum(record => record.amount.
 pub fn field_text(layout: Layout, text: [u8], field: Field, index: Int) -> [u8] {
   from text
 
-  layout.format.get(text, field) else fail invalid(index, "the line ends before field {field}")
+  layout.format.get(text, field) else fail too_short(index, field)
+}
+
+pub fn too_short(index: Int, field: Field) -> Invalid {
+  invalid(index, "the line ends before field {field}")
 }
 
 pub fn quoted(text: [u8]) -> Text { "\"{text.utf8_lossy()}\"" }

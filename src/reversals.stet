@@ -25,7 +25,7 @@ pub fn resolve(layout: Layout, edit all: List<Record>) {
 }
 
 // `detail` is the reversal itself, or the detail that it's an addendum of.
-data Reference { index: Size, detail: Size, id: [u8] }
+data Reference { index: Size, detail: Size, id: List<u8> }
 
 // The position of each reversal among the records start..end, and that of its detail.
 fn links(layout: Layout, all: [Record], start: Size, end: Size) -> List<(Size, Size)> {
@@ -75,18 +75,18 @@ fn links(layout: Layout, all: [Record], start: Size, end: Size) -> List<(Size, S
   })
 }
 
-fn own_id(layout: Layout, all: [Record], index: Size) -> [u8]? {
-  from all
-
+fn own_id(layout: Layout, all: [Record], index: Size) -> List<u8>? {
   id_in(layout, all, index, layout.kinds[all[index].kind].id)
 }
 
-// An id without its padding, so that fields of different widths can match. A blank one is none.
-fn id_in(layout: Layout, all: [Record], index: Size, field: Field?) -> [u8]? {
-  from all
-
-  id = records.field_text(layout, all[index].text, try field, index).trim_chars(" ")
+// An id without its padding or quotes, so that it matches however it's written. A blank one is
+// none.
+fn id_in(layout: Layout, all: [Record], index: Size, field: Field?) -> List<u8>? {
+  at = try field
+  whole = layout.format.get_whole(all[index].text, at) else fail records.too_short(index, at)
+  text = layout.format.unquote(whole.trim_chars(" "))
+  id = text.trim_chars(" ")
   if id.is_empty() { return none }
-  if not id.all(byte => byte.is_digit()) { return id }
-  id[min(id.skip(0, "0"), id.size - 1)..]
+  if not id.all(byte => byte.is_digit()) { return copy id }
+  copy id[min(id.skip(0, "0"), id.size - 1)..]
 }
