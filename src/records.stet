@@ -44,11 +44,17 @@ spec fn is_read_from(layout: Layout, record: Record, line: [u8]) -> Bool {
     }
 }
 
+spec fn is_filler(layout: Layout, line: [u8]) -> Bool {
+  every byte in line { byte is '\r' | '\n' or byte == layout.filler }
+}
+
 // Whether there's a record for each of a file's lines, apart from the filler that they call for.
 pub spec fn has_every_line(layout: Layout, file: BatchFile, bytes: [u8]) -> Bool {
   if not file.byte_order_mark.is_prefix_of(bytes) { return false }
   lines = lines_of(bytes[file.byte_order_mark.size..])
-  lines.size == file.records.size + layout.filler_count(file.records.size)
+  (file.byte_order_mark.is_empty() or file.byte_order_mark == [0xef, 0xbb, 0xbf])
+    and lines.size == file.records.size + layout.filler_count(file.records.size)
+    and (every at in file.records.size..lines.size { is_filler(layout, lines[at]) })
     and every at, record in file.records { is_read_from(layout, record, lines[at]) }
 }
 
@@ -141,6 +147,10 @@ fn read_record(layout: Layout, line: [u8], index: Int) -> Record {
 }
 
 fn check_filler(layout: Layout, lines: [[u8]], record_count: Size) {
+  claim if succeeds {
+    every at in record_count..lines.size { is_filler(layout, lines[at]) }
+  }
+
   for index in record_count..lines.size {
     (text, _) = without_ending(lines[index])
     if text.size != layout.record_length or not text.all(byte => byte == layout.filler) {
