@@ -6,9 +6,25 @@
   A part that meets a gross limit meets a net one too, but a split that only netting would allow is
   refused.
 - **May a reversal refer to a detail that isn't in the file?** By default that's taken for a mistake
-  in the original, which is refused. A layout can allow it.
+  in the original, which is refused. A layout can allow it, but then a mistyped reference passes
+  with no warning, and so does one to another batch if ids are within a batch.
 - **Should there be as few parts as possible?** The spec doesn't ask for that. Parts are filled in
   the original's order, so a cleverer packing might need fewer.
+- **May a part's sum be negative when the original's isn't?** It may, with no warning: 50, 40 and a
+  refund of 30 can become parts with sums of `090` and `-30`. A receiver that takes only digits there
+  would reject the second part after accepting the first. The alternative is a way for a layout to
+  forbid a sign, so that such a split is refused.
+- **Should a split look further when a lone detail's total is too wide?** It doesn't. With a sum of
+  three columns, a refund of 300 that comes first is refused, though it would fit along with the
+  payment of 500 after it. The alternative is a slower search of other mixes.
+- **Is a delimited field's `width` also its limit?** It's taken as padding only, so the file number
+  after `999` is `1000`. The alternative is to treat it as a fixed-width field's columns are.
+- **Should the output be as private as the original?** It gets the usual permissions for new files,
+  so others may be able to read the parts of an original that they can't. The alternative is to
+  copy the original's permissions, which could shut out an account that does the uploading.
+- **Should an empty folder be filled, and not replaced?** It's replaced, so that the parts appear
+  all at once. That loses its group and any access list, which a shared upload folder may rely on.
+  The alternative is to refuse any folder that exists.
 
 ## Rules that must always hold
 1. No part is over a limit, with its headers, trailers and filler counted.
@@ -26,9 +42,7 @@
   that's being filled when the first of them is reached.
 - A split is refused if a detail, with all that travels with it, doesn't fit in a part by itself.
 - A part is also closed early if a total would be too wide for its columns. A total is never cut
-  short. If a lone detail's total is too wide, the split may be refused even though some other mix
-  of details would have fitted.
-- A part's sum may be negative when the original's isn't. It's written with a minus sign first.
+  short. A negative one is written with a minus sign first.
 - A split is refused if it runs out of file numbers. The sender has to avoid giving a later file a
   number that a part has used.
 - A batch with no details is kept, in one part. A file with no details makes one part.
@@ -50,5 +64,8 @@
 - Each line keeps its ending. Every part has a byte-order mark, or lacks its last line ending, if
   the original does. A split is refused if a part would begin with a line whose own first bytes
   would be taken for one.
+- `--out` can't be `.` or a link, even to an empty folder, and the folder above it has to exist.
+  A dry run doesn't look at `--out`.
+- The size and value that `join` prints are the manifest's, and aren't checked as the digest is.
 - The manifest holds the original text of each stretch of a line that was changed, so it should be
   kept as private as the parts.

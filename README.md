@@ -16,8 +16,9 @@ Build it with `stet release -o out/batchsplit`. Then, with out/ on your PATH:
 
 `split` needs at least one of `--max-records`, `--max-bytes` and `--max-value`. Headers, trailers,
 filler and line endings all count. A part's value is the sum of its amounts, ignoring their signs.
-It makes the folder, which must be new or empty, with payments-001.csv and so on, and manifest.json.
-`join` needs only that folder, and won't overwrite a file.
+It makes the folder, with payments-001.csv and so on, and manifest.json. If the folder exists it must
+be empty, and a new one takes its place. The output has the usual permissions for new files, and not
+the original's. `join` needs only that folder, and won't overwrite a file.
 
 | Exit code | Meaning |
 |-|-|
@@ -84,13 +85,14 @@ Of every file that passes verification:
   call for. The arithmetic is proved against plain definitions, in src/totals.stet.
 
 Of every split that succeeds:
-- Every detail and addendum is in exactly one part, once, and records keep their order.
+- Every detail and addendum is in exactly one part, once. Within a part, records keep their order.
 - **No record is changed outside its controls.** A part's bytes are the original's byte-order mark,
   its records' lines with new text in only their control fields, and then nothing but filler
   characters and line endings. A reference to a renumbered id counts as a control.
 - The parts' amounts, as read from the original, sum exactly to the original's.
 - A detail is under its own batch's header.
 - A detail is in the same part as its addenda, and as each reversal that was found to refer to it.
+  Finding them is only tested.
 - No part has more bytes than `--max-bytes`. The records that a part is built from, with the filler
   that they call for, are within `--max-records` and `--max-value`.
 
@@ -144,5 +146,6 @@ src/any_layout.tests draws layouts and files at random, and compares verifying a
 slow model. It draws fixed-width and delimited records, filler, hashes, totals in headers, ids
 within a batch, addenda that reverse, and layouts that lack a header or a trailer, and tests that
 each turns up. src/model.tests has a second model, for one layout, and tries damaged files too.
-src/audit.tests spoils parts to see that the read-back refuses them. test/large.py checks large
-splits independently.
+src/named_details.tests draws ids that collide and are quoted in different ways, to see that no
+reversal is parted from a detail whose id it names. src/audit.tests spoils parts to see that the
+read-back refuses them. test/large.py checks large splits independently.
