@@ -130,6 +130,21 @@ spec fn obeys(options: Split, described: Layout, bytes: [u8]) -> Bool {
     }
 }
 
+// Parts that are within the limits, and that read back with their own figures, obey the options.
+// The prover can find this in `split_file`, but only by a long search.
+proof fn within_options(options: Split, original: Original, limits: Limits, made: [Part]) {
+  require limits.records == options.max_records and limits.bytes == options.max_bytes
+  require if options.max_value is some(text) {
+    limits.value is some(most) and numbers.read(text, original.layout.decimals) == most
+  }
+
+  require every part in made {
+    parts.is_within(part, limits) and audit.reads_back(original, part)
+  }
+
+  claim every part in made { obeys(options, original.layout, part.bytes) }
+}
+
 fn split_file(file: cli.File, options: Split) {
   claim before save_parts(_, _, saved, _) {
     last read_layout(options.layout) returned described
@@ -168,6 +183,7 @@ fn split_file(file: cli.File, options: Split) {
     fail failure(:refused, "{file.text()} can't be split: {e.reason}")
   }
 
+  proof within_options(options, original, limits, made)
   if not options.dry_run {
     save_parts(options.out.path(), listing, made, manifest_text) catch e {
       fail failure(:not_written, "{options.out.text()}: {e}")
