@@ -1,6 +1,8 @@
 // These tests run the real main on a simulated machine.
+import file_details
 import server/scenarios {
-  CommandResult, check_all_or_nothing, check_concurrent, read_file, run_command, write_file,
+  CommandResult, check_all_or_nothing, check_concurrent, main_host, read_file, run_command,
+  write_file,
 }
 import ./samples { changed, payments, payments_json }
 
@@ -174,5 +176,24 @@ test "whatever fails, a join leaves the whole original or nothing" with scenario
 test "two splits into one folder don't mix their parts" with scenarios {
   with_tool(() => {
     check_concurrent("{split_pay} --max-records 10", "{split_pay} --max-records 9", busy: ["busy"])
+  })
+}
+
+fn set_mode(path: Path, mode: Int) {
+  main_host().run_function(() => file_details.chmod(path, mode))
+}
+
+fn mode_of(path: Path) -> Int? {
+  main_host().run_function(() => file_details.metadata(path, false)?.mode)
+}
+
+test "a private file's parts, manifest and rejoined copy are for its owner alone" with scenarios {
+  with_tool(() => {
+    set_mode("pay.csv", each(0o600, 0o640))
+    expect run_command("{split_pay} --max-records 10") == CommandResult { stdout: two_parts }
+    expect mode_of("out") == 0o700 and mode_of("out/manifest.json") == 0o600
+    expect mode_of("out/pay-001.csv") == 0o600 and mode_of("out/pay-002.csv") == 0o600
+    expect run_command("join out --out back.csv").exit_code == 0
+    expect mode_of("back.csv") == 0o600
   })
 }
