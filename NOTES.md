@@ -19,9 +19,6 @@
   payment of 500 after it. The alternative is a slower search of other mixes.
 - **Is a delimited field's `width` also its limit?** It's taken as padding only, so the file number
   after `999` is `1000`. The alternative is to treat it as a fixed-width field's columns are.
-- **Should the output be as private as the original?** It gets the usual permissions for new files,
-  so others may be able to read the parts of an original that they can't. The alternative is to
-  copy the original's permissions, which could shut out an account that does the uploading.
 - **Should an empty folder be filled, and not replaced?** It's replaced, so that the parts appear
   all at once. That loses its group and any access list, which a shared upload folder may rely on.
   The alternative is to refuse any folder that exists.
@@ -36,6 +33,7 @@
 4. Every part's counts, sums and numbers are right, and an original whose own are wrong isn't split.
 5. Joining gives back the original byte for byte, or else it fails and writes nothing.
 6. A split writes all of its parts or none, and no command overwrites a file.
+7. Splitting or joining never lets other people read a private file's contents.
 
 ## Other rules
 - Within a part, records keep the original's order. Details that travel together go in the part
@@ -69,3 +67,6 @@
 - The size and value that `join` prints are the manifest's, and aren't checked as the digest is.
 - The manifest holds the original text of each stretch of a line that was changed, so it should be
   kept as private as the parts.
+- Only a file's own mode makes it private, and not its folder's, an access list or the layout's. A
+  link counts as what it leads to. A shell's pipe has mode 600, so what comes through one is private.
+- The folder of a private split is for its owner alone too.

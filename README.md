@@ -17,8 +17,12 @@ Build it with `stet release -o out/batchsplit`. Then, with out/ on your PATH:
 `split` needs at least one of `--max-records`, `--max-bytes` and `--max-value`. Headers, trailers,
 filler and line endings all count. A part's value is the sum of its amounts, ignoring their signs.
 It makes the folder, with payments-001.csv and so on, and manifest.json. If the folder exists it must
-be empty, and a new one takes its place. The output has the usual permissions for new files, and not
-the original's. `join` needs only that folder, and won't overwrite a file.
+be empty, and a new one takes its place. `join` needs only that folder, and won't overwrite a file.
+
+A file is *private* if its mode doesn't let everyone read it, as with 600 or 640. A private
+original's parts and manifest are for their owner alone, even while they're being written. So is the
+file that `join` writes, if the manifest or any part is private. Other output has the usual
+permissions for new files.
 
 | Exit code | Meaning |
 |-|-|
@@ -102,6 +106,8 @@ Of the commands:
   the manifest.
 - A dry run writes nothing.
 - The only ways of writing that are used are those that refuse to replace a file.
+- Output is saved as private if, and only if, the original, the manifest or a part that was read is
+  private. That the standard library then keeps others out, from the first byte, is only tested.
 
 ### Where the proofs stop
 

@@ -1,5 +1,6 @@
 // The command line, and all reading and writing of files.
 import cli
+import file_details
 import file_trees
 import io
 import json
@@ -18,13 +19,46 @@ import ./split { Refusal }
 import ./verify
 
 // No command overwrites or removes a file. A split makes a new folder, and a join a new file.
-claim never uses files except [files.read, file_trees.save_tree_with, add_file, io.save_new]
+claim never uses files except [
+  files.read,
+  file_trees.save_tree_with,
+  add_file,
+  io.save_new,
+  io.save_new_private,
+]
+
 claim before file_trees.save_tree_with(_, options, _) { not options.replace_target }
 
 // Nothing is saved without the checks that these make.
 claim never uses save_parts except [split_file]
 claim never uses file_trees.save_tree_with except [save_parts]
-claim never uses io.save_new except [join_parts]
+claim never uses save_joined except [join_parts]
+claim never uses io.save_new except [save_joined]
+claim never uses io.save_new_private except [save_joined]
+
+// Output is for its owner alone if, and only if, a private file has been read.
+claim before file_trees.save_tree_with(_, options, _) {
+  options.mode == if has_read_private() { 0o600 } else { 0o666 }
+}
+
+claim before io.save_new(_, _) { not has_read_private() }
+claim before io.save_new_private(_, _) { has_read_private() }
+
+claim never uses files.read except [
+  read_layout,
+  read_opened,
+  io.open,
+  io.Folder.open_to_read,
+  io.Folder.open,
+  file_trees.save_tree_with,
+  add_file,
+  io.save_new,
+  io.save_new_private,
+]
+
+spec fn has_read_private() -> Bool {
+  any read_opened(_) returned input { input.is_private }
+}
 
 // A split's limits are those on the command line.
 claim before split_file(_, given) {
@@ -72,14 +106,27 @@ data Failure { trouble: Trouble, message: Text }
 
 fn failure(trouble: Trouble, message: Str) -> Failure { Failure { trouble, message } }
 
-fn read_input(file: cli.File) -> List<u8> {
-  io.read(file.path()) catch e { fail failure(:unusable, e.unquoted()) }
+data Input { bytes: List<u8>, is_private: Bool }
+
+// The mode comes from the open file, since its name could be given to another at any time.
+fn read_opened(file: io.File) -> Input {
+  // A file is private unless its owner, its group and all others may read it.
+  claim if succeeds {
+    last file_details.metadata_of(_) returned found
+      and result.is_private == [0o400, 0o040, 0o004].any(bit => (found.mode & bit) == 0)
+  }
+
+  is_private = (file_details.metadata_of(file).mode & 0o444) != 0o444
+  Input { bytes: file.read_all(), is_private }
+}
+
+fn read_original(file: cli.File) -> Input {
+  read_opened(io.open(file.path())) catch e { fail failure(:unusable, e.unquoted()) }
 }
 
 fn read_layout(file: cli.File) -> Layout {
-  layout.parse(read_input(file)) catch BadLayout(e) {
-    fail failure(:unusable, "{file.text()}: {e.reason}")
-  }
+  text = io.read(file.path()) catch e { fail failure(:unusable, e.unquoted()) }
+  layout.parse(text) catch BadLayout(e) { fail failure(:unusable, "{file.text()}: {e.reason}") }
 }
 
 fn verified(described: Layout, file: cli.File, bytes: [u8]) -> BatchFile {
@@ -92,7 +139,7 @@ fn verified(described: Layout, file: cli.File, bytes: [u8]) -> BatchFile {
 
 fn check(file: cli.File, options: Check) {
   described = read_layout(options.layout)
-  bytes = read_input(file)
+  bytes = read_original(file).bytes
   original = verified(described, file, bytes)
   lines = original.records.size + described.filler_count(original.records.size)
   value = described.show_amount(records.value_of(original.records))
@@ -146,17 +193,17 @@ proof fn within_options(options: Split, original: Original, limits: Limits, made
 }
 
 fn split_file(file: cli.File, options: Split) {
-  claim before save_parts(_, _, saved, _) {
+  claim before save_parts(_, _, saved, _, _) {
     last read_layout(options.layout) returned described
       and every part in saved { obeys(options, described, part.bytes) }
   }
 
-  claim before save_parts(_, _, saved, text) {
+  claim before save_parts(_, _, saved, text, _) {
     audit.check(made: saved, manifest_text: text) returned _
   }
 
   // The parts are those of the file that was verified, and were compared with that file.
-  claim before save_parts(_, _, saved, _) {
+  claim before save_parts(_, _, saved, _, _) {
     last verified returned contents
       and last split.split(original, _) returned divided
       and identical(original.file, contents)
@@ -164,13 +211,13 @@ fn split_file(file: cli.File, options: Split) {
       and every part in saved { audit.reads_back(original, part) }
   }
 
-  claim before save_parts(_, _, _, _) { verified returned _ }
+  claim before save_parts(_, _, _, _, _) { verified returned _ }
   claim if options.dry_run { save_parts never called }
   claim never uses files except [files.read, save_parts]
 
   described = read_layout(options.layout)
   limits = limits_of(described, options)
-  bytes = read_input(file)
+  Input { bytes, is_private } = read_original(file)
   contents = verified(described, file, bytes)
   original = Original.new(described, contents)
   made = split.split(original, limits) catch Refusal(refused) {
@@ -185,7 +232,7 @@ fn split_file(file: cli.File, options: Split) {
 
   proof within_options(options, original, limits, made)
   if not options.dry_run {
-    save_parts(options.out.path(), listing, made, manifest_text) catch e {
+    save_parts(options.out.path(), listing, made, manifest_text, is_private) catch e {
       fail failure(:not_written, "{options.out.text()}: {e}")
     }
   }
@@ -194,7 +241,7 @@ fn split_file(file: cli.File, options: Split) {
 }
 
 // The folder appears whole or not at all, so nobody can upload half of a split.
-fn save_parts(folder: Path, listing: Manifest, made: [Part], manifest_text: Str) {
+fn save_parts(folder: Path, listing: Manifest, made: [Part], manifest_text: Str, is_private: Bool) {
   // The folder holds each part in turn, under its name in the manifest, and then the manifest.
   claim before add_file(_, name, bytes) {
     if made.get(add_file.calls.size) is some(part) {
@@ -209,7 +256,7 @@ fn save_parts(folder: Path, listing: Manifest, made: [Part], manifest_text: Str)
   options = system.TreeOptions {
     max_total_bytes: Size.largest(),
     max_entries: Size.largest(),
-    mode: 0o666,
+    mode: if is_private { 0o600 } else { 0o666 },
     allow_empty_target: true,
   }
 
@@ -225,27 +272,48 @@ fn add_file(edit tree: file_trees.TreeWriter, name: Str, bytes: [u8]) {
 
 fn join_parts(folder: cli.File, options: Join) {
   // A file is written only if it has the digest that the manifest gives for the original.
-  claim before io.save_new(_, saved) {
+  claim before save_joined(_, saved, _) {
     last json.decode_strict<Manifest>(_) returned listed
       and manifest.digest(saved) == listed.original.sha256
   }
 
   opened = io.Folder.open_to_read(folder.path()) catch e { fail failure(:unusable, e.unquoted()) }
-  text = opened.read(manifest.file_name) catch e { fail failure(:unusable, e.unquoted()) }
-  listing = json.decode_strict<Manifest>(text) catch e {
+  text = read_opened(opened.open(manifest.file_name)) catch e {
+    fail failure(:unusable, e.unquoted())
+  }
+
+  listing = json.decode_strict<Manifest>(text.bytes) catch e {
     fail failure(:invalid, "{opened.name_of(manifest.file_name)}: {e}")
   }
 
-  contents = listing.parts.map(entry => opened.read(entry.file.name)) catch e {
-    fail failure(if e.reason is :missing { :invalid } else { :unusable }, e.unquoted())
+  var contents = List<List<u8>>(), is_private = text.is_private
+  for entry in listing.parts {
+    invariant is_private == has_read_private()
+
+    part = read_opened(opened.open(entry.file.name)) catch e {
+      fail failure(if e.reason is :missing { :invalid } else { :unusable }, e.unquoted())
+    }
+
+    if part.is_private { is_private = true }
+    contents.push(take part.bytes)
   }
 
   bytes = join.join(listing, contents.map(part => part[..])) catch e {
     fail failure(:invalid, "{folder.text()}: {e.reason}")
   }
 
-  io.save_new(options.out.path(), bytes) catch e { fail failure(:not_written, e.unquoted()) }
+  save_joined(options.out.path(), bytes, is_private) catch e {
+    fail failure(:not_written, e.unquoted())
+  }
+
   print_summary(manifest.Summary { ..listing.original, name: options.out.text() })
+}
+
+fn save_joined(file: Path, bytes: [u8], is_private: Bool) {
+  claim before io.save_new(_, saved) { saved == bytes }
+  claim before io.save_new_private(_, saved) { saved == bytes }
+
+  if is_private { io.save_new_private(file, bytes) } else { io.save_new(file, bytes) }
 }
 
 fn print_summary(file: manifest.Summary) {

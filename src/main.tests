@@ -180,7 +180,10 @@ test "two splits into one folder don't mix their parts" with scenarios {
 }
 
 fn set_mode(path: Path, mode: Int) {
-  main_host().run_function(() => file_details.chmod(path, mode))
+  main_host().run_function(() => {
+    file_details.chmod(path, mode)
+    io.sync(path)  // Otherwise a power cut could undo it.
+  })
 }
 
 fn mode_of(path: Path) -> Int? {

@@ -31,6 +31,13 @@ expect_exit 0 "$PROGRAM" join parts --out rejoined.csv
 cmp payments.csv rejoined.csv
 expect_exit 4 "$PROGRAM" join parts --out rejoined.csv
 
+umask 022
+cp payments.csv private.csv
+chmod 640 private.csv
+expect_exit 0 "$PROGRAM" split private.csv --layout payments.json --out private --max-records 10
+expect_exit 0 "$PROGRAM" join private --out private-again.csv
+test -z "$(find private private-again.csv ! -perm 600 ! -perm 700)"
+
 rm parts/payments-002.csv
 expect_exit 1 "$PROGRAM" join parts --out incomplete.csv
 test ! -e incomplete.csv
