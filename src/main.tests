@@ -243,3 +243,41 @@ test "wherever a command is stopped, nobody else can read what it has written" w
     }
   })
 }
+
+fn write_day(text: Str) {
+  write_file("day.txt", text)
+  write_file("day.json", samples.net_json)
+}
+
+const split_day: Str = "split day.txt --layout day.json --out out --max-records 3"
+
+test "a split is refused if a part would be negative where the layout forbids it" with scenarios {
+  with_tool(() => {
+    write_day("P050\nP040\nR030\nT060\n")
+    expect run_command("{split_day}{each("", " --dry-run")}") == stopped(
+      3,
+      `day.txt can't be split: line 2 of part 2 wouldn't read back: field 2-4 is "-30", but can't be negative`,
+    )
+    expect read_file("out/day-001.txt") is none
+  })
+}
+
+test "a sum that's never negative may be zero" with scenarios {
+  with_tool(() => {
+    write_day("P050\nR050\nP040\nR030\nT010\n")
+    expect run_command(split_day) == CommandResult {
+      stdout: "day-001.txt: 3 records, 15 bytes, value 100\nday-002.txt: 3 records, 15 bytes, value 70\n",
+    }
+
+    expect read_file("out/day-001.txt") == "P050\nR050\nT000\n"
+    expect read_file("out/day-002.txt") == "P040\nR030\nT010\n"
+  })
+}
+
+test "an original is invalid if it's negative where the layout forbids it" with scenarios {
+  with_tool(() => {
+    write_day(each("P010\nR030\nT-20\n", "P050\nR030\nT-20\n"))
+    expect run_command(each("check day.txt --layout day.json", split_day))
+      == stopped(1, `day.txt: line 3: field 2-4 is "-20", but can't be negative`)
+  })
+}

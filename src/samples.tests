@@ -18,6 +18,15 @@ pub fn ach_json() -> Text { ach_json_bytes.utf8_lossy() }
 
 pub fn ach_layout() -> Layout { layout.parse(ach_json()) }
 
+// The trailer holds the payments less the refunds, and its receiver takes no minus sign.
+pub const net_json: Str = `
+  {"records": [
+    {"name": "pay", "role": "detail", "match": {"1": ["P"]}, "amount": "2-4"},
+    {"name": "refund", "role": "detail", "match": {"1": ["R"]}, "amount": "2-4"},
+    {"role": "file_trailer", "match": {"1": ["T"]}, "controls": [
+      {"at": "2-4", "holds": "sum", "of": ["pay"], "minus": ["refund"], "never_negative": true}]}]}
+  `
+
 // Changes the one place where a text has `from`.
 pub fn changed(text: Str, from: Str, to: Str) -> Text {
   require text.count(from) == 1
