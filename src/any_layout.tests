@@ -6,6 +6,7 @@ import ./drawn_layouts { coin, pick }
 import ./layout
 import ./manifest
 import ./parts { Limits, Original }
+import ./records
 import ./split { Refusal }
 import ./verify
 
@@ -79,15 +80,18 @@ fn Drawn.groups(self) -> List<List<Int>> {
   groups
 }
 
-// Returns none if those carriers can't be a part.
-fn Drawn.part(self, carriers: [Int], index: Int, limits: Limits) -> Text? {
+fn Drawn.lines_for(self, carriers: [Int]) -> List<Line> {
   batches = carriers.map(key => @lines[key].batch)
-  lines = @lines.filter(line => match line.tag.covers {
+  @lines.filter(line => match line.tag.covers {
     :file => true
     :batch => batches.has(line.batch)
     :detail => line.detail is some(key) and carriers.has(key)
   })
+}
 
+// Returns none if those carriers can't be a part.
+fn Drawn.part(self, carriers: [Int], index: Int, limits: Limits) -> Text? {
+  lines = @lines_for(carriers)
   text = try @text(lines, index)
   fits = text.lines().size <= (limits.records else Int.max_value())
     and text.size <= (limits.bytes else Int.max_value())
@@ -101,14 +105,20 @@ fn Drawn.expected_parts(self, limits: Limits) -> List<Text>? {
   var done = List<Text>(), current = List<Int>()
   for group in @groups() {
     if not current.is_empty() and @part(current + group, done.size, limits) is none {
-      done.push(try @part(current, done.size, limits))
+      done.push(try @finished_part(current, done.size, limits))
       current.clear()
     }
 
     current.extend(group)
   }
 
-  done + [try @part(current, done.size, limits)]
+  done + [try @finished_part(current, done.size, limits)]
+}
+
+// A sum's sign has no say in where a part ends.
+fn Drawn.finished_part(self, carriers: [Int], index: Int, limits: Limits) -> Text? {
+  if @first_negative(@lines_for(carriers)) is not none { return none }
+  @part(carriers, index, limits)
 }
 
 fn Drawn.actual_parts(self, limits: Limits) -> List<Text>? {
@@ -117,7 +127,11 @@ fn Drawn.actual_parts(self, limits: Limits) -> List<Text>? {
   file = verify.read(described, text)
   original = Original.new(described, file)
   made = split.split(original, limits) catch Refusal(_) { return none }
-  audit.check(original, text, made, manifest.of("in", text, original, made).encode())
+  audit.check(original, text, made, manifest.of("in", text, original, made).encode()) catch e {
+    expect e.reason.ends_with("can't be negative")
+    return none
+  }
+
   made.map(part => part.bytes.utf8_lossy())
 }
 
@@ -142,6 +156,30 @@ test "a split of a drawn file matches the model" (seed: u32) {
   var rng = random.new(seed)
   file = drawn_files.draw(edit rng)
   _ = compare(file, edit rng)
+}
+
+test "a sum that's never negative refuses just the files and the splits that have it so" {
+  var rng = random.new(1), invalid = 0, refused = 0, divided = 0
+  for _ in 0..500 {
+    plain = drawn_files.draw(edit rng)
+    var file = copy plain
+    file.mark_sums(edit rng)
+    if file.first_negative(file.lines) is some(at) {
+      expect verify.read(layout.parse(file.shape.json()), file.original()) fails records.Invalid {
+        line: at + 1,
+        ..,
+      }
+
+      invalid += 1
+    } else if file != plain {
+      var same_limits = copy rng
+      count = compare(file, edit rng)
+      if count > 1 { divided += 1 }
+      if count != compare(plain, edit same_limits) { refused += 1 }
+    }
+  }
+
+  expect invalid >= 10 and refused >= 3 and divided >= 10
 }
 
 // What the model is meant to reach. A change to the drawing could lose one of these unnoticed.

@@ -22,6 +22,7 @@ pub spec fn line_count(bytes: [u8]) -> Int {
 pub spec fn reads_back(original: Original, part: Part) -> Bool {
   verify.read(original.layout, part.bytes) returns file
     and verify.has_right_controls(original.layout, file.records)
+    and verify.has_allowed_signs(original.layout, file.records)
     and part.record_count == line_count(part.bytes)
     and part.amount == file.records.sum(record => record.amount)
     and part.value == file.records.sum(record => record.amount.abs())

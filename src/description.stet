@@ -63,7 +63,14 @@ pub data Number { at: Field, width: u8?, padding: Padding = :zeros, signed: Bool
 pub type Names = List<Text> where not it.is_empty(), "must name at least one record"
 
 pub data Count { number: Flat<Number>, of: Names }
-pub data Sum { number: Flat<Number>, of: Names, minus: List<Text> = [] }
+
+pub data Sum {
+  number: Flat<Number>,
+  of: Names,
+  minus: List<Text> = [],
+  never_negative: Bool = false,
+}
+
 pub data Hash { number: Flat<Number>, of: Names, field: Field, digits: Positive? }
 pub data Sequence { number: Flat<Number>, of: Names?, within: Scope = :file, start: u32 = 1 }
 pub data FileNumber { number: Flat<Number>, symbols: Text? }

@@ -93,6 +93,26 @@ fn Drawn.link(edit self, edit rng: Rng) {
   }
 }
 
+// Marks some of the layout's sums as never negative, whatever the file holds there.
+pub fn Drawn.mark_sums(edit self, edit rng: Rng) {
+  for _, edit columns in @shape.columns {
+    for edit column in columns {
+      if column.content is :sum(_, _) { column.never_negative = coin(edit rng) }
+    }
+  }
+}
+
+// The first of `lines` that would have a minus sign in a marked sum, if they made up a file.
+pub fn Drawn.first_negative(self, lines: [Line]) -> Size? {
+  lines.find_where(
+    line => @shape.columns_of(line.tag).any(
+      column => column.never_negative
+        and @cell(lines, line, column, 0) is some(text)
+        and text.has('-')
+    )
+  )
+}
+
 // The file that holds `lines`, and has `index` parts before it. Returns none if it has no number.
 pub fn Drawn.text(self, lines: [Line], index: Int) -> Text? {
   @text_of(lines, try @cells(lines, index))

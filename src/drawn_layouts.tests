@@ -31,7 +31,13 @@ pub type Content =
   | file_symbol
 
 // In a delimited file, a width of 0 leaves a number unpadded.
-pub data Column { content: Content, width: Size, has_spaces: Bool = false, is_signed: Bool = false }
+pub data Column {
+  content: Content,
+  width: Size,
+  has_spaces: Bool = false,
+  is_signed: Bool = false,
+  never_negative: Bool = false,
+}
 
 pub data Shape {
   delimiter: Text?,
@@ -255,6 +261,7 @@ fn Shape.control_json(self, column: Column) -> List<Text> {
 
   if column.has_spaces { members.push(member("padding", quote("spaces"))) }
   if column.is_signed { members.push(member("signed", "true")) }
+  if column.never_negative { members.push(member("never_negative", "true")) }
   if @delimiter is not none and column.width > 0 { members.push(member("width", "{column.width}")) }
 
   members

@@ -90,6 +90,20 @@ test "a control has to make sense where it is" {
     == "detail: field 2-3 isn't as wide as 2-4"
 }
 
+test "only a sum can be marked never_negative" {
+  expect problem_with(`"holds": "sum", "of": ["detail"], "never_negative": true`) == "none"
+  other = each(
+    `"count", "of": ["detail"]`,
+    `"hash", "of": ["detail"], "field": "1"`,
+    `"blocks"`,
+    `"sequence"`,
+    `"same", "field": "2-3", "of": "file_header"`,
+    `"file_number"`,
+  )
+  expect problem_with("\"holds\": {other}, \"never_negative\": true")
+    .ends_with("isn't allowed here")
+}
+
 test "references have to be able to follow their ids" {
   expect problem_after(`"role": "addendum"`, `"role": "addendum", "id": "2"`)
     == "addendum: only a detail has an id"

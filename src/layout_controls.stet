@@ -2,7 +2,7 @@ part of layout
 
 // A layout's control fields: its counts, sums and numbers.
 
-pub data Control { field: Field, rule: Rule, style: Style = Style {} }
+pub data Control { field: Field, rule: Rule, style: Style = Style {}, never_negative: Bool = false }
 
 // A `tally` is a position in the layout's tallies.
 pub type Rule =
@@ -59,7 +59,8 @@ fn Layout.control_of(edit self, at: Size, described: description.Control) -> Con
       }
 
       tally = @add_tally(:amounts, weights)
-      @number_control(sum.number.value, :total(tally, scope_of(role)), @written_places)
+      control = @number_control(sum.number.value, :total(tally, scope_of(role)), @written_places)
+      Control { ..control, never_negative: sum.never_negative }
     }
     :hash(hash) => {
       @check_field(hash.field)

@@ -30,11 +30,27 @@ spec fn is_right(layout: Layout, all: [Record], index: Int, control: Control) ->
   }
 }
 
+// Whether no sum that's marked `never_negative` is written as less than zero.
+pub spec fn has_allowed_signs(layout: Layout, all: [Record]) -> Bool {
+  every record in all {
+    layout.kinds.get(record.kind) is some(kind)
+      and every control in kind.controls { has_allowed_sign(layout, record, control) }
+  }
+}
+
+spec fn has_allowed_sign(layout: Layout, record: Record, control: Control) -> Bool {
+  text = layout.format.get(record.text, control.field) else return false
+  if control.never_negative and numbers.read(text, control.style.places) is some(number) {
+    number >= 0
+  }
+}
+
 // Fails with a `records.Invalid` at the first problem.
 pub fn read(layout: Layout, bytes: [u8]) -> BatchFile {
   from bytes
   claim if succeeds { records.has_every_line(layout, result, bytes) }
   claim if succeeds { has_right_controls(layout, result.records) }
+  claim if succeeds { has_allowed_signs(layout, result.records) }
 
   var file = records.read(layout, bytes)
   reversals.resolve(layout, edit file.records)
