@@ -10,10 +10,6 @@
   with no warning, and so does one to another batch if ids are within a batch.
 - **Should there be as few parts as possible?** The spec doesn't ask for that. Parts are filled in
   the original's order, so a cleverer packing might need fewer.
-- **May a part's sum be negative when the original's isn't?** It may, with no warning: 50, 40 and a
-  refund of 30 can become parts with sums of `090` and `-30`. A receiver that takes only digits there
-  would reject the second part after accepting the first. The alternative is a way for a layout to
-  forbid a sign, so that such a split is refused.
 - **Should a split look further when a lone detail's total is too wide?** It doesn't. With a sum of
   three columns, a refund of 300 that comes first is refused, though it would fit along with the
   payment of 500 after it. The alternative is a slower search of other mixes.
@@ -34,13 +30,15 @@
 5. Joining gives back the original byte for byte, or else it fails and writes nothing.
 6. A split writes all of its parts or none, and no command overwrites a file.
 7. Splitting or joining never lets other people read a private file's contents.
+8. No saved part has a negative value in a sum marked `never_negative`.
 
 ## Other rules
 - Within a part, records keep the original's order. Details that travel together go in the part
   that's being filled when the first of them is reached.
 - A split is refused if a detail, with all that travels with it, doesn't fit in a part by itself.
 - A part is also closed early if a total would be too wide for its columns. A total is never cut
-  short. A negative one is written with a minus sign first.
+  short. A negative one is written with a minus sign first. Unless a sum is marked
+  `never_negative`, a part's may be negative though the original's isn't, with no warning.
 - A split is refused if it runs out of file numbers. The sender has to avoid giving a later file a
   number that a part has used.
 - A batch with no details is kept, in one part. A file with no details makes one part.

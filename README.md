@@ -28,7 +28,7 @@ permissions for new files.
 |-|-|
 | 1 | The original is invalid, or a part or the manifest is damaged |
 | 2 | A wrong option or layout, or a file that can't be read |
-| 3 | The split is refused. The message names the lines that don't fit |
+| 3 | The split is refused. The message names the lines that don't fit, or the part and the field that would be negative |
 | 4 | The output couldn't be written |
 
 Files are held in memory. An ACH file of a million details (114 MB) takes 4 to 8 seconds and 550 MB.
@@ -79,6 +79,11 @@ batch's, and one detail with its addenda in either of those.
 Numbers are padded on the left with zeros, or with `"padding": "spaces"`. In a delimited file they
 aren't padded unless they have a `width`. `"signed": true` writes a plus sign too.
 
+If the receiver takes no minus sign in a sum, mark it `"never_negative": true`. No other control can
+have that. Zero is allowed, but an original with a negative value there is invalid. Details are
+divided just as they are without the mark, and if a part would then be negative there, the split is
+refused.
+
 ## What's proved and what's tested
 
 ### Proved
@@ -87,6 +92,7 @@ Of every file that passes verification:
 - Each line but the filler is read as a record, with all its bytes and the amount in its field.
 - Its counts, sums, hashes, block counts, sequence numbers and `same` fields are what its records
   call for. The arithmetic is proved against plain definitions, in src/totals.stet.
+- No sum that's marked `never_negative` is negative.
 
 Of every split that succeeds:
 - Every detail and addendum is in exactly one part, once. Within a part, records keep their order.
@@ -114,7 +120,8 @@ Of the commands:
 They don't say that a good file passes or that a split succeeds, or that the program never panics
 and always finishes. They trust the compiler, the standard library and the operating system. They
 also take these jobs as the code does them, so a mistake in one would leave them all true:
-- reading a layout, which decides what's a control, and which kinds and records it covers;
+- reading a layout, which decides what's a control, which kinds and records it covers, and whether
+  it may be negative;
 - cutting a file into lines, telling a line's kind, and finding a field in it;
 - reading the digits of an amount, a limit, a control or a hashed field;
 - finding the detail that a reversal refers to;
@@ -127,7 +134,7 @@ What's written *into* a part's controls isn't proved. That's left to the read-ba
 Before `split` writes anything, it reads each part's bytes back. This doesn't run the writer, though
 the two share the proved arithmetic, the jobs above and the padding of numbers. The split is refused
 unless:
-- the part passes verification, so its controls are right;
+- the part passes verification, so its controls are right and no marked sum is negative;
 - its bytes have the number of lines, the amount and the value that the limits were applied to;
 - each record has its source's kind, amount, line ending and text outside the controls;
 - each detail and batch trailer is under its own batch's header, each addendum follows its own
@@ -136,8 +143,8 @@ unless:
 - joining the parts by the manifest gives back the original.
 
 It's proved that the first two checks can't be skipped, so no saved part has a wrong count or sum,
-or is over a limit on the command line. But that holds because it's checked: a mistake in the writer
-would show as a refused split.
+has a negative value in a sum marked `never_negative`, or is over a limit on the command line. But
+that holds because it's checked: a mistake in the writer would show as a refused split.
 
 `join` checks the SHA-256 of each part and of its result. It's proved that it writes nothing that
 lacks the digest that the manifest gives for the original.
@@ -151,7 +158,8 @@ leaves all of the output or none.
 src/any_layout.tests draws layouts and files at random, and compares verifying and splitting with a
 slow model. It draws fixed-width and delimited records, filler, hashes, totals in headers, ids
 within a batch, addenda that reverse, and layouts that lack a header or a trailer, and tests that
-each turns up. src/model.tests has a second model, for one layout, and tries damaged files too.
+each turns up. It marks sums `never_negative` too.
+src/model.tests has a second model, for one layout, and tries damaged files too.
 src/named_details.tests draws ids that collide and are quoted in different ways, to see that no
 reversal is parted from a detail whose id it names. src/audit.tests spoils parts to see that the
 read-back refuses them. test/large.py checks large splits independently.

@@ -9,7 +9,8 @@ import ./parts { Original, Part }
 import ./records { Record, invalid }
 import ./verify
 
-// A layout can cause this, if a renumbered field makes a line match another kind of record.
+// A layout can cause this, if a part would be negative in a sum that's marked `never_negative`, or
+// if a renumbered field makes a line match another kind of record.
 pub data Unsound { reason: Text }
 
 // How many lines a receiver would count. The last may lack its ending.

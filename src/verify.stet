@@ -21,6 +21,7 @@ spec fn is_right_record(layout: Layout, all: [Record], index: Int) -> Bool {
 spec fn is_right(layout: Layout, all: [Record], index: Int, control: Control) -> Bool {
   record = all.get(index) else return false
   text = layout.format.get(record.text, control.field) else return false
+  if not has_allowed_sign(layout, record, control) { return false }
   match control.rule {
     :total(_, _) | :hash(_, _, _) | :blocks(_) | :sequence(_) => numbers.read(
       text, control.style.places,
@@ -86,6 +87,12 @@ fn check_control(edit due: Totals, index: Size, control: Control) {
   layout = due.layout
   all = due.records
   found = field_text(layout, all[index].text, control.field, index)
+  if control.never_negative
+      and numbers.read(found, control.style.places) is some(number)
+      and number < 0 {
+    fail invalid(index, "field {control.field} is {quoted(found)}, but can't be negative")
+  }
+
   match control.rule {
     :total(_, _) | :hash(_, _, _) | :blocks(_) | :sequence(_) => {
       number = due.number(control.rule, index) else panic("this rule has a number")
