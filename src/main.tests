@@ -281,3 +281,14 @@ test "an original is invalid if it's negative where the layout forbids it" with 
       == stopped(1, `day.txt: line 3: field 2-4 is "-20", but can't be negative`)
   })
 }
+
+test "an empty folder is left alone, and so is the working folder" with scenarios {
+  with_tool(() => {
+    main_host().run_function(() => io.make_folders("upload"))
+    before = main_host().run_function(() => io.stat("upload"))
+    out = each("upload", ".")
+    expect run_command("split pay.csv --layout pay.json --out {out} --max-records 10")
+      == stopped(4, "{out}: it already exists")
+    expect main_host().run_function(() => io.stat("upload")) == before
+  })
+}
