@@ -18,7 +18,7 @@ import ./report
 import ./split { Refusal }
 import ./verify
 
-// No command overwrites or removes a file. A split makes a new folder, and a join a new file.
+// No command replaces or removes anything. A split makes a new folder, and a join a new file.
 claim never uses files except [
   files.read,
   file_trees.save_tree_with,
@@ -27,7 +27,9 @@ claim never uses files except [
   io.save_new_private,
 ]
 
-claim before file_trees.save_tree_with(_, options, _) { not options.replace_target }
+claim before file_trees.save_tree_with(_, options, _) {
+  not options.replace_target and not options.allow_empty_target
+}
 
 // Nothing is saved without the checks that these make.
 claim never uses save_parts except [split_file]

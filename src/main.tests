@@ -292,3 +292,37 @@ test "an empty folder is left alone, and so is the working folder" with scenario
     expect main_host().run_function(() => io.stat("upload")) == before
   })
 }
+
+// Makes every kind of thing that --out could name, and returns a name for each.
+fn make_taken_names() -> List<Text> {
+  main_host().run_function(() => {
+    io.make_folders("empty")
+    io.make_folders("full/inner")
+    io.save("file", "mine")
+    file_details.make_pipe("pipe", 0o644)
+    file_details.make_symlink("empty", "to-folder")
+    file_details.make_symlink("file", "to-file")
+    file_details.make_symlink("nothing", "to-nothing")
+  })
+
+  names: List<Text> = ["empty", "full", "file", "pipe", "to-folder", "to-file", "to-nothing"]
+  names + names.map(name => "{name}/") + [".", "..", "/", "empty/.", "full/inner/..", "./empty"]
+}
+
+// The name, identity, size and time of all that's in the working folder.
+fn everything() -> List<(Text, io.Stat)> {
+  main_host().run_function(() => io.walk(".", _ => true).map(entry => (entry.name, entry.stat)))
+}
+
+test "an --out that exists in any form is refused, and nothing is touched" with scenarios {
+  with_tool(() => {
+    _ = run_command("{split_pay} --max-records 10")
+    names = make_taken_names()
+    before = everything()
+    command = each("split pay.csv --layout pay.json --max-records 10", "join out")
+    for name in names {
+      expect run_command("{command} --out {name}") == stopped(4, "{name}: it already exists")
+      expect everything() == before
+    }
+  })
+}
