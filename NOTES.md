@@ -15,9 +15,6 @@
   payment of 500 after it. The alternative is a slower search of other mixes.
 - **Is a delimited field's `width` also its limit?** It's taken as padding only, so the file number
   after `999` is `1000`. The alternative is to treat it as a fixed-width field's columns are.
-- **Should an empty folder be filled, and not replaced?** It's replaced, so that the parts appear
-  all at once. That loses its group and any access list, which a shared upload folder may rely on.
-  The alternative is to refuse any folder that exists.
 
 ## Rules that must always hold
 1. No part is over a limit, with its headers, trailers and filler counted.
@@ -28,7 +25,8 @@
    A reversal still refers to the same detail after renumbering.
 4. Every part's counts, sums and numbers are right, and an original whose own are wrong isn't split.
 5. Joining gives back the original byte for byte, or else it fails and writes nothing.
-6. A split writes all of its parts or none, and no command overwrites a file.
+6. A split writes all of its parts or none. Nothing that already exists is replaced, not even an
+   empty folder.
 7. Splitting or joining never lets other people read a private file's contents.
 8. No saved part has a negative value in a sum marked `never_negative`.
 
@@ -60,8 +58,7 @@
 - Each line keeps its ending. Every part has a byte-order mark, or lacks its last line ending, if
   the original does. A split is refused if a part would begin with a line whose own first bytes
   would be taken for one.
-- `--out` can't be `.` or a link, even to an empty folder, and the folder above it has to exist.
-  A dry run doesn't look at `--out`.
+- The folder above `--out` has to exist. A dry run doesn't look at `--out`.
 - The size and value that `join` prints are the manifest's, and aren't checked as the digest is.
 - The manifest holds the original text of each stretch of a line that was changed, so it should be
   kept as private as the parts.

@@ -16,8 +16,8 @@ Build it with `stet release -o out/batchsplit`. Then, with out/ on your PATH:
 
 `split` needs at least one of `--max-records`, `--max-bytes` and `--max-value`. Headers, trailers,
 filler and line endings all count. A part's value is the sum of its amounts, ignoring their signs.
-It makes the folder, with payments-001.csv and so on, and manifest.json. If the folder exists it must
-be empty, and a new one takes its place. `join` needs only that folder, and won't overwrite a file.
+It makes the folder, with payments-001.csv and so on, and manifest.json. `join` needs only that
+folder. Both refuse an `--out` that exists in any form, even an empty folder, a link or `.`.
 
 A file is *private* if its mode doesn't let everyone read it, as with 600 or 640. A private
 original's parts and manifest are for their owner alone, even while they're being written. So is the
@@ -29,7 +29,7 @@ permissions for new files.
 | 1 | The original is invalid, or a part or the manifest is damaged |
 | 2 | A wrong option or layout, or a file that can't be read |
 | 3 | The split is refused. The message names the lines that don't fit, or the part and the field that would be negative |
-| 4 | The output couldn't be written |
+| 4 | `--out` already exists, or the output couldn't be written |
 
 Files are held in memory. An ACH file of a million details (114 MB) takes 4 to 8 seconds and 550 MB.
 
@@ -111,7 +111,8 @@ Of the commands:
   bytes that are handed over to be saved are the ones that were read back, each under its name in
   the manifest.
 - A dry run writes nothing.
-- The only ways of writing that are used are those that refuse to replace a file.
+- The only ways of writing that are used are those that refuse to replace a file or a folder, even
+  an empty one.
 - Output is saved as private if, and only if, the original, the manifest or a part that was read is
   private. That the standard library then keeps others out, from the first byte, is only tested.
 

@@ -49,6 +49,7 @@ claim before io.save_new_private(_, _) { has_read_private() }
 claim never uses files.read except [
   read_layout,
   read_opened,
+  check_out,
   io.open,
   io.Folder.open_to_read,
   io.Folder.open,
@@ -234,12 +235,18 @@ fn split_file(file: cli.File, options: Split) {
 
   proof within_options(options, original, limits, made)
   if not options.dry_run {
+    check_out(options.out.path()) catch e { fail failure(:not_written, e.unquoted()) }
     save_parts(options.out.path(), listing, made, manifest_text, is_private) catch e {
       fail failure(:not_written, "{options.out.text()}: {e}")
     }
   }
 
   for entry in listing.parts { print_summary(entry.file) }
+}
+
+// Saving refuses a name that's taken too, but it calls `.` and `..` invalid.
+fn check_out(folder: Path) {
+  if io.exists(folder) { fail io.error(folder, :exists) }
 }
 
 // The folder appears whole or not at all, so nobody can upload half of a split.
@@ -259,7 +266,6 @@ fn save_parts(folder: Path, listing: Manifest, made: [Part], manifest_text: Str,
     max_total_bytes: Size.largest(),
     max_entries: Size.largest(),
     mode: if is_private { 0o600 } else { 0o666 },
-    allow_empty_target: true,
   }
 
   file_trees.save_tree_with(folder, options, tree => {
