@@ -326,3 +326,12 @@ test "an --out that exists in any form is refused, and nothing is touched" with 
     }
   })
 }
+
+test "a dry run fails if --out exists, or if the folder above it doesn't" with scenarios {
+  with_tool(() => {
+    write_file("parts/old.txt", "old\n")
+    command = "split pay.csv --layout pay.json --max-records 10 --dry-run"
+    expect run_command("{command} --out parts") == stopped(4, "parts: it already exists")
+    expect run_command("{command} --out no/parts") == stopped(4, "no/parts: no such file or folder")
+  })
+}
