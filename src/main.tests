@@ -335,3 +335,18 @@ test "a dry run fails if --out exists, or if the folder above it doesn't" with s
     expect run_command("{command} --out no/parts") == stopped(4, "no/parts: no such file or folder")
   })
 }
+
+test "a dry run ends just as the split does, and writes nothing" with scenarios {
+  with_tool(() => {
+    taken = make_taken_names()
+    ends: List<Text> = ["", "/", "/new", "/new/", "/new/deeper", "/.", "/.."]
+    out = "{each(taken.filter(name => not name.has('/') and name != "..") + ["new"])}{each(ends)}"
+
+    // With 8 records, the split is refused wherever it would go.
+    command = "split pay.csv --layout pay.json --out {out} --max-records {each(10, 8)}"
+    before = everything()
+    dry = run_command("{command} --dry-run")
+    expect everything() == before
+    expect dry == run_command(command)
+  })
+}
