@@ -58,7 +58,8 @@
 - Each line keeps its ending. Every part has a byte-order mark, or lacks its last line ending, if
   the original does. A split is refused if a part would begin with a line whose own first bytes
   would be taken for one.
-- The folder above `--out` has to exist. A dry run doesn't look at `--out`.
+- `--out` is looked at last, so an invalid original or a refused split is reported first. A dry run
+  doesn't try to write, so it passes if the disk is full or the folder above `--out` is read-only.
 - The size and value that `join` prints are the manifest's, and aren't checked as the digest is.
 - The manifest holds the original text of each stretch of a line that was changed, so it should be
   kept as private as the parts.

@@ -17,7 +17,8 @@ Build it with `stet release -o out/batchsplit`. Then, with out/ on your PATH:
 `split` needs at least one of `--max-records`, `--max-bytes` and `--max-value`. Headers, trailers,
 filler and line endings all count. A part's value is the sum of its amounts, ignoring their signs.
 It makes the folder, with payments-001.csv and so on, and manifest.json. `join` needs only that
-folder. Both refuse an `--out` that exists in any form, even an empty folder, a link or `.`.
+folder. Both refuse an `--out` that exists in any form, even an empty folder, a link or `.`. The
+folder above it has to exist. `--dry-run` fails on those as the split does, and writes nothing.
 
 A file is *private* if its mode doesn't let everyone read it, as with 600 or 640. A private
 original's parts and manifest are for their owner alone, even while they're being written. So is the

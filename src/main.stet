@@ -6,6 +6,7 @@ import io
 import json
 import printf
 import system
+import unix { FileInfo }
 import ./audit
 import ./description { Positive }
 import ./join
@@ -234,8 +235,8 @@ fn split_file(file: cli.File, options: Split) {
   }
 
   proof within_options(options, original, limits, made)
+  check_out(options.out.path()) catch e { fail failure(:not_written, e.unquoted()) }
   if not options.dry_run {
-    check_out(options.out.path()) catch e { fail failure(:not_written, e.unquoted()) }
     save_parts(options.out.path(), listing, made, manifest_text, is_private) catch e {
       fail failure(:not_written, "{options.out.text()}: {e}")
     }
@@ -244,9 +245,13 @@ fn split_file(file: cli.File, options: Split) {
   for entry in listing.parts { print_summary(entry.file) }
 }
 
-// Saving refuses a name that's taken too, but it calls `.` and `..` invalid.
+// Fails unless the name is free, in a folder that exists. Saving refuses the same names, but a dry
+// run doesn't save, and saving calls `.` and `..` invalid.
 fn check_out(folder: Path) {
   if io.exists(folder) { fail io.error(folder, :exists) }
+
+  // The limits in package.stet allow this, but not a look at that folder by its own path.
+  if FileInfo.open_parent(folder, :read) is :failed(reason) { fail io.error(folder, reason) }
 }
 
 // The folder appears whole or not at all, so nobody can upload half of a split.

@@ -333,6 +333,7 @@ test "a dry run fails if --out exists, or if the folder above it doesn't" with s
     command = "split pay.csv --layout pay.json --max-records 10 --dry-run"
     expect run_command("{command} --out parts") == stopped(4, "parts: it already exists")
     expect run_command("{command} --out no/parts") == stopped(4, "no/parts: no such file or folder")
+    expect run_command("{command} --out parts/new/") == CommandResult { stdout: two_parts }
   })
 }
 

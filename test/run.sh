@@ -31,6 +31,17 @@ expect_exit 0 "$PROGRAM" join parts --out rejoined.csv
 cmp payments.csv rejoined.csv
 expect_exit 4 "$PROGRAM" join parts --out rejoined.csv
 
+mkdir upload
+for dry in --dry-run ''; do
+  for taken in upload .; do
+    expect_exit 4 "$PROGRAM" split payments.csv --layout payments.json --out $taken --max-records 10 $dry
+    expect_text err 'already exists'
+  done
+  expect_exit 4 "$PROGRAM" split payments.csv --layout payments.json --out no/new --max-records 10 $dry
+  expect_text err 'no such file or folder'
+  expect_exit 0 "$PROGRAM" split payments.csv --layout payments.json --out upload/new --max-records 10 $dry
+done
+
 umask 022
 cp payments.csv private.csv
 chmod 640 private.csv
