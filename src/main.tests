@@ -351,3 +351,39 @@ test "a dry run ends just as the split does, and writes nothing" with scenarios 
     expect dry == run_command(command)
   })
 }
+
+// This was written before `join` checked any figures.
+const day_manifest: Str = `
+  {"original": {"name": "day.txt", "records": 4, "bytes": 20, "amount": "120", "value": "120",
+      "sha256": "e72f943dbe32010018a3f197a9b3fc6ac8549c5fb1ab60a3f79a558c80121d8b"},
+   "parts": [
+    {"file": {"name": "day-001.txt", "records": 3, "bytes": 15, "amount": "90", "value": "90",
+      "sha256": "9cd0198cc3d1f33a5c33dc8081ad721cc11c64bf36a84e0a07d606311278c1d6"},
+     "lines": ["1-2", "4-4"], "restore": ["3:2:3:6"]},
+    {"file": {"name": "day-002.txt", "records": 2, "bytes": 10, "amount": "30", "value": "30",
+      "sha256": "78a79a47de3a36478f9cf0eefb41a039b09539191eb693bfb22f339efdb7f677"},
+     "lines": ["3-4"], "restore": ["2:1:3:06"]}],
+   "filler": ""}
+  `
+
+fn join_day(listing: Str) -> CommandResult {
+  write_file("parts/day-001.txt", "P050\nP040\nT090\n")
+  write_file("parts/day-002.txt", "R030\nT-30\n")
+  write_file("parts/manifest.json", listing)
+  run_command("join parts --out back.txt")
+}
+
+test "join prints the manifest's figures only if they're right" with scenarios {
+  with_tool(() => {
+    expect join_day(changed(day_manifest, `"records": 4`, `"records": 7`)) == stopped(
+      1,
+      "parts: the manifest lists 7 records and 20 bytes for day.txt, but it has 4 and 20",
+    )
+    expect join_day(changed(day_manifest, `"value": "120"`, `"value": "1"`))
+      == stopped(1, "parts: the original's value in the manifest isn't the sum of the parts'")
+    expect read_file("back.txt") is none
+    expect join_day(day_manifest)
+      == CommandResult { stdout: "back.txt: 4 records, 20 bytes, value 120\n" }
+    expect read_file("back.txt") == "P050\nP040\nR030\nT060\n"
+  })
+}
