@@ -13,18 +13,13 @@ import ./verify
 // if a renumbered field makes a line match another kind of record.
 pub data Unsound { reason: Text }
 
-// How many lines a receiver would count. The last may lack its ending.
-pub spec fn line_count(bytes: [u8]) -> Int {
-  bytes.count_of('\n') + if bytes.is_empty() or bytes.last() == '\n' { 0 } else { 1 }
-}
-
 // Whether a part's bytes make a valid file, which has the figures that the part gives for itself,
 // and a copy of each record that it was built from.
 pub spec fn reads_back(original: Original, part: Part) -> Bool {
   verify.read(original.layout, part.bytes) returns file
     and verify.has_right_controls(original.layout, file.records)
     and verify.has_allowed_signs(original.layout, file.records)
-    and part.record_count == line_count(part.bytes)
+    and part.record_count == records.line_count(part.bytes)
     and part.amount == file.records.sum(record => record.amount)
     and part.value == file.records.sum(record => record.amount.abs())
     and file.records.size == part.sources.size
@@ -102,18 +97,11 @@ fn check_part(original: Original, original_parents: [Size?], part: Part, index: 
   }
 
   // The limits were applied to these figures, and the manifest reports them.
-  if part.record_count != count_lines(part.bytes)
+  if part.record_count != records.count_lines(part.bytes)
       or part.amount != file.records.sum(record => record.amount)
       or part.value != records.value_of(file.records) {
     fail invalid(0, "the part wouldn't have the size or the value that was worked out for it")
   }
-}
-
-fn count_lines(bytes: [u8]) -> Int {
-  claim result == line_count(bytes)
-
-  is_open = bytes.last() is some(last) and last != '\n'
-  bytes.count(byte => byte == '\n') + if is_open { 1 } else { 0 }
 }
 
 // The position of each addendum's detail, and of the batch header of each detail and batch trailer.

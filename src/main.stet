@@ -172,7 +172,7 @@ fn limits_of(described: Layout, options: Split) -> Limits {
 // Whether a file is within each limit on the command line. This measures the bytes themselves, and
 // doesn't go through `limits_of` or a part's own figures.
 spec fn obeys(options: Split, described: Layout, bytes: [u8]) -> Bool {
-  (if options.max_records is some(most) { audit.line_count(bytes) <= most })
+  (if options.max_records is some(most) { records.line_count(bytes) <= most })
     and (if options.max_bytes is some(most) { bytes.size <= most })
     and if options.max_value is some(text) {
       numbers.read(text, described.decimals) is some(most)

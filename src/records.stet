@@ -188,3 +188,15 @@ fn missing_trailer(layout: Layout, last: Role?) -> Role? {
   if is_in_batch(last) and layout.has(:batch_trailer) { return :batch_trailer }
   if last != :file_trailer and layout.has(:file_trailer) { :file_trailer } else { none }
 }
+
+// How many lines a receiver would count. The last may lack its ending.
+pub spec fn line_count(bytes: [u8]) -> Int {
+  bytes.count_of('\n') + if bytes.is_empty() or bytes.last() == '\n' { 0 } else { 1 }
+}
+
+pub fn count_lines(bytes: [u8]) -> Int {
+  claim result == line_count(bytes)
+
+  is_open = bytes.last() is some(last) and last != '\n'
+  bytes.count(byte => byte == '\n') + if is_open { 1 } else { 0 }
+}
