@@ -1,14 +1,23 @@
 // Puts the original back together from its parts.
-import ./manifest { Entry, Manifest, digest }
+import ./manifest { Entry, Manifest, Summary, digest }
 import ./records
 
 // The parts and the manifest don't make the original.
 pub data Damaged { reason: Text }
 
+// Whether a file has the records and the bytes that are listed for it.
+pub spec fn has_size(bytes: [u8], listed: Summary) -> Bool {
+  listed.records == records.line_count(bytes) and listed.bytes == bytes.size
+}
+
 // `contents` has the bytes of each part that the manifest lists.
 pub fn join(listing: Manifest, contents: [[u8]]) -> List<u8> {
   require contents.size == listing.parts.size
   claim if succeeds { digest(result) == listing.original.sha256 }
+  claim if succeeds { has_size(result, listing.original) }
+  claim if succeeds {
+    every at, entry in listing.parts { has_size(contents[at], entry.file) }
+  }
 
   var lines = List<Line>()
   for at, entry in listing.parts {
