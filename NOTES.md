@@ -60,7 +60,8 @@
   would be taken for one.
 - `--out` is looked at last, so an invalid original or a refused split is reported first. A dry run
   doesn't try to write, so it passes if the disk is full or the folder above `--out` is read-only.
-- The size and value that `join` prints are the manifest's, and aren't checked as the digest is.
+- `join` compares the manifest's amounts and values as numbers, so `120.0` is the sum of `90` and
+  `30`. It prints the value as the manifest spells it.
 - The manifest holds the original text of each stretch of a line that was changed, so it should be
   kept as private as the parts.
 - Only a file's own mode makes it private, and not its folder's, an access list or the layout's. A

@@ -148,12 +148,16 @@ It's proved that the first two checks can't be skipped, so no saved part has a w
 has a negative value in a sum marked `never_negative`, or is over a limit on the command line. But
 that holds because it's checked: a mistake in the writer would show as a refused split.
 
-`join` checks the SHA-256 of each part and of its result. It's proved that it writes nothing that
-lacks the digest that the manifest gives for the original.
+`join` checks the SHA-256, the records and the bytes of each part and of its result. It's proved that
+it writes nothing unless the result has the digest that the manifest gives, and the result and each
+part have the records and bytes that it lists. It also checks that the original's amount and value
+are the sums of those listed for the parts, which is only tested. **Amount and value are checked no
+further,** since `join` has no layout: if a part's and the original's are edited alike, it passes.
 
 ### Only tested
 
-The five jobs above; how a control is padded; the figures and digests in the manifest; that a good
+The five jobs above; how a control is padded; the figures and digests that a split puts in the
+manifest; that a good
 file passes and a split succeeds when it should; and that a kill, a power cut or a failing disk
 leaves all of the output or none.
 

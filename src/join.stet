@@ -1,5 +1,6 @@
 // Puts the original back together from its parts.
 import ./manifest { Entry, Manifest, Summary, digest }
+import ./numbers { Places }
 import ./records
 
 // The parts and the manifest don't make the original.
@@ -25,6 +26,7 @@ pub fn join(listing: Manifest, contents: [[u8]]) -> List<u8> {
       fail Damaged { reason: "{entry.file.name} has changed since it was written" }
     }
 
+    check_size(contents[at], entry.file)
     lines.append(restored_lines(entry, contents[at]) else fail wrong_manifest())
   }
 
@@ -40,8 +42,38 @@ pub fn join(listing: Manifest, contents: [[u8]]) -> List<u8> {
 
   bytes.extend(listing.filler)
   if digest(bytes) != listing.original.sha256 { fail wrong_manifest() }
+  check_size(bytes, listing.original)
+  check_sum("amount", listing.original.amount, listing.parts.map(entry => entry.file.amount))
+  check_sum("value", listing.original.value, listing.parts.map(entry => entry.file.value))
   bytes
 }
+
+fn check_size(bytes: [u8], listed: Summary) {
+  count = records.count_lines(bytes)
+  if listed.records != count or listed.bytes != bytes.size {
+    said = "{listed.records} records and {listed.bytes} bytes for {listed.name}"
+    fail Damaged { reason: "the manifest lists {said}, but it has {count} and {bytes.size}" }
+  }
+}
+
+// There's no layout to find the amounts by, so these figures can only be compared with each other.
+fn check_sum(name: Str, total: Str, figures: [Text]) {
+  if remainder(total, figures) != 0 {
+    fail Damaged { reason: "the original's {name} in the manifest isn't the sum of the parts'" }
+  }
+}
+
+// A total less some figures, in the smallest unit that any has. Returns none if one isn't a number.
+fn remainder(total: Str, figures: [Text]) -> i128? {
+  var most = places_in(total)
+  for figure in figures { most = max(most, places_in(figure)) }
+  places = try Places.of(most)
+  var left: i128 = try numbers.read(total, places)
+  for figure in figures { left -= try numbers.read(figure, places) }
+  left
+}
+
+fn places_in(figure: Str) -> Int { figure.cut('.').1?.size else 0 }
 
 fn wrong_manifest() -> Damaged {
   Damaged { reason: "the manifest doesn't lead back to the original" }

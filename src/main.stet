@@ -284,7 +284,8 @@ fn add_file(edit tree: file_trees.TreeWriter, name: Str, bytes: [u8]) {
 }
 
 fn join_parts(folder: cli.File, options: Join) {
-  // A file is written only if it has the digest and the size that the manifest gives for the original.
+  // A file is written only if it has the digest and the size that the manifest gives for the
+  // original.
   claim before save_joined(_, saved, _) {
     last json.decode_strict<Manifest>(_) returned listed
       and manifest.digest(saved) == listed.original.sha256
