@@ -35,8 +35,8 @@ def split_and_join(name, text, layout, option, limit):
 def ach_totals(lines):
     details = [line for line in lines if line[0] == "6"]
     entry_hash = sum(int(line[3:11]) for line in details) % 10**10
-    debits = sum(int(line[29:39]) for line in details if line[2] == "7")
-    credits = sum(int(line[29:39]) for line in details if line[2] == "2")
+    debits = sum(int(line[29:39]) for line in details if line[1:3] in ("27", "55"))
+    credits = sum(int(line[29:39]) for line in details if line[1:3] == "22")
     return f"{entry_hash:010}{debits:012}{credits:012}"
 
 
@@ -66,8 +66,10 @@ def check_ach():
     for trace in range(1, DETAILS + 1):
         if rng.random() < 0.001:
             batches.append([])
-        start = f"62{rng.choice('27')}{rng.randrange(10**9):09}".ljust(29)
-        batches[-1].append(f"{start}{rng.randrange(100_000):010}".ljust(87) + f"{trace:07}")
+        start = f"6{rng.choice(['22', '27', '55'])}{rng.randrange(10**9):09}".ljust(29)
+        batches[-1].append(f"{start}{rng.randrange(100_000):010}".ljust(79) + f"09100001{trace:07}")
+        if rng.random() < 0.1:
+            batches[-1].append(rng.choice(["798", "799"]).ljust(79) + f"09100001{trace:07}")
         if rng.random() < 0.2:
             batches[-1].append("705".ljust(83) + f"0001{trace:07}")
     text = ach_file(batches, "A")
