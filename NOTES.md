@@ -67,3 +67,5 @@
 - Only a file's own mode makes it private, and not its folder's, an access list or the layout's. A
   link counts as what it leads to. A shell's pipe has mode 600, so what comes through one is private.
 - The folder of a private split is for its owner alone too.
+- In examples/ach.json, 55 is the only transaction code that ends in 5. A 798 or 799 addendum is
+  counted in the trailers, but takes no place in the numbering of its detail's 705 addenda.

@@ -37,7 +37,8 @@ Files are held in memory. An ACH file of a million details (114 MB) takes 4 to 8
 ## Describing a file
 
 A layout is JSON. examples/payments.json describes a CSV file with reversals, and examples/ach.json
-a fixed-width ACH file. A *field* is a range of columns such as `"30-39"`, counted in bytes from 1,
+a fixed-width ACH file, whose addenda may begin 705, 798 or 799.
+A *field* is a range of columns such as `"30-39"`, counted in bytes from 1,
 or in a delimited file the number of a cell, such as `"4"`. Cells may be in double quotes.
 
 | Key | Meaning |

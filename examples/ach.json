@@ -22,18 +22,26 @@
       "amount": "30-39"
     },
     {
-      "role": "addendum", "match": { "1-3": ["705"] },
+      "name": "loan debit", "role": "detail", "match": { "1-3": ["655"] },
+      "amount": "30-39"
+    },
+    {
+      "name": "remittance", "role": "addendum", "match": { "1-3": ["705"] },
       "controls": [
-        { "at": "84-87", "holds": "sequence", "within": "detail" },
+        { "at": "84-87", "holds": "sequence", "of": ["remittance"], "within": "detail" },
         { "at": "88-94", "holds": "same", "field": "88-94", "of": "detail" }
       ]
+    },
+    {
+      "name": "change or return", "role": "addendum", "match": { "1-3": ["798", "799"] },
+      "controls": [{ "at": "80-94", "holds": "same", "field": "80-94", "of": "detail" }]
     },
     {
       "role": "batch_trailer", "match": { "1": ["8"] },
       "controls": [
         { "at": "5-10", "holds": "count", "of": ["detail", "addendum"] },
         { "at": "11-20", "holds": "hash", "field": "4-11", "of": ["detail"] },
-        { "at": "21-32", "holds": "sum", "of": ["debit"] },
+        { "at": "21-32", "holds": "sum", "of": ["debit", "loan debit"] },
         { "at": "33-44", "holds": "sum", "of": ["credit"] },
         { "at": "88-94", "holds": "same", "field": "88-94", "of": "batch_header" }
       ]
@@ -45,7 +53,7 @@
         { "at": "8-13", "holds": "blocks" },
         { "at": "14-21", "holds": "count", "of": ["detail", "addendum"] },
         { "at": "22-31", "holds": "hash", "field": "4-11", "of": ["detail"] },
-        { "at": "32-43", "holds": "sum", "of": ["debit"] },
+        { "at": "32-43", "holds": "sum", "of": ["debit", "loan debit"] },
         { "at": "44-55", "holds": "sum", "of": ["credit"] }
       ]
     }
