@@ -32,6 +32,9 @@ permissions for new files.
 | 3 | The split is refused. The message names the lines that don't fit, or the part and the field that would be negative |
 | 4 | `--out` already exists, or the output couldn't be written |
 
+Output is saved before anything is printed, so a failure to print leaves it whole, though the exit
+code isn't 0.
+
 Files are held in memory. An ACH file of a million details (114 MB) takes 4 to 8 seconds and 550 MB.
 
 ## Describing a file
@@ -160,7 +163,7 @@ further,** since `join` has no layout: if a part's and the original's are edited
 The five jobs above; how a control is padded; the figures and digests that a split puts in the
 manifest; that a good
 file passes and a split succeeds when it should; and that a kill, a power cut or a failing disk
-leaves all of the output or none.
+leaves all of the output or none, and a failure to print leaves all of it.
 
 src/any_layout.tests draws layouts and files at random, and compares verifying and splitting with a
 slow model. It draws fixed-width and delimited records, filler, hashes, totals in headers, ids

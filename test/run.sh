@@ -42,6 +42,12 @@ for dry in --dry-run ''; do
   expect_exit 0 "$PROGRAM" split payments.csv --layout payments.json --out upload/new --max-records 10 $dry
 done
 
+# A failure to print leaves the output whole.
+if "$PROGRAM" split payments.csv --layout payments.json --out unlisted --max-records 10 \
+  > /dev/full 2> err; then exit 1; fi
+if "$PROGRAM" join unlisted --out unlisted.csv > /dev/full 2> err; then exit 1; fi
+cmp payments.csv unlisted.csv
+
 umask 022
 cp payments.csv private.csv
 chmod 640 private.csv
