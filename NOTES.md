@@ -1,20 +1,7 @@
 # Notes
 
 ## Open questions
-- **Is a receiver's "total value" gross or net?** The spec doesn't say. It's taken as gross: every
-  detail counts by its size, whatever its sign, so a reversal never makes room for another payment.
-  A part that meets a gross limit meets a net one too, but a split that only netting would allow is
-  refused.
-- **May a reversal refer to a detail that isn't in the file?** By default that's taken for a mistake
-  in the original, which is refused. A layout can allow it, but then a mistyped reference passes
-  with no warning, and so does one to another batch if ids are within a batch.
-- **Should there be as few parts as possible?** The spec doesn't ask for that. Parts are filled in
-  the original's order, so a cleverer packing might need fewer.
-- **Should a split look further when a lone detail's total is too wide?** It doesn't. With a sum of
-  three columns, a refund of 300 that comes first is refused, though it would fit along with the
-  payment of 500 after it. The alternative is a slower search of other mixes.
-- **Is a delimited field's `width` also its limit?** It's taken as padding only, so the file number
-  after `999` is `1000`. The alternative is to treat it as a fixed-width field's columns are.
+None.
 
 ## Rules that must always hold
 1. No part is over a limit, with its headers, trailers and filler counted.
@@ -31,9 +18,13 @@
 8. No saved part has a negative value in a sum marked `never_negative`.
 
 ## Other rules
+- Value is gross: every detail counts by its size, whatever its sign, so a reversal never makes room
+  for another payment.
+- Parts are filled in the original's order, and needn't be the fewest.
 - Within a part, records keep the original's order. Details that travel together go in the part
   that's being filled when the first of them is reached.
 - A split is refused if a detail, with all that travels with it, doesn't fit in a part by itself.
+  That includes a lone detail whose total is too wide. There's no search for a mix in which it fits.
 - A part is also closed early if a total would be too wide for its columns. A total is never cut
   short. A negative one is written with a minus sign first. Unless a sum is marked
   `never_negative`, a part's may be negative though the original's isn't, with no warning.
@@ -42,6 +33,8 @@
 - A batch with no details is kept, in one part. A file with no details makes one part.
 - A reversal may come before its detail, be in another batch, reverse another reversal or carry its
   detail's own id. Its amount isn't compared with the detail's.
+- A reversal of a detail that isn't there is refused, unless the layout allows it. Then it passes
+  silently, and so does a mistyped reference, or one to another batch if ids are within a batch.
 - If a reversal carries the id of a detail that's outside the file, every other reversal of that id
   travels with it, since there's no telling which of the two is meant.
 - Ids are compared without the spaces and a cell's quotes around them, and ids of only digits
@@ -52,6 +45,7 @@
   `outside_reversals`, since another detail could be given the outside number.
 - A control in the original has to be padded as the layout says. A sum may leave out zeros after
   its decimal point. An amount with too many places is refused, and never rounded.
+- A delimited field's `width` is only padding, so the file number after `999` is `1000`.
 - The amounts, ignoring their signs, have to add up to less than 2^63 of their smallest unit.
 - A record is one line, ended by LF or CR LF, in any encoding that extends ASCII. An empty line, or
   a quoted cell that runs over a line, is an error. Verifying stops at the first error.
