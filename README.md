@@ -40,9 +40,9 @@ Files are held in memory. An ACH file of a million details (114 MB) takes 4 to 8
 ## Describing a file
 
 A layout is JSON. examples/payments.json describes a CSV file with reversals, and examples/ach.json
-a fixed-width ACH file, whose addenda may begin 705, 798 or 799.
-A *field* is a range of columns such as `"30-39"`, counted in bytes from 1,
-or in a delimited file the number of a cell, such as `"4"`. Cells may be in double quotes.
+a fixed-width ACH file, whose addenda may begin 705, 798 or 799. A *field* is a range of columns
+such as `"30-39"`, counted in bytes from 1, or in a delimited file the number of a cell, such as
+`"4"`. Cells may be in double quotes.
 
 | Key | Meaning |
 |-|-|
@@ -152,24 +152,24 @@ It's proved that the first two checks can't be skipped, so no saved part has a w
 has a negative value in a sum marked `never_negative`, or is over a limit on the command line. But
 that holds because it's checked: a mistake in the writer would show as a refused split.
 
-`join` checks the SHA-256, the records and the bytes of each part and of its result. It's proved that
-it writes nothing unless the result has the digest that the manifest gives, and the result and each
-part have the records and bytes that it lists. It also checks that the original's amount and value
-are the sums of those listed for the parts, which is only tested. **Amount and value are checked no
-further,** since `join` has no layout: if a part's and the original's are edited alike, it passes.
+`join` checks the SHA-256, the records and the bytes of each part and of its result. It's proved
+that it writes nothing unless the result has the digest that the manifest gives, and the result and
+each part have the records and bytes that it lists. It also checks that the original's amount and
+value are the sums of those listed for the parts, which is only tested. **Amount and value are
+checked no further,** since `join` has no layout: if a part's and the original's are edited alike,
+it passes.
 
 ### Only tested
 
 The five jobs above; how a control is padded; the figures and digests that a split puts in the
-manifest; that a good
-file passes and a split succeeds when it should; and that a kill, a power cut or a failing disk
-leaves all of the output or none, and a failure to print leaves all of it.
+manifest; that a good file passes and a split succeeds when it should; and that a kill, a power cut
+or a failing disk leaves all of the output or none, and a failure to print leaves all of it.
 
 src/any_layout.tests draws layouts and files at random, and compares verifying and splitting with a
 slow model. It draws fixed-width and delimited records, filler, hashes, totals in headers, ids
 within a batch, addenda that reverse, and layouts that lack a header or a trailer, and tests that
-each turns up. It marks sums `never_negative` too.
-src/model.tests has a second model, for one layout, and tries damaged files too.
-src/named_details.tests draws ids that collide and are quoted in different ways, to see that no
-reversal is parted from a detail whose id it names. src/audit.tests spoils parts to see that the
-read-back refuses them. test/large.py checks large splits independently.
+each turns up. It marks sums `never_negative` too. src/model.tests has a second model, for one
+layout, and tries damaged files too. src/named_details.tests draws ids that collide and are quoted
+in different ways, to see that no reversal is parted from a detail whose id it names.
+src/audit.tests spoils parts to see that the read-back refuses them. test/large.py checks large
+splits independently.

@@ -285,11 +285,12 @@ fn add_file(edit tree: file_trees.TreeWriter, name: Str, bytes: [u8]) {
 
 fn join_parts(folder: cli.File, options: Join) {
   // A file is written only if it has the digest and the size that the manifest gives for the
-  // original.
+  // original, and its parts have been checked against that manifest.
   claim before save_joined(_, saved, _) {
     last json.decode_strict<Manifest>(_) returned listed
       and manifest.digest(saved) == listed.original.sha256
       and join.has_size(saved, listed.original)
+      and join.join(listed, _) returned _
   }
 
   opened = io.Folder.open_to_read(folder.path()) catch e { fail failure(:unusable, e.unquoted()) }
