@@ -4,10 +4,10 @@
 None.
 
 ## Rules that must always hold
-1. No part is over a limit, with its headers, trailers and filler counted.
+1. No part is over a limit, with its headers, trailers, filler and copies of offsets counted.
 2. No payment is lost, sent twice or changed, so the parts' amounts sum exactly to the original's.
-   Only the fields that the layout calls controls may differ from the original, and a reversal's
-   reference if its detail was renumbered.
+   Every detail but an offset is in exactly one part. Only the fields that the layout calls controls
+   may differ from the original, and a reversal's reference if its detail was renumbered.
 3. A detail is under its own batch's header, and in the same part as its addenda and its reversals.
    A reversal still refers to the same detail after renumbering.
 4. Every part's counts, sums and numbers are right, and an original whose own are wrong isn't split.
@@ -16,6 +16,8 @@ None.
    empty folder.
 7. Splitting or joining never lets other people read a private file's contents.
 8. No saved part has a negative value in a sum marked `never_negative`.
+9. Every saved part carries exactly its own share of each offset: one copy if that's above zero, and
+   none if it's zero. No share is negative, and an offset's shares add up to its amount.
 
 ## Other rules
 - Value is gross: every detail counts by its size, whatever its sign, so a reversal never makes room
@@ -61,5 +63,14 @@ None.
 - Only a file's own mode makes it private, and not its folder's, an access list or the layout's. A
   link counts as what it leads to. A shell's pipe has mode 600, so what comes through one is private.
 - The folder of a private split is for its owner alone too.
+- With offsets, a part ends before the first detail that doesn't fit beside the copies, even if a
+  later one would cancel a share and so make room. A file that fits whole is still one part.
+- While a part is being filled, a negative share is measured as a copy with a minus sign. A share
+  that's too wide for its columns closes the part early, as a total does.
+- An offset that's zero in the original takes room only in the one part that it goes in. Any part's
+  share of it has to be zero, or else some part's is negative, and the refusal names that one.
+- An offset can't reverse even a detail that's outside the file.
+- A hash may take in an offset's amount, though no other control. A split is refused if a copy would
+  then have more than digits in the hashed field, such as a decimal point.
 - In examples/ach.json, 55 is the only transaction code that ends in 5. A 798 or 799 addendum is
   counted in the trailers, but takes no place in the numbering of its detail's 705 addenda.
