@@ -123,6 +123,7 @@ fn Writer.text_for(edit self, control: Control, index: Size, found: [u8]) -> Lis
   number = match control.rule {
     :total(_, _) | :hash(_, _, _) | :blocks(_) | :sequence(_) =>
       @due.number(control.rule, index) else panic("this rule has a number")
+    :offset => @due.records[index].amount
     :reference(sequence) => {
       target = @due.records[index].target else return copy found
       renumbered = @due.number_in(sequence, target)

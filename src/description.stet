@@ -48,6 +48,7 @@ pub data Record {
 pub type Control =
   | count(Count)
   | sum(Sum)
+  | offset(Offset)
   | hash(Hash)
   | blocks(Number)
   | sequence(Sequence)
@@ -70,6 +71,16 @@ pub data Sum {
   minus: List<Text> = [],
   never_negative: Bool = false,
 }
+
+pub data Offset {
+  number: Flat<Number>,
+  of: Names,
+  minus: List<Text> = [],
+  within: OffsetScope = :file,
+}
+
+// Where the details that an offset balances are.
+pub type OffsetScope = file | batch
 
 pub data Hash { number: Flat<Number>, of: Names, field: Field, digits: Positive? }
 pub data Sequence { number: Flat<Number>, of: Names?, within: Scope = :file, start: u32 = 1 }

@@ -2,7 +2,7 @@ part layout_controls
 
 // What a file's records look like, once the sender's description has been checked.
 import json
-import ./description { Description, IdScope, Positive, Role, Scope }
+import ./description { Description, IdScope, OffsetScope, Positive, Role, Scope }
 import ./fields { Field, Format }
 import ./numbers { Places, Style }
 
@@ -30,6 +30,7 @@ pub data Kind {
   id: Field?,
   reverses: Field?,              // the id of the detail that this record reverses
   controls: List<Control> = [],  // from left to right
+  offset: Offset? = none,        // what its amount balances
 }
 
 pub data Condition { field: Field, choices: List<Text> }
@@ -61,6 +62,7 @@ pub fn parse(text: [u8]) -> Layout {
 
   layout.renumber_references()
   layout.check_hashed_fields()
+  layout.check_offsets()
   layout
 }
 
@@ -159,10 +161,10 @@ fn Layout.check_field(self, field: Field) {
   }
 }
 
-// This leaves out the id, which may be a sequence number too.
+// This leaves out the id, which may be a sequence number too. An offset's amount is a control.
 fn Kind.fields(self) -> List<Field> {
   var all = @conditions.map(condition => condition.field) + @controls.map(control => control.field)
-  if @amount is some(field) { all.push(field) }
+  if @offset is none and @amount is some(field) { all.push(field) }
   if @reverses is some(field) { all.push(field) }
   all
 }

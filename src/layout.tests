@@ -1,6 +1,6 @@
 import random
 import ./drawn_layouts
-import ./samples { changed, payments_json }
+import ./samples { changed, file_funded_json, funded_json, payments_json }
 
 fn problem(text: Str) -> Text {
   _ = parse(text) catch e { return e.reason }
@@ -142,4 +142,35 @@ test "a layout with any position in it is read or refused" (first: Int, last: In
 test "a drawn layout is accepted" (seed: u32) {
   var rng = random.new(seed)
   expect problem(drawn_layouts.draw(edit rng).json()) == "none"
+}
+
+test "an offset has to be its own kind's amount" {
+  expect problem(funded_json) == "none" and problem(file_funded_json()) == "none"
+  expect problem(changed(funded_json, `"2", "holds": "offset"`, `"3", "holds": "offset"`))
+    == "funding: an offset has to be a detail's amount"
+  expect problem(changed(funded_json, `"count", "of": ["detail"]`, `"offset", "of": ["pay"]`))
+    == "batch trailer: an offset has to be a detail's amount"
+  expect problem(changed(funded_json, `"batch"}`, `"batch"}, {"at": "2", "holds": "sequence"}`))
+    == "funding: field 2 is rebuilt in each part, so it can't overlap another"
+}
+
+test "an offset takes in only details that aren't offsets" {
+  named = each(`["pay"]`, `["refund"]`)
+  expect problem(changed(funded_json, named, each(`["funding"]`, `["detail"]`)))
+    == "funding: an offset can't take in funding, which is an offset"
+  expect problem(changed(funded_json, named, `["all"]`)) == "funding: only details can be summed"
+  second = `["R"]}, "controls": [{"at": "2", "holds": "offset", "of": ["pay"]}]`
+  expect problem(changed(funded_json, `["R"]}`, second))
+    == "funding: an offset can't take in refund, which is an offset"
+}
+
+test "an offset covers the file, or a batch if the layout has them" {
+  expect problem(changed(funded_json, `"batch"}`, `"detail"}`)).contains("within")
+  expect problem(`
+    {"records": [
+      {"name": "pay", "role": "detail", "match": {"1": ["P"]}, "amount": "2"},
+      {"name": "funding", "role": "detail", "amount": "2", "controls": [
+        {"at": "2", "holds": "offset", "of": ["pay"], "within": "batch"}]}]}
+    `)
+    == "funding: the layout has no batches to offset"
 }

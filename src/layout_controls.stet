@@ -7,6 +7,7 @@ pub data Control { field: Field, rule: Rule, style: Style = Style {}, never_nega
 // A `tally` is a position in the layout's tallies.
 pub type Rule =
   | total(tally: Size, within: Scope)
+  | offset  // the record's own amount, which in a part is that part's share
   | hash(tally: Size, within: Scope, digits: Places)
   | blocks(size: Positive)
   | sequence(Sequence)
@@ -22,6 +23,9 @@ pub data Sequence { tally: Size, within: Scope, start: Int }
 pub data Tally { measure: Measure, weights: List<Int> }
 
 pub type Measure = records | amounts | digits(Field)
+
+// An offset's amount is the sum of those that it covers, each times the weight of its kind.
+pub data Offset { weights: List<Int>, within: OffsetScope }
 
 // What a record's totals cover.
 table scope_of(role: Role) -> Scope {
@@ -53,14 +57,16 @@ fn Layout.control_of(edit self, at: Size, described: description.Control) -> Con
       @number_control(count.number.value, :total(tally, scope_of(role)))
     }
     :sum(sum) => {
-      weights = @weights(sum.of, sum.minus)
-      for kind_at, kind in @kinds {
-        ensure(weights[kind_at] == 0 or kind.role is :detail, "only details can be summed")
-      }
-
-      tally = @add_tally(:amounts, weights)
+      tally = @add_tally(:amounts, @amount_weights(sum.of, sum.minus))
       control = @number_control(sum.number.value, :total(tally, scope_of(role)), @written_places)
       Control { ..control, never_negative: sum.never_negative }
+    }
+    :offset(offset) => {
+      ensure(@kinds[at].amount == offset.number.value.at, "an offset has to be a detail's amount")
+      ensure(offset.within is :file or @has(:batch_header), "the layout has no batches to offset")
+      weights = @amount_weights(offset.of, offset.minus)
+      @kinds[at].offset = Offset { weights, within: offset.within }
+      @number_control(offset.number.value, :offset, @written_places)
     }
     :hash(hash) => {
       @check_field(hash.field)
@@ -135,6 +141,15 @@ fn Layout.weights(self, added: [Text], subtracted: [Text] = []) -> List<Int> {
   })
 }
 
+fn Layout.amount_weights(self, added: [Text], subtracted: [Text]) -> List<Int> {
+  weights = @weights(added, subtracted)
+  for at, kind in @kinds {
+    ensure(weights[at] == 0 or kind.role is :detail, "only details can be summed")
+  }
+
+  weights
+}
+
 fn Kind.is_named(self, name: Str) -> Bool { name == @name or name == @role.name or name == "all" }
 
 // Controls that add up the same thing share a tally.
@@ -189,6 +204,18 @@ fn Layout.check_hashed_fields(self) {
       ensure(
         tally.weights[at] == 0 or not kind.controls.any(control => control.field.overlaps(field)),
         "{kind.name}: field {field} is rebuilt in each part, so it can't be hashed",
+      )
+    }
+  }
+}
+
+fn Layout.check_offsets(self) {
+  for kind in @kinds {
+    offset = kind.offset else continue
+    for at, other in @kinds {
+      ensure(
+        offset.weights[at] == 0 or other.offset is none,
+        "{kind.name}: an offset can't take in {other.name}, which is an offset",
       )
     }
   }

@@ -27,6 +27,22 @@ pub const net_json: Str = `
       {"at": "2-4", "holds": "sum", "of": ["pay"], "minus": ["refund"], "never_negative": true}]}]}
   `
 
+// In each batch, an offset funds the payments less the refunds.
+pub const funded_json: Str = `
+  {"delimiter": ",", "records": [
+    {"role": "batch_header", "match": {"1": ["B"]}, "controls": [{"at": "2", "holds": "sequence"}]},
+    {"name": "pay", "role": "detail", "match": {"1": ["P"]}, "amount": "2"},
+    {"name": "refund", "role": "detail", "match": {"1": ["R"]}, "amount": "2"},
+    {"name": "funding", "role": "detail", "match": {"1": ["O"]}, "amount": "2", "controls": [
+      {"at": "2", "holds": "offset", "of": ["pay"], "minus": ["refund"], "within": "batch"}]},
+    {"role": "addendum", "match": {"1": ["A"]}},
+    {"role": "batch_trailer", "match": {"1": ["T"]}, "controls": [
+      {"at": "2", "holds": "count", "of": ["detail"]}]}]}
+  `
+
+// The same, with one offset for the whole file.
+pub fn file_funded_json() -> Text { changed(funded_json, `, "within": "batch"`, "") }
+
 // Changes the one place where a text has `from`.
 pub fn changed(text: Str, from: Str, to: Str) -> Text {
   require text.count(from) == 1

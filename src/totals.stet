@@ -64,7 +64,7 @@ pub spec fn is_due(layout: Layout, all: [Record], index: Int, rule: Rule, number
       and 0 <= index < all.size
       and number
         == sequence.start + added_up(layout, its, all[start_of(all, sequence.within, index)..index])
-    :reference(_) | :same(_, _) | :file_number | :file_symbol(_) => false
+    :offset | :reference(_) | :same(_, _) | :file_number | :file_symbol(_) => false
   }
 }
 
@@ -107,7 +107,7 @@ pub fn Totals.number(edit self, rule: Rule, index: Size) -> Int? {
     }
     :blocks(size) => @records.size.ceil_div(size)
     :sequence(sequence) => @number_in(sequence, index)
-    :reference(_) | :same(_, _) | :file_number | :file_symbol(_) => none
+    :offset | :reference(_) | :same(_, _) | :file_number | :file_symbol(_) => none
   }
 }
 

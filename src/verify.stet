@@ -26,6 +26,7 @@ spec fn is_right(layout: Layout, all: [Record], index: Int, control: Control) ->
     :total(_, _) | :hash(_, _, _) | :blocks(_) | :sequence(_) => numbers.read(
       text, control.style.places,
     ) is some(number) and is_due(layout, all, index, control.rule, number)
+    :offset => numbers.read(text, control.style.places) == record.amount
     :same(field, scope) => layout.format.get(all[start_of(all, scope, index)].text, field) == text
     :reference(_) | :file_number | :file_symbol(_) => true
   }
@@ -98,6 +99,7 @@ fn check_control(edit due: Totals, index: Size, control: Control) {
       number = due.number(control.rule, index) else panic("this rule has a number")
       check_number(index, control, found, number)
     }
+    :offset => check_number(index, control, found, all[index].amount)
     :same(field, scope) => {
       parent = due.range(scope, index).start
       wanted = field_text(layout, all[parent].text, field, parent)
@@ -125,5 +127,6 @@ fn check_number(index: Size, control: Control, found: [u8], number: Int) {
 }
 
 fn wrong(index: Size, control: Control, found: [u8], wanted: Str) -> Invalid {
-  invalid(index, "field {control.field} is {quoted(found)}, but should be {wanted}")
+  field = if control.rule is :offset { "the offset in field" } else { "field" }
+  invalid(index, "{field} {control.field} is {quoted(found)}, but should be {wanted}")
 }
