@@ -99,6 +99,10 @@ pub fn read(layout: Layout, bytes: [u8]) -> BatchFile {
 // Each line keeps its ending.
 pub fn lines_of(bytes: [u8]) -> List<[u8]> { bytes.split_inclusive('\n') }
 
+pub fn is_offset(layout: Layout, record: Record) -> Bool {
+  layout.kinds[record.kind].offset is not none
+}
+
 // The total that a receiver limits. Every amount counts by its size, so none cancels another.
 pub fn value_of(records: [Record]) -> Int { records.sum(record => record.amount.abs()) }
 
@@ -139,8 +143,10 @@ fn read_record(layout: Layout, line: [u8], index: Int) -> Record {
   var amount = 0
   if layout.kinds[kind].amount is some(field) {
     written = field_text(layout, text, field, index)
-    amount = numbers.read(written, layout.written_places)
-      else fail invalid(index, "field {field} is {quoted(written)}, which isn't an amount")
+    amount = numbers.read(written, layout.written_places) else {
+      wanted = if layout.kinds[kind].offset is none { "an amount" } else { "an offset's amount" }
+      fail invalid(index, "field {field} is {quoted(written)}, which isn't {wanted}")
+    }
   }
 
   Record { text, ending, kind, role: layout.kinds[kind].role, amount }

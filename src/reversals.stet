@@ -1,7 +1,7 @@
 // Finds the detail that each reversal refers to.
 import ./fields { Field }
 import ./layout { Layout }
-import ./records { Record, invalid, quoted }
+import ./records { Record, invalid, is_offset, quoted }
 
 spec fn differs_only_in_targets(all: [Record], before: [Record]) -> Bool {
   all.size == before.size and every at, record in all {
@@ -37,6 +37,10 @@ fn links(layout: Layout, all: [Record], start: Size, end: Size) -> List<(Size, S
   for index in start..end {
     if all[index].role is :detail { detail = index }
     id = id_in(layout, all, index, layout.kinds[all[index].kind].reverses) else continue
+    if is_offset(layout, all[detail]) {
+      fail invalid(index, "an offset or its addendum can't reverse anything")
+    }
+
     references.push(Reference { index, detail, id })
     details_by_id[id] = []
     if own_id(layout, all, detail) == id {
@@ -52,7 +56,12 @@ fn links(layout: Layout, all: [Record], start: Size, end: Size) -> List<(Size, S
 
   references.filter_map(reference => {
     subject = "it reverses {quoted(reference.id)}"
-    match details_by_id.get(reference.id) else panic("every reference's id was added") {
+    candidates = details_by_id.get(reference.id) else panic("every reference's id was added")
+    if candidates.first_where(index => is_offset(layout, all[index])) is some(offset) {
+      fail invalid(reference.index, "{subject}, the id of the offset on line {offset + 1}")
+    }
+
+    match candidates {
       [target] => (reference.index, target)
       [first, second, ..] => fail invalid(
         reference.index,

@@ -49,3 +49,6 @@ pub fn changed(text: Str, from: Str, to: Str) -> Text {
 
   text.replace(from, to)
 }
+
+// A file that has a line for each word.
+pub fn as_lines(words: Str) -> Text { "{words.replace(" ", "\n")}\n" }

@@ -158,6 +158,21 @@ fn around(all: [Record], scope: Scope, index: Size) -> Range {
   Range { start, end }
 }
 
+// Where each record's file, batch or detail starts.
+pub fn starts(all: [Record], scope: Scope) -> List<Size> {
+  claim result.size == all.size
+  claim every index, start in result { start == start_of(all, scope, index) }
+
+  var found = List<Size>(), start = 0
+  found.reserve(all.size)
+  for index, record in all {
+    if is_boundary(record, scope) { start = index }
+    found.push(start)
+  }
+
+  found
+}
+
 fn is_boundary(record: Record, scope: Scope) -> Bool {
   match scope {
     :file => false

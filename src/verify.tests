@@ -1,4 +1,6 @@
-import ./samples { ach_layout, changed, payments, payments_layout, payroll }
+import ./samples {
+  ach_layout, as_lines, changed, file_funded_json, funded_json, payments, payments_layout, payroll,
+}
 
 fn problem(described: Layout, text: [u8]) -> Text {
   _ = read(described, text) catch e { return "{e.line}: {e.reason}" }
@@ -84,4 +86,54 @@ test "a sum of zero has to be padded like any other" {
   short = each("0", "00")
   expect problem(described, "D,0\nT,{short}\n")
     == "2: field 2 is \"{short}\", but should be \"000.00\""
+}
+
+fn offset_problem(words: Str, described: Str = funded_json) -> Text {
+  problem(layout.parse(described), as_lines(words))
+}
+
+test "an offset may come anywhere among its details, or not at all" {
+  batch =
+    each("O,20 P,50 R,30 T,3", "P,50 O,20 A R,30 T,3", "P,50 R,30 O,20 T,3", "R,30 T,1", "O,0 T,1")
+  expect offset_problem("B,1 P,7 O,7 T,2 B,2 {batch} B,3 P,9 T,1") == "none"
+  expect offset_problem("B,1 P,7 T,1 B,2 O,16 T,1 B,3 P,9 T,1", file_funded_json()) == "none"
+}
+
+test "an offset that's wrong, negative or badly written is found" {
+  expect offset_problem("B,1 P,50 P,40 O,91 T,3")
+    == "4: the offset is 91, but its details come to 90"
+  expect offset_problem("B,1 P,50 O,0 T,2") == "3: the offset is 0, but its details come to 50"
+  expect offset_problem("B,1 P,5 T,1 B,2 O,5 T,1")
+    == "5: the offset is 5, but its details come to 0"
+  expect offset_problem("B,1 R,30 O,-30 T,2") == "3: the offset is -30, but can't be negative"
+  expect offset_problem("B,1 P,5 O,05 T,2") == `3: the offset in field 2 is "05", but should be "5"`
+  expect offset_problem("B,1 P,5 O, T,2") == `3: field 2 is "", which isn't an offset's amount`
+}
+
+test "nothing is funded twice by one kind of offset" {
+  expect offset_problem("B,1 O,5 P,5 O,5 T,3")
+    == "4: the batch already has an offset of this kind, on line 2"
+  expect offset_problem("B,1 P,5 O,5 T,2 B,2 O,5 T,1", file_funded_json())
+    == "6: the file already has an offset of this kind, on line 3"
+}
+
+test "an offset has no part in a reversal" {
+  described = changed(
+    `
+      {"delimiter": ",", "outside_reversals": OUTSIDE, "records": [
+        {"name": "pay", "role": "detail", "match": {"1": ["P"]}, "amount": "2", "id": "3", "reverses": "4"},
+        {"name": "funding", "role": "detail", "match": {"1": ["O"]}, "amount": "2", "id": "3", "reverses": "4",
+         "controls": [{"at": "2", "holds": "offset", "of": ["pay"]}]},
+        {"role": "addendum", "reverses": "2"}]}
+      `,
+    "OUTSIDE",
+    each("true", "false"),
+  )
+  expect offset_problem("P,5,a, P,1,b,a O,6,o, A,", described) == "none"
+  expect offset_problem("O,6,o, {each("P,6,a,o", "P,6,o,o", "P,5,a,o P,1,o,")}", described)
+    == `2: it reverses "o", the id of the offset on line 1`
+  id = each("a", "o", "gone")
+  reason = "an offset or its addendum can't reverse anything"
+  expect offset_problem("P,5,a, O,5,o,{id}", described) == "2: {reason}"
+  expect offset_problem("P,0,a, O,0,o, A, A,{id}", described) == "4: {reason}"
 }
