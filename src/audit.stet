@@ -70,7 +70,10 @@ fn check_part(original: Original, original_parents: [Size?], part: Part, index: 
     invariant every done in 0..at { is_copy_of(original, part.sources[done], file.records[done]) }
 
     source = original.file.records[part.sources[at]]
-    if record.kind != source.kind or record.amount != source.amount {
+
+    // Verifying has compared a copy's amount with the details of this part.
+    is_share = original.offsets.copied[part.sources[at]] and record.amount != 0
+    if record.kind != source.kind or (record.amount != source.amount and not is_share) {
       fail invalid(at, "it would be a different record")
     }
 

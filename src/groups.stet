@@ -6,21 +6,22 @@ import ./records { Record }
 // Returns each group as the positions of its records, in the order in which the groups begin. A
 // group is a detail with its addenda, and all that's tied to them through any chain of reversals.
 // A batch with no details is a group too, which its header stands for, so that it isn't lost.
-pub fn of(all: [Record]) -> List<List<Size>> {
+// A record that's `copied` into the parts that need it is in no group.
+pub fn of(all: [Record], copied: [Bool]) -> List<List<Size>> {
   claim every group in result { is_whole(all, group) }
   claim result.sum(group => amount_of(all, group)) == all.sum(record => record.amount)
   claim every index in 0..all.size {
     if is_payload(all, index) { result.sum(group => times(group, index)) == 1 }
   }
 
-  positions = cargo(all)
+  positions = cargo(all, copied)
   groups = by_leader(positions, leaders(all.size, ties(all)))
   proof same_amount(all, groups, positions)
   groups
 }
 
 // The positions of the records that go in just one part.
-fn cargo(all: [Record]) -> List<Size> {
+fn cargo(all: [Record], copied: [Bool]) -> List<Size> {
   claim every index in result { index < all.size }
   claim every index in 0..all.size {
     if is_payload(all, index) { result.has(index) and times(result, index) == 1 }
@@ -37,7 +38,7 @@ fn cargo(all: [Record]) -> List<Size> {
 
     invariant amount_of(all, found) == all[..index].sum(record => record.amount)
 
-    if is_cargo(all, index) { found.push(index) }
+    if is_cargo(all, index) and not copied[index] { found.push(index) }
   }
 
   found

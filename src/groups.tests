@@ -1,7 +1,10 @@
 import ./samples { changed, payments, payments_layout }
 import ./verify
 
-fn groups_in(text: Str) -> List<List<Size>> { of(verify.read(payments_layout(), text).records) }
+fn groups_in(text: Str) -> List<List<Size>> {
+  all = verify.read(payments_layout(), text).records
+  of(all, all.map(_ => false))
+}
 
 test "a detail is grouped with its addendum and with a reversal in another batch" {
   expect groups_in(payments()) == [[2], [3, 4, 9], [5], [8], [10]]

@@ -16,7 +16,7 @@ import ./numbers
 import ./parts { Limits, Original, Part }
 import ./records { BatchFile }
 import ./report
-import ./split { Refusal }
+import ./split { NegativeShare, Refusal }
 import ./verify
 
 // No command replaces or removes anything. A split makes a new folder, and a join a new file.
@@ -224,8 +224,13 @@ fn split_file(file: cli.File, options: Split) {
   Input { bytes, is_private } = read_original(file)
   contents = verified(described, file, bytes)
   original = Original.new(described, contents)
-  made = split.split(original, limits) catch Refusal(refused) {
-    fail failure(:refused, "{file.text()} can't be split: {report.refusal(described, refused)}")
+  made = split.split(original, limits) catch e {
+    reason = match e {
+      Refusal(refused) => report.refusal(described, refused)
+      NegativeShare(refused) => report.negative_share(described, refused)
+    }
+
+    fail failure(:refused, "{file.text()} can't be split: {reason}")
   }
 
   listing = manifest.of(file.text(), bytes, original, made)

@@ -4,7 +4,7 @@ import server/scenarios {
   CommandResult, check_all_or_nothing, check_concurrent, main_host, read_file, run_command,
   write_file,
 }
-import ./samples { changed, payments, payments_json }
+import ./samples { as_lines, changed, file_funded_json, funded_json, payments, payments_json }
 
 fn with_tool(scene: fn()) {
   csv = payments()
@@ -385,5 +385,66 @@ test "join prints the manifest's figures only if they're right" with scenarios {
     expect join_day(day_manifest)
       == CommandResult { stdout: "back.txt: 4 records, 20 bytes, value 120\n" }
     expect read_file("back.txt") == "P050\nP040\nR030\nT060\n"
+  })
+}
+
+fn split_funded(words: Str, limit: Str, described: Str = funded_json) -> CommandResult {
+  write_file("day.txt", as_lines(words))
+  write_file("day.json", described)
+  run_command("split day.txt --layout day.json --out out --max-{limit}")
+}
+
+test "each part gets its share of its batch's offset" with scenarios {
+  with_tool(() => {
+    expect split_funded("B,1 P,50 P,40 P,30 O,120 T,4", "records 5") == CommandResult {
+      stdout: "day-001.txt: 5 records, 23 bytes, value 180\nday-002.txt: 4 records, 18 bytes, value 60\n",
+    }
+
+    expect read_file("out/day-001.txt") == as_lines("B,1 P,50 P,40 O,90 T,3")
+    expect read_file("out/day-002.txt") == as_lines("B,1 P,30 O,30 T,2")
+  })
+}
+
+test "a file's offset brings its addenda and its batch, and is joined as one" with scenarios {
+  with_tool(() => {
+    day = "B,1 P,50 P,40 T,2 B,2 P,30 P,70 T,2 B,3 O,190 A,bank T,1"
+    expect split_funded(day, "value 200", file_funded_json()) == CommandResult {
+      stdout: "day-001.txt: 8 records, 38 bytes, value 180\nday-002.txt: 8 records, 39 bytes, value 200\n",
+    }
+
+    expect read_file("out/day-001.txt") == as_lines("B,1 P,50 P,40 T,2 B,2 O,90 A,bank T,1")
+    expect run_command("join out --out back.txt")
+      == CommandResult { stdout: "back.txt: 12 records, 57 bytes, value 380\n" }
+    expect read_file("back.txt") == as_lines(day)
+  })
+}
+
+test "a share of zero gets no copy, and nor does a batch that had no offset" with scenarios {
+  with_tool(() => {
+    expect split_funded("B,1 P,50 R,50 P,30 P,20 O,50 T,5 B,2 P,7 P,8 P,9 T,3", "records 5").stdout
+      == """
+        day-001.txt: 4 records, 18 bytes, value 100
+        day-002.txt: 5 records, 23 bytes, value 100
+        day-003.txt: 5 records, 20 bytes, value 24
+
+        """
+    expect read_file("out/day-002.txt") == as_lines("B,1 P,30 P,20 O,50 T,3")
+  })
+}
+
+test "a negative share, a detail with no room for its copy and a wrong offset are refused"
+    with scenarios {
+  with_tool(() => {
+    start = "day.txt can't be split:"
+    expect split_funded("B,1 P,50 P,40 R,30 O,60 T,4", "records 5")
+      == stopped(3, "{start} part 2 would have a negative share, -30, of the offset on line 5")
+    expect split_funded("B,1 P,20 P,60 O,80 T,3", "value 100") == stopped(
+      3,
+      "{start} a part with only line 3 would have a value of 120, and the limit is 100",
+    )
+    wrong = stopped(1, "day.txt: line 4: the offset is 91, but its details come to 90")
+    expect split_funded("B,1 P,50 P,40 O,91 T,3", "records 5") == wrong
+    expect run_command("check day.txt --layout day.json") == wrong
+    expect read_file("out/day-001.txt") is none
   })
 }

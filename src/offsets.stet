@@ -9,6 +9,9 @@ pub type Shares = Map<Size, Int>
 pub type Offsets {
   pub readonly layout: read Layout,
   pub readonly records: [Record],
+  // whether each record is an offset that isn't zero, or its addendum
+  pub readonly copied: List<Bool>,
+  copies: Map<Size, List<Size>>,     // each of those offsets, with its addenda
   batches: List<Size>,               // where each record's batch starts
   by_batch: Map<Size?, List<Size>>,  // the offsets within each batch, or with none, the file
 }
@@ -19,7 +22,10 @@ pub fn Offsets.new(layout: Layout, all: [Record]) -> Offsets {
     if layout.kinds[all[index].kind].offset?.within == :batch { batches[index] } else { none }
   })
 
-  Offsets { layout, records: all, batches, by_batch }
+  details = totals.starts(all, :detail)
+  copied = details.map(detail => is_offset(layout, all[detail]) and all[detail].amount != 0)
+  copies = positions(all).filter(index => copied[index]).group_by(index => details[index])
+  Offsets { layout, records: all, copied, copies, batches, by_batch }
 }
 
 fn positions(all: [Record]) -> List<Size> { List.filled_by(all.size, index => index) }
@@ -48,6 +54,22 @@ pub fn Offsets.shares(self, chosen: [Size]) -> Shares {
   }
 
   shares
+}
+
+// The positions of the offsets and the addenda that are copied into a part with these shares.
+pub fn Offsets.copies_for(self, shares: Shares) -> List<Size> {
+  var found = List<Size>()
+  for offset, share in shares {
+    if share != 0 and @copies.get(offset) is some(lines) { found.extend(lines) }
+  }
+
+  found
+}
+
+// A record's amount in a part with these shares. An offset of zero stays as it is.
+pub fn Offsets.amount_with(self, shares: Shares, index: Size) -> Int {
+  record = @records[index]
+  if @copied[index] and record.role is :detail { shares.get(index) else 0 } else { record.amount }
 }
 
 // The offsets of the file, and of a record's batch.

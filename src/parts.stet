@@ -5,6 +5,7 @@ import ./controls { NoRoom }
 import ./copies { Values }
 import ./groups { amount_at, amount_of, is_payload, times }
 import ./layout { Layout }
+import ./offsets { Offsets, Shares }
 import ./records { BatchFile, Record }
 
 pub data Limits {
@@ -19,6 +20,7 @@ pub type Obstacle =
   | bytes(needed: Int, limit: Int)
   | value(needed: Int, limit: Int)
   | field(NoRoom)
+  | overflow  // With several copies, a part can have a greater value than the original.
 
 pub type Part {
   pub readonly sources: List<Size>,  // the position of each of its records in the original
@@ -26,6 +28,7 @@ pub type Part {
   pub readonly record_count: Int,  // with any filler
   pub readonly amount: Int,
   pub readonly value: Int,
+  pub readonly shares: Shares,
   pub readonly control_values: ProofOnly<List<Values>>,  // for each of its records
 }
 
@@ -80,10 +83,11 @@ pub spec fn keeps_batches(all: [Record], sources: [Size]) -> Bool {
   }
 }
 
-// A verified file, with the positions of its batches' headers and trailers.
+// A verified file, with its offsets and the positions of its batches' headers and trailers.
 pub type Original {
   pub readonly layout: read Layout,
   pub readonly file: read BatchFile,
+  pub readonly offsets: Offsets,
   headers: List<Size>,
   trailers: List<Size>,
 }
@@ -99,11 +103,11 @@ pub fn Original.new(layout: Layout, file: BatchFile) -> Original {
     if record.role is :batch_trailer { trailers.push(index) }
   }
 
-  Original { layout, file, headers, trailers }
+  Original { layout, file, offsets: Offsets.new(layout, file.records), headers, trailers }
 }
 
-// Builds the part that carries the records at the positions in `cargo`, or fails with an Obstacle.
-// `index` is how many parts come before it.
+// Builds the part that carries the records at the positions in `cargo`, and its share of each
+// offset, or fails with an Obstacle. `index` is how many parts come before it.
 pub fn Original.build(self, cargo: [Size], index: Size, limits: Limits) -> Part {
   claim if succeeds { is_within(result, limits) }
   claim if succeeds { is_measured(result, self) }
@@ -124,16 +128,21 @@ pub fn Original.build(self, cargo: [Size], index: Size, limits: Limits) -> Part 
     result.sources.is_sorted() and keeps_batches(@file.records, result.sources)
   }
 
-  sources = (cargo + @frame(cargo)).sorted()
-  proof groups.about_framed(@file.records, cargo, @frame(cargo), sources)
+  shares = @offsets.shares(cargo)
+  carried = cargo + @offsets.copies_for(shares)
+  spec inside = carried
+  sources = (carried + @frame(carried)).sorted()
+  proof groups.about_framed(@file.records, inside, @frame(inside), sources)
   proof own_header_is_nearest(@file.records, sources)
   record_count = sources.size + @layout.filler_count(sources.size)
   if limits.records is some(limit) and record_count > limit {
     fail Obstacle.records(record_count, limit)
   }
 
-  chosen = sources.map(source => moved(@file.records[source], sources))
-  value = records.value_of(chosen)
+  chosen = sources.map(
+    source => moved(@file.records[source], @offsets.amount_with(shares, source), sources)
+  )
+  value = checked_value(chosen) else fail Obstacle.overflow
   if limits.value is some(limit) and value > limit { fail Obstacle.value(value, limit) }
   amount = chosen.sum(record => record.amount)
   file = BatchFile {
@@ -152,7 +161,7 @@ pub fn Original.build(self, cargo: [Size], index: Size, limits: Limits) -> Part 
   bytes = take rebuilt.bytes
 
   if limits.bytes is some(limit) and bytes.size > limit { fail Obstacle.bytes(bytes.size, limit) }
-  Part { sources, bytes, record_count, amount, value, control_values: rebuilt.values }
+  Part { sources, bytes, record_count, amount, value, shares, control_values: rebuilt.values }
 }
 
 // The headers and trailers that have to go around some cargo.
@@ -184,13 +193,20 @@ fn Original.frame(self, cargo: [Size]) -> List<Size> {
   frame
 }
 
-// A record as it is in a part, where the detail that it reverses has a new position.
-fn moved(record: Record, sources: [Size]) -> Record {
-  from record
-  claim identical(result, Record { ..record, target: result.target })
+fn checked_value(chosen: [Record]) -> Int? {
+  var value = 0
+  for record in chosen { value = try value.checked_add(record.amount.abs()) }
+  value
+}
 
-  target = record.target else return record
+// A record as it is in a part, where the detail that it reverses has a new position. A copy of an
+// offset has a new amount too, which isn't in its text until it's written.
+fn moved(record: Record, amount: Int, sources: [Size]) -> Record {
+  from record
+  claim identical(result, Record { ..record, amount, target: result.target })
+
+  target = record.target else return Record { ..record, amount }
   position = sources.partition_point(source => source < target)
   if sources.get(position) != target { panic("a reversal was parted from its detail") }
-  Record { ..record, target: position }
+  Record { ..record, amount, target: position }
 }

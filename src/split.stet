@@ -7,6 +7,9 @@ import ./parts {
 // A group that doesn't fit in a part, even alone. It's empty if the file has no details.
 pub data Refusal { group: List<Size>, obstacle: Obstacle }
 
+// A finished part's share of the offset at a position. Parts count from 1.
+pub data NegativeShare { part: Int, offset: Size, share: Int }
+
 // Fills each part with as many of the next groups as fit.
 pub fn split(original: Original, limits: Limits) -> List<Part> {
   // No part is over a limit.
@@ -45,7 +48,7 @@ pub fn split(original: Original, limits: Limits) -> List<Part> {
     result.sum(part => part.amount) == original.file.records.sum(record => record.amount)
   }
 
-  all = groups.of(original.file.records)
+  all = groups.of(original.file.records, original.offsets.copied)
   proof groups.about_joined(original.file.records, all)
 
   // This comes first since a net total can fit its columns though that of some of the details
@@ -120,11 +123,18 @@ fn divide(original: Original, all: [List<Size>], limits: Limits) -> List<Part> {
       fail Refusal { group: rest[0], obstacle }
     }
 
+    check_shares(part, done.size + 1)
     done.push(part)
     start += count
   }
 
   done
+}
+
+fn check_shares(part: Part, number: Int) {
+  for offset, share in part.shares {
+    if share < 0 { fail NegativeShare { part: number, offset, share } }
+  }
 }
 
 // Returns a count that fits when one more doesn't, or 1 if it finds none. It works outward from the
