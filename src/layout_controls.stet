@@ -196,13 +196,17 @@ fn Kind.id_control(self) -> Control? {
   @controls.first_where(control => control.field.overlaps(id))
 }
 
-// A hash is worked out from the original's text, so that text has to stay as it is.
+// A hash is worked out from the original's text, so that text has to stay as it is. Only an
+// offset's new amount is known early enough to be hashed.
 fn Layout.check_hashed_fields(self) {
   for tally in @tallies {
     :digits(field) = tally.measure else continue
     for at, kind in @kinds {
       ensure(
-        tally.weights[at] == 0 or not kind.controls.any(control => control.field.overlaps(field)),
+        tally.weights[at] == 0
+          or not kind.controls.any(
+            control => control.rule is not :offset and control.field.overlaps(field)
+          ),
         "{kind.name}: field {field} is rebuilt in each part, so it can't be hashed",
       )
     }

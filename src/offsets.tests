@@ -74,3 +74,46 @@ test "copies can't take a part's value past 63 bits" {
     twice_funded_json,
   ) fails Refusal { group: [0], obstacle: :overflow }
 }
+
+// The offset is numbered, its addendum repeats its amount, and the trailer hashes the amounts.
+const hashed_json: Str = `
+  {"records": [
+    {"name": "pay", "role": "detail", "match": {"1": ["P"]}, "amount": "2-4"},
+    {"name": "refund", "role": "detail", "match": {"1": ["R"]}, "amount": "2-4"},
+    {"name": "funding", "role": "detail", "match": {"1": ["O"]}, "amount": "2-4", "controls": [
+      {"at": "2-4", "holds": "offset", "of": ["pay"], "minus": ["refund"]},
+      {"at": "6", "holds": "sequence"}]},
+    {"role": "addendum", "match": {"1": ["A"]}, "controls": [
+      {"at": "2-4", "holds": "same", "field": "2-4", "of": "detail"}]},
+    {"role": "file_trailer", "controls": [
+      {"at": "2-4", "holds": "sum", "of": ["funding"]},
+      {"at": "6-8", "holds": "hash", "field": "2-4", "of": ["detail"]}]}]}
+  `
+
+test "sums, hashes, numbers and repeated fields take a copy with its new amount" {
+  expect divided("R010 P050 P030 O070#4 A070 T070#160", Limits { records: 5 }, hashed_json)
+    == ["R010 P050 O040#3 A040 T040#100", "P030 O030#2 A030 T030#060"]
+}
+
+test "a hash may take in just some of an offset's columns" {
+  json = changed(hashed_json, `"hash", "field": "2-4"`, `"hash", "field": "3"`)
+  expect divided("P055 P035 O090#3 A090 T090#017", Limits { records: 4 }, json)
+    == ["P055 O055#2 A055 T055#010", "P035 O035#2 A035 T035#006"]
+}
+
+test "a split is refused if a copy can't be hashed" {
+  spaced = changed(hashed_json, `"offset"`, `"offset", "padding": "spaces"`)
+  json = changed(spaced, `"hash", "field": "2-4"`, `"hash", "field": "2"`)
+  expect divided(
+    "P100 P005 O105#3 A105 T105#002",
+    Limits { records: 4 },
+    json,
+  ) fails audit.Unsound {
+    reason: `line 2 of part 2 wouldn't read back: field 2 is " ", but should be digits`,
+  }
+}
+
+test "a share that's too wide for its columns closes its part early" {
+  expect divided("P999 P002 R002 O999#4 A999 T999#002", Limits { records: 5 }, hashed_json)
+    == ["P999 O999#2 A999 T999#998", "P002 R002 T000#004"]
+}

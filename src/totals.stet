@@ -6,6 +6,7 @@ part totals_proofs
 import ./description { Scope }
 import ./fields { Field }
 import ./layout { Layout, Rule, Sequence, Tally }
+import ./numbers
 import ./records { Record, invalid, quoted }
 
 // Whether a record is the first of a batch or a detail, or comes after the last.
@@ -214,7 +215,26 @@ const hash_modulus = Int(10).pow(max_hash_digits)
 fn digits_in(layout: Layout, record: Record, field: Field) -> Int? {
   claim if result is some(number) { number >= 0 }
 
-  digits = (try layout.format.get(record.text, field)).trim_chars(" ")
+  line = copy_text(layout, record) else return digits_at(layout, record.text, field)
+
+  // A copy has to be measured even while it's negative or too wide. If it still can't be hashed
+  // when its part is finished, the read-back refuses that part.
+  digits_at(layout, line, field) else 0
+}
+
+// An offset's line with the record's amount in it, or none if the record has its original amount.
+fn copy_text(layout: Layout, record: Record) -> List<u8>? {
+  control = try (try layout.kinds.get(record.kind)).controls.first_where(its => its.rule is :offset)
+  text = record.text
+  span = try layout.format.locate(text, control.field)
+  if numbers.read(text[span.start..span.end], control.style.places) == record.amount { return none }
+  concat([text[..span.start], numbers.write(record.amount, control.style), text[span.end..]])
+}
+
+fn digits_at(layout: Layout, line: [u8], field: Field) -> Int? {
+  claim if result is some(number) { number >= 0 }
+
+  digits = (try layout.format.get(line, field)).trim_chars(" ")
   if not digits.all(byte => byte.is_digit()) { return none }
   digits.last_items(max_hash_digits).parse_digits(10)
 }
