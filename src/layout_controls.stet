@@ -191,6 +191,10 @@ fn Layout.renumber_references(edit self) {
   }
 }
 
+pub fn Kind.offset_control(self) -> read Control? {
+  @controls.first_where(control => control.rule is :offset)
+}
+
 fn Kind.id_control(self) -> Control? {
   id = try @id
   @controls.first_where(control => control.field.overlaps(id))

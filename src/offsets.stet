@@ -1,5 +1,6 @@
 // Finds a file's offsets, and works out the share of each that some details call for.
 import ./layout { Layout }
+import ./numbers
 import ./records { Record, invalid, is_offset }
 import ./totals
 
@@ -56,6 +57,8 @@ pub fn Offsets.shares(self, chosen: [Size]) -> Shares {
   shares
 }
 
+pub fn Offsets.has_copies(self) -> Bool { not @copies.is_empty() }
+
 // The positions of the offsets and the addenda that are copied into a part with these shares.
 pub fn Offsets.copies_for(self, shares: Shares) -> List<Size> {
   var found = List<Size>()
@@ -70,6 +73,48 @@ pub fn Offsets.copies_for(self, shares: Shares) -> List<Size> {
 pub fn Offsets.amount_with(self, shares: Shares, index: Size) -> Int {
   record = @records[index]
   if @copied[index] and record.role is :detail { shares.get(index) else 0 } else { record.amount }
+}
+
+// The most that a part needs while it's being filled: each copy's widest share, and the part's
+// greatest value. They needn't all come at the same time.
+pub data Peak { shares: Shares, value: i128 }
+
+// The peak as these groups are added one at a time, once more than `skipped` of them are in.
+pub fn Offsets.peak(self, added: [List<Size>], skipped: Size) -> Peak {
+  var shares = Shares(), extremes = Map<Size, (Int, Int)>(), changed = List<Size>()
+  var value: i128 = 0, greatest: i128 = 0
+  for at, group in added {
+    for index in group {
+      value += @records[index].amount.abs()
+      for offset in @covering(index) {
+        if not @copied[offset] { continue }
+        edit share = shares.get_or_insert(offset, 0)
+        value -= share.abs()
+        share += @added_to(offset, index)
+        value += share.abs()
+        changed.push(offset)
+      }
+    }
+
+    if at < skipped { continue }
+    greatest = max(greatest, value)
+    while changed.pop() is some(offset) {
+      edit so_far = extremes.get_or_insert(offset, (0, 0))
+      so_far = (min(so_far.0, shares[offset]), max(so_far.1, shares[offset]))
+    }
+  }
+
+  for offset, (low, high) in extremes {
+    shares[offset] = if @width(offset, low) > @width(offset, high) { low } else { high }
+  }
+
+  Peak { shares, value: greatest }
+}
+
+// The bytes that a share is written in.
+fn Offsets.width(self, offset: Size, share: Int) -> Size {
+  control = @layout.kinds[@records[offset].kind].offset_control() else panic("it's an offset")
+  if share == 0 { 0 } else { numbers.write(share, control.style).size }
 }
 
 // The offsets of the file, and of a record's batch.

@@ -117,3 +117,22 @@ test "a share that's too wide for its columns closes its part early" {
   expect divided("P999 P002 R002 O999#4 A999 T999#002", Limits { records: 5 }, hashed_json)
     == ["P999 O999#2 A999 T999#998", "P002 R002 T000#004"]
 }
+
+test "a part ends at the first detail that doesn't fit, though the next would cancel its share" {
+  day = "B,1 P,0 P,0 P,0 P,0 P,5 R,5 P,7 R,7 P,9 O,9 A A T,10"
+  expect divided(day, Limits { records: 7 })
+    == ["B,1 P,0 P,0 P,0 P,0 T,4", "B,1 P,5 R,5 T,2", "B,1 P,7 R,7 T,2", "B,1 P,9 O,9 A A T,2"]
+}
+
+test "a part ends where its value passes the limit, though later details would lower it" {
+  expect divided("P,5 P,5 P,-5 P,9 O,14 Q,+14", Limits { value: 27 }, twice_funded_json)
+    == ["P,5 O,5 Q,+05", "P,5 P,-5", "P,9 O,9 Q,+09"]
+}
+
+test "a detail that doesn't fit beside its copies is refused, whatever follows it" {
+  expect divided(
+    "P,4 P,5 P,10 P,-10 O,9 Q,+09",
+    Limits { value: 27 },
+    twice_funded_json,
+  ) fails Refusal { group: [2], obstacle: :value(30, 27) }
+}

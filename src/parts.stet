@@ -109,6 +109,37 @@ pub fn Original.new(layout: Layout, file: BatchFile) -> Original {
 // Builds the part that carries the records at the positions in `cargo`, and its share of each
 // offset, or fails with an Obstacle. `index` is how many parts come before it.
 pub fn Original.build(self, cargo: [Size], index: Size, limits: Limits) -> Part {
+  @build_with(cargo, @offsets.shares(cargo), index, limits)
+}
+
+// Whether a part is sure to fit after each of these groups is added, given that it does after the
+// first `known`. If there's just one more than that, false means that it doesn't fit.
+pub fn Original.fits_throughout(
+  self,
+  added: [List<Size>],
+  known: Size,
+  index: Size,
+  limits: Limits,
+) -> Bool {
+  peak = @offsets.peak(added, known)
+  if limits.value is some(limit) and peak.value > limit { return false }
+  _ = @build_with(added.flatten(), peak.shares, index, Limits {
+    ..limits,
+    value: none,
+  }) catch Obstacle(_) {
+    return false
+  }
+
+  true
+}
+
+fn Original.build_with(
+  self,
+  cargo: [Size],
+  take shares: Shares,
+  index: Size,
+  limits: Limits,
+) -> Part {
   claim if succeeds { is_within(result, limits) }
   claim if succeeds { is_measured(result, self) }
   claim if succeeds { has_same_text(result, self) }
@@ -128,7 +159,6 @@ pub fn Original.build(self, cargo: [Size], index: Size, limits: Limits) -> Part 
     result.sources.is_sorted() and keeps_batches(@file.records, result.sources)
   }
 
-  shares = @offsets.shares(cargo)
   carried = cargo + @offsets.copies_for(shares)
   spec inside = carried
   sources = (carried + @frame(carried)).sorted()

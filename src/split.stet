@@ -108,14 +108,7 @@ fn divide(original: Original, all: [List<Size>], limits: Limits) -> List<Part> {
     }
 
     rest = all[start..]
-    count = most_that_fit(rest.size, count, tried => {
-      _ = original.build(rest[..tried].flatten(), done.size, limits) catch Obstacle(_) {
-        return false
-      }
-
-      true
-    })
-
+    count = next_count(original, rest, done.size, limits, count)
     proof groups.about_joined(original.file.records, rest[..count])
 
     // Only a lone group can fail here, as any more than that have been tried.
@@ -129,6 +122,50 @@ fn divide(original: Original, all: [List<Size>], limits: Limits) -> List<Part> {
   }
 
   done
+}
+
+// How many of the groups that are left go in the next part, which has `index` parts before it.
+fn next_count(
+  original: Original,
+  rest: [List<Size>],
+  index: Size,
+  limits: Limits,
+  guess: Size,
+) -> Size {
+  require rest.size >= 1
+  claim 1 <= result <= rest.size
+
+  if original.offsets.has_copies() {
+    return before_first_misfit(
+      rest.size,
+      guess,
+      (known, tried) => original.fits_throughout(rest[..tried], known, index, limits),
+    )
+  }
+
+  most_that_fit(rest.size, guess, tried => {
+    _ = original.build(rest[..tried].flatten(), index, limits) catch Obstacle(_) { return false }
+    true
+  })
+}
+
+// A part shrinks when a detail cancels a share, so a plain search could step over a count that
+// doesn't fit. This one moves only over counts that are all sure to fit. As that test is cautious,
+// it searches again from where it stopped, until not even one more fits. It returns 1 if none does.
+fn before_first_misfit(available: Size, guess: Size, all_fit: fn(Size, Size) -> Bool) -> Size {
+  require available >= 1
+  claim 1 <= result <= available
+
+  var known: Size = 0
+  loop {
+    before = known
+    count = most_that_fit(available, if known == 0 { guess } else { known + 1 }, tried => {
+      if tried > known and all_fit(known, tried) { known = tried }
+      tried <= known
+    })
+
+    if known == before { return count }
+  }
 }
 
 fn check_shares(part: Part, number: Int) {

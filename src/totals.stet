@@ -224,7 +224,7 @@ fn digits_in(layout: Layout, record: Record, field: Field) -> Int? {
 
 // An offset's line with the record's amount in it, or none if the record has its original amount.
 fn copy_text(layout: Layout, record: Record) -> List<u8>? {
-  control = try (try layout.kinds.get(record.kind)).controls.first_where(its => its.rule is :offset)
+  control = try (try layout.kinds.get(record.kind)).offset_control()
   text = record.text
   span = try layout.format.locate(text, control.field)
   if numbers.read(text[span.start..span.end], control.style.places) == record.amount { return none }
