@@ -7,14 +7,14 @@ import ./layout
 import ./manifest
 import ./parts { Limits, Original }
 import ./records
-import ./split { Refusal }
+import ./split { NegativeShare, Refusal }
 import ./verify
 
 fn Drawn.original(self) -> Text { @text(@lines, 0) else panic("an original has a number") }
 
 test "a drawn file passes, and its amounts and reversals are found" (seed: u32) {
   var rng = random.new(seed)
-  file = drawn_files.draw(edit rng)
+  file = drawn_files.draw(edit rng, has_offsets: each(false, true))
   text = file.original()
   found = verify.read(layout.parse(file.shape.json()), text).records
   expect found.map(record => record.amount) == file.lines.map(line => line.units)
@@ -24,13 +24,14 @@ test "a drawn file passes, and its amounts and reversals are found" (seed: u32) 
 
 test "a drawn file with any one control wrong doesn't pass" (seed: u32) {
   var rng = random.new(seed)
-  file = drawn_files.draw(edit rng)
+  file = drawn_files.draw(edit rng, has_offsets: each(false, true))
   described = layout.parse(file.shape.json())
   rows = file.cells(file.lines, 0) else panic("an original has a number")
   line = pick(edit rng, file.lines)
   for at, column in file.shape.columns_of(line.tag) {
     if column.content is not :count(_)
         | :sum(_, _)
+        | :offset(_, _, _)
         | :hash(_, _)
         | :blocks
         | :sequence(_, _, _)
@@ -54,6 +55,7 @@ test "a drawn file with any one control wrong doesn't pass" (seed: u32) {
 
 // The key of the line that stands for this one: its detail, or the header of a batch that has none.
 fn Drawn.carrier(self, line: Line) -> Int? {
+  if @offset_above(line) is some(offset) and offset.units != 0 { return none }
   is_empty = not @lines.any(other => other.batch == line.batch and other.detail is not none)
   if line.tag is :batch_header and is_empty { line.key } else { line.detail }
 }
@@ -81,11 +83,20 @@ fn Drawn.groups(self) -> List<List<Int>> {
 }
 
 fn Drawn.lines_for(self, carriers: [Int]) -> List<Line> {
-  batches = carriers.map(key => @lines[key].batch)
-  @lines.filter(line => match line.tag.covers {
+  own = carriers.map(key => @lines[key])
+  var keys = copy carriers, lines = copy @lines
+  for edit line in lines {
+    if line.units != 0 and @share(line, own) is some(units) and units != 0 {
+      line.units = units
+      keys.push(line.key)
+    }
+  }
+
+  batches = keys.map(key => @lines[key].batch)
+  lines.filter(line => match line.tag.covers {
     :file => true
     :batch => batches.has(line.batch)
-    :detail => line.detail is some(key) and carriers.has(key)
+    :detail => line.detail is some(key) and keys.has(key)
   })
 }
 
@@ -100,8 +111,10 @@ fn Drawn.part(self, carriers: [Int], index: Int, limits: Limits) -> Text? {
 }
 
 // Returns none if the split has to be refused. A drawn line is longer than all that its amount can
-// take off the totals, so a part that's too large doesn't fit again with more in it.
+// take off the totals, so a part that's too large doesn't fit again with more in it, unless a share
+// shrinks. Even then it ends at the first group that doesn't fit.
 fn Drawn.expected_parts(self, limits: Limits) -> List<Text>? {
+  if @finished_part(@groups().flatten(), 0, limits) is some(whole) { return [whole] }
   var done = List<Text>(), current = List<Int>()
   for group in @groups() {
     if not current.is_empty() and @part(current + group, done.size, limits) is none {
@@ -110,14 +123,16 @@ fn Drawn.expected_parts(self, limits: Limits) -> List<Text>? {
     }
 
     current.extend(group)
+    if current == group and @part(group, done.size, limits) is none { return none }
   }
 
   done + [try @finished_part(current, done.size, limits)]
 }
 
-// A sum's sign has no say in where a part ends.
+// A part doesn't end elsewhere to keep a sum or a share from being negative.
 fn Drawn.finished_part(self, carriers: [Int], index: Int, limits: Limits) -> Text? {
-  if @first_negative(@lines_for(carriers)) is not none { return none }
+  lines = @lines_for(carriers)
+  if @first_negative(lines) is not none or @has_negative_share(lines) { return none }
   @part(carriers, index, limits)
 }
 
@@ -126,7 +141,7 @@ fn Drawn.actual_parts(self, limits: Limits) -> List<Text>? {
   text = @original()
   file = verify.read(described, text)
   original = Original.new(described, file)
-  made = split.split(original, limits) catch Refusal(_) { return none }
+  made = split.split(original, limits) catch Refusal(_) | NegativeShare(_) { return none }
   audit.check(original, text, made, manifest.of("in", text, original, made).encode()) catch e {
     expect e.reason.ends_with("can't be negative")
     return none
@@ -154,7 +169,7 @@ fn share(edit rng: random.Rng, whole: Int) -> Int { rng.between(whole / 3, whole
 
 test "a split of a drawn file matches the model" (seed: u32) {
   var rng = random.new(seed)
-  file = drawn_files.draw(edit rng)
+  file = drawn_files.draw(edit rng, has_offsets: each(false, true))
   _ = compare(file, edit rng)
 }
 
@@ -219,4 +234,37 @@ test "every feature is in some drawn files that split into several parts" {
 
   expect reached.filter_map((name, count) => if count < 3 { name } else { none }) == []
   expect refusals >= 10
+}
+
+fn Drawn.offset_features(self) -> List<(Str, Bool)> {
+  found = @lines.filter(line => drawn_layouts.offsets.has(line.tag))
+  copied = found.filter(line => line.units != 0)
+  [
+    ("an offset of zero", copied.size < found.size),
+    ("two kinds", copied.any(line => line.tag != copied[0].tag)),
+    ("within a batch", copied.any(line => @shape.offset_of(line.tag) is some((_, _, :batch)))),
+    ("with a minus", copied.any(line => @shape.offset_of(line.tag) is some((_, [_], _)))),
+    ("with addenda", copied.any(line => @lines.count(other => other.detail == line.key) > 1)),
+    (
+      "a batch of only offsets",
+      copied.any(line => @lines.all(other => other.batch != line.batch or @carrier(other) is none)),
+    ),
+    ("on the first line", copied.any(line => line.key == 0)),
+    ("on the last line", copied.any(line => line.key == @lines.size - 1)),
+    ("filler", @shape.has_filler and not copied.is_empty()),
+  ]
+}
+
+test "every kind of offset is in some drawn files that split into several parts" {
+  set_time_limit(120s)
+  var rng = random.new(1), reached = Map<Text, Int>()
+  for _ in 0..3000 {
+    file = drawn_files.draw(edit rng, has_offsets: true)
+    count = compare(file, edit rng)
+    for (name, is_there) in file.offset_features() {
+      reached.get_or_insert(name, 0) += if is_there and count > 1 { 1 } else { 0 }
+    }
+  }
+
+  expect reached.filter_map((name, count) => if count < 3 { name } else { none }) == []
 }

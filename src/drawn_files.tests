@@ -1,7 +1,7 @@
 // Draws a file for a drawn layout, and writes out any of its lines as a file with its own controls.
 // This is slow and plain, and shares no code with the program.
 import random { Rng }
-import ./drawn_layouts { Column, Reach, Shape, Tag, coin, details, pick }
+import ./drawn_layouts { Column, Reach, Shape, Tag, coin, details, offsets, pick }
 
 // A line knows its batch and its detail by label, and not by where it is in a file.
 pub data Line {
@@ -28,9 +28,17 @@ pub data Drawn {
   first_number: Int,
 }
 
-pub fn draw(edit rng: Rng) -> Drawn {
+pub fn draw(edit rng: Rng, has_offsets: Bool = false) -> Drawn {
+  shape = drawn_layouts.draw(edit rng, has_offsets)
+  loop {
+    file = draw_for(edit rng, shape)
+    if not file.has_negative_share(file.lines) { return file }
+  }
+}
+
+fn draw_for(edit rng: Rng, shape: Shape) -> Drawn {
   var file = Drawn {
-    shape: drawn_layouts.draw(edit rng),
+    shape,
     has_mark: rng.chance(0.2),
     has_last_ending: rng.chance(0.7),
     has_quotes: rng.chance(0.3),
@@ -44,6 +52,8 @@ pub fn draw(edit rng: Rng) -> Drawn {
   file.add(edit rng, :file_trailer, none, none)
   if file.lines.is_empty() { file.add(edit rng, :payment, 0, 0) }
   file.link(edit rng)
+  file.lines =
+    file.lines.map(line => Line { ..line, units: file.share(line, file.lines) else line.units })
   file
 }
 
@@ -62,26 +72,65 @@ fn Drawn.add(edit self, edit rng: Rng, tag: Tag, batch: Int?, detail: Int?) {
 
 fn Drawn.add_batch(edit self, edit rng: Rng, batch: Int, most: Int) {
   @add(edit rng, :batch_header, batch, none)
+  @add_some_offsets(edit rng, batch)
   for number in 0..rng.between(0, most) {
-    key = @lines.size
-    @add(edit rng, if rng.chance(0.25) { :refund } else { :payment }, batch, key)
-    @lines[key].units = rng.between(-9_999, 99_999) / pick(edit rng, [1, 1, 100, 100_000])
-    @lines[key].id = if @shape.ids_in_batch { "i{number}" } else { "i{key}" }
-    while rng.chance(0.3) {
-      @add(edit rng, if rng.chance(0.4) { :correction } else { :note }, batch, key)
-    }
+    tag: Tag = if rng.chance(0.25) { :refund } else { :payment }
+    @add_detail(edit rng, tag, batch, "i{if @shape.ids_in_batch { number } else { @lines.size }}")
+    @add_some_offsets(edit rng, batch)
   }
 
   @add(edit rng, :batch_trailer, batch, none)
+}
+
+fn Drawn.add_detail(edit self, edit rng: Rng, tag: Tag, batch: Int, id: Str) {
+  key = @lines.size
+  @add(edit rng, tag, batch, key)
+  @lines[key].id = id
+  @lines[key].units = if @shape.tags.has(:funding) {
+    // These often cancel, or change a share's width.
+    pick(edit rng, [50, 50, 50, 50, -50, 0, 99_950])
+  } else {
+    rng.between(-9_999, 99_999) / pick(edit rng, [1, 1, 100, 100_000])
+  }
+
+  while rng.chance(0.3) {
+    @add(edit rng, if rng.chance(0.4) { :correction } else { :note }, batch, key)
+  }
+}
+
+fn Drawn.add_some_offsets(edit self, edit rng: Rng, batch: Int) {
+  for tag in copy @shape.tags {
+    (_, _, reach) = @shape.offset_of(tag) else continue
+    is_there = @lines.any(line => line.tag == tag and (reach is :file or line.batch == batch))
+    if not is_there and rng.chance(0.3) { @add_detail(edit rng, tag, batch, "o{@lines.size}") }
+  }
+}
+
+// The share of an offset that some lines call for. It's none if the line isn't an offset.
+pub fn Drawn.share(self, offset: Line, lines: [Line]) -> Int? {
+  (of, minus, reach) = try @shape.offset_of(offset.tag)
+  covered = within(lines, offset, reach)
+  units(covered, of) - units(covered, minus)
+}
+
+pub fn Drawn.has_negative_share(self, lines: [Line]) -> Bool {
+  @lines.any(offset => @share(offset, lines) is some(share) and share < 0)
+}
+
+// The offset that a line is, or is an addendum of.
+pub fn Drawn.offset_above(self, line: Line) -> Line? {
+  detail = @lines[try line.detail]
+  if offsets.has(detail.tag) { detail } else { none }
 }
 
 // A reversal may refer to any other detail that's in reach, before it or after.
 fn Drawn.link(edit self, edit rng: Rng) {
   for at in 0..@lines.size {
     line = @lines[at]
-    if line.tag is not :refund | :correction { continue }
+    if line.tag is not :refund | :correction or @offset_above(line) is not none { continue }
     others = @lines.filter(
       other => details.has(other.tag)
+        and not offsets.has(other.tag)
         and other.key != line.detail
         and (other.batch == line.batch or not @shape.ids_in_batch)
     )
@@ -175,7 +224,7 @@ fn Drawn.cell(self, lines: [Line], line: Line, column: Column, index: Int) -> Te
     :tag => "{Int(line.tag)}"
     :account => line.account.zero_pad(column.width)
     :name => "Lee, \"Bo\" | {line.key};".pad_end(column.width, '.')
-    :amount => number(line.units, column, places)
+    :amount | :offset(_, _, _) => number(line.units, column, places)
     :kept_id => line.id.pad_end(column.width)
     :reference => match line.reverses {
       :nothing => " ".repeat(column.width)

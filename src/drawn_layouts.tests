@@ -10,6 +10,8 @@ pub table Tag   | role: Str       | covers: Reach {
   correction    | "addendum"      | :detail
   batch_trailer | "batch_trailer" | :batch
   file_trailer  | "file_trailer"  | :file
+  funding       | "detail"        | :detail
+  sweep         | "detail"        | :detail
 }
 
 pub type Reach = file | batch | detail
@@ -23,6 +25,7 @@ pub type Content =
   | reference
   | count(of: List<Tag>)
   | sum(of: List<Tag>, minus: List<Tag>)
+  | offset(of: List<Tag>, minus: List<Tag>, within: Reach)
   | hash(of: List<Tag>, digits: Int)
   | blocks
   | sequence(of: List<Tag>, within: Reach, start: Int)
@@ -54,7 +57,8 @@ pub data Shape {
   columns: Map<Tag, List<Column>> = Map(),
 }
 
-pub const details: List<Tag> = [:payment, :refund]
+pub const details: List<Tag> = [:payment, :refund, :funding, :sweep]
+pub const offsets: List<Tag> = [:funding, :sweep]
 pub const symbols: Str = "ABCDEFG"
 pub const name_width = 64
 pub const line_width = 150
@@ -68,12 +72,22 @@ pub fn Shape.columns_of(self, tag: Tag) -> List<Column> {
   @columns.get(tag) else panic("the layout has that record")
 }
 
+// The kinds that a kind of offset adds and subtracts, and where. It's none for any other kind.
+pub fn Shape.offset_of(self, tag: Tag) -> (List<Tag>, List<Tag>, Reach)? {
+  for column in @columns_of(tag) {
+    if column.content is :offset(of, minus, within) { return (of, minus, within) }
+  }
+
+  none
+}
+
 pub fn coin(edit rng: Rng) -> Bool { rng.below(2) == 0 }
 
 pub fn pick<T: Copy>(edit rng: Rng, choices: [T]) -> T { choices[rng.below(choices.size)] }
 
-pub fn draw(edit rng: Rng) -> Shape {
+pub fn draw(edit rng: Rng, has_offsets: Bool = false) -> Shape {
   var tags = Tag.all.filter(tag => tag.covers is :detail or rng.chance(0.7))
+  if not has_offsets { tags.retain(tag => not offsets.has(tag)) }
   if not tags.has(:batch_header) { tags.retain(tag => tag is not :batch_trailer) }
   is_fixed = coin(edit rng)
   block = if coin(edit rng) { rng.between(1, 5) } else { none }
@@ -128,7 +142,12 @@ fn Shape.draw_columns(self, edit rng: Rng, tag: Tag, id: Column) -> List<Column>
   shared[@account_at()] = Column { content: :account, width: account_width }
   shared[@number_at()] = if details.has(tag) { id } else { @draw_sequence(edit rng, [tag], :file) }
   var rest: List<Column> = [Column { content: :name, width: name_width }]
-  if details.has(tag) { rest.push(@styled(edit rng, :amount)) }
+  if offsets.has(tag) {
+    rest.push(@draw_offset(edit rng))
+  } else if details.has(tag) {
+    rest.push(@styled(edit rng, :amount))
+  }
+
   if tag is :refund | :correction { rest.push(Column { ..id, content: :reference }) }
   if tag is :file_header {
     symbol = Column { content: :file_symbol, width: 1 }
@@ -140,6 +159,18 @@ fn Shape.draw_columns(self, edit rng: Rng, tag: Tag, id: Column) -> List<Column>
   shared + rest
 }
 
+fn Shape.draw_offset(self, edit rng: Rng) -> Column {
+  within: Reach = if @tags.has(:batch_header) and coin(edit rng) { :batch } else { :file }
+  content: Content = match rng.below(4) {
+    0 => :offset([:payment], [], within)
+    1 => :offset([:refund], [], within)
+    2 => :offset([:payment, :refund], [], within)
+    else => :offset([:payment], [:refund], within)
+  }
+
+  @styled(edit rng, content)
+}
+
 // Any record may have any control that makes sense there, so headers and details have totals too.
 fn Shape.draw_control(self, edit rng: Rng, tag: Tag) -> Column {
   var above: List<Tag> = []
@@ -148,7 +179,7 @@ fn Shape.draw_control(self, edit rng: Rng, tag: Tag) -> Column {
   if tag is :note | :correction { above.push(:payment) }
   above.retain(parent => @tags.has(parent))
   content: Content = match rng.below(7) {
-    0 => :sum(details, [])
+    0 => :sum(details.filter(kind => @tags.has(kind)), [])
     1 => :sum([:payment], if coin(edit rng) { [:refund] } else { [] })
     2 => :hash(@some_tags(edit rng), pick(edit rng, [2, 5, 8]))
     3 if tag.covers is :file and @block is not none => :blocks
@@ -221,6 +252,7 @@ fn Shape.record_json(self, tag: Tag) -> Text {
   if details.has(tag) { members.push(member("id", @field(tag, @number_at()))) }
   for at, column in @columns_of(tag) {
     field = @field(tag, at)
+    if column.content is :offset(_, _, _) { members.push(member("amount", field)) }
     match column.content {
       :tag => members.push(member("match", "\{{field}: [{quote("{Int(tag)}")}]}"))
       :amount => members.push(member("amount", field))
@@ -239,6 +271,12 @@ fn Shape.control_json(self, column: Column) -> List<Text> {
   var members: List<Text> = match column.content {
     :count(of) => [holds("count"), member("of", names(of))]
     :sum(of, minus) => [holds("sum"), member("of", names(of)), member("minus", names(minus))]
+    :offset(of, minus, within) => [
+      holds("offset"),
+      member("of", names(of)),
+      member("minus", names(minus)),
+      member("within", quote(within.name)),
+    ]
     :hash(of, digits) => [
       holds("hash"),
       member("of", names(of)),

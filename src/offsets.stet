@@ -31,8 +31,28 @@ pub fn Offsets.new(layout: Layout, all: [Record]) -> Offsets {
 
 fn positions(all: [Record]) -> List<Size> { List.filled_by(all.size, index => index) }
 
-// Fails if there are two of one kind in the batch or the file that they cover.
-pub fn Offsets.check_unique(self) {
+// Fails with a `records.Invalid` if an offset is repeated, negative or wrong.
+pub fn check(layout: Layout, all: [Record]) {
+  if layout.kinds.all(kind => kind.offset is none) { return }
+  found = Offsets.new(layout, all)
+  found.check_unique()
+  shares = found.shares(positions(all))
+  for index, record in all {
+    if is_offset(layout, record) {
+      check_amount(layout, index, record.amount, shares.get(index) else 0)
+    }
+  }
+}
+
+fn check_amount(layout: Layout, index: Size, amount: Int, due: Int) {
+  subject = "the offset is {layout.show_amount(amount)}"
+  if amount < 0 { fail invalid(index, "{subject}, but can't be negative") }
+  if amount != due {
+    fail invalid(index, "{subject}, but its details come to {layout.show_amount(due)}")
+  }
+}
+
+fn Offsets.check_unique(self) {
   for batch, found in @by_batch {
     for at, second in found {
       first = found[..at].first_where(other => @records[other].kind == @records[second].kind)
@@ -42,9 +62,6 @@ pub fn Offsets.check_unique(self) {
     }
   }
 }
-
-// The amount that each offset should have.
-pub fn Offsets.whole_shares(self) -> Shares { @shares(positions(@records)) }
 
 // The shares of the records at some positions.
 pub fn Offsets.shares(self, chosen: [Size]) -> Shares {

@@ -2,7 +2,7 @@
 // controls, so that reading a part back can catch a mistake there.
 import ./layout { Control, Layout }
 import ./numbers
-import ./offsets { Offsets }
+import ./offsets
 import ./records { BatchFile, Invalid, Record, field_text, invalid, quoted }
 import ./reversals
 import ./totals { Totals, is_due, start_of }
@@ -57,6 +57,9 @@ pub fn read(layout: Layout, bytes: [u8]) -> BatchFile {
 
   var file = records.read(layout, bytes)
   reversals.resolve(layout, edit file.records)
+
+  // This comes first, since a wrong offset may make a total above it wrong too.
+  offsets.check(layout, file.records)
   check_controls(layout, file.records)
   file
 }
@@ -64,18 +67,11 @@ pub fn read(layout: Layout, bytes: [u8]) -> BatchFile {
 fn check_controls(layout: Layout, all: [Record]) {
   claim if succeeds { has_right_controls(layout, all) }
 
-  found = Offsets.new(layout, all)
-  found.check_unique()
-  shares = found.whole_shares()
   var due = Totals.new(layout, all)
   for index, record in all {
     // The prover can find these, but only by a long search.
     invariant identical(due.layout, layout) and identical(due.records, all)
     invariant every done in 0..index { is_right_record(layout, all, done) }
-
-    if records.is_offset(layout, record) {
-      check_offset(layout, index, record.amount, shares.get(index) else 0)
-    }
 
     controls = layout.kinds[record.kind].controls
     for at, control in controls {
@@ -85,14 +81,6 @@ fn check_controls(layout: Layout, all: [Record]) {
 
       check_control(edit due, index, control)
     }
-  }
-}
-
-fn check_offset(layout: Layout, index: Size, amount: Int, due: Int) {
-  subject = "the offset is {layout.show_amount(amount)}"
-  if amount < 0 { fail invalid(index, "{subject}, but can't be negative") }
-  if amount != due {
-    fail invalid(index, "{subject}, but its details come to {layout.show_amount(due)}")
   }
 }
 

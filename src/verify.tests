@@ -110,6 +110,12 @@ test "an offset that's wrong, negative or badly written is found" {
   expect offset_problem("B,1 P,5 O, T,2") == `3: field 2 is "", which isn't an offset's amount`
 }
 
+test "a wrong offset is named, and not the total above it that it spoils" {
+  described = changed(funded_json, `"sequence"`, `"sum", "of": ["detail"]`)
+  expect offset_problem("B,10 P,5 O,6 T,2", described)
+    == "3: the offset is 6, but its details come to 5"
+}
+
 test "nothing is funded twice by one kind of offset" {
   expect offset_problem("B,1 O,5 P,5 O,5 T,3")
     == "4: the batch already has an offset of this kind, on line 2"
