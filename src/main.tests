@@ -448,3 +448,52 @@ test "a negative share, a detail with no room for its copy and a wrong offset ar
     expect read_file("out/day-001.txt") is none
   })
 }
+
+// The transaction code and the amount of each offset in an ACH file.
+fn offsets_in(name: Str) -> List<Text> {
+  text = read_file(name) else panic("the split wrote that part")
+  text.lines().filter(line => line.contains("OFFSET")).map(line => "{line[1..3]} {line[29..39]}")
+}
+
+test "in the balanced ACH example, a debit offsets the credits and a credit the debits"
+    with scenarios {
+  with_tool(() => {
+    write_file("pay.ach", samples.balanced())
+    write_file("ach.json", samples.balanced_json())
+    expect run_command("split pay.ach --layout ach.json --out out --max-value 6000").exit_code == 0
+    expect offsets_in("out/pay-001.ach") == ["27 0000295050"]
+    expect offsets_in("out/pay-002.ach") == ["27 0000174000", "22 0000095000"]
+    expect run_command("join out --out back.ach").exit_code == 0
+    expect read_file("back.ach") == samples.balanced()
+  })
+}
+
+const seven_wages: List<Text> = [
+  "101 091000019 1234567892701060930A094101FIRST BANK             ACME LTD",
+  "5200ACME LTD                            1123456789PPDPAYROLL         270107   1091000010000001",
+  "622144272509611178002        00001010251              EMPLOYEE                0091000010000001",
+  "622909925047861425548        00001020502              EMPLOYEE                0091000010000002",
+  "62282009675367760436         00001030753              EMPLOYEE                0091000010000003",
+  "622273878287126614242        00001041004              EMPLOYEE                0091000010000004",
+  "622531969374817077201        00001051255              EMPLOYEE                0091000010000005",
+  "622482637352507069464        00001061506              EMPLOYEE                0091000010000006",
+  "622699642630407608741        00001071757              EMPLOYEE                0091000010000007",
+  "627846885253225437259        00007287008              OFFSET                  0091000010000008",
+  "820000000804709307170000007287000000007287001123456789                         091000010000001",
+  "9000001000002000000080470930717000000728700000000728700",
+]
+
+test "a copy counts toward an ACH part's blocks" with scenarios {
+  with_tool(() => {
+    lines = seven_wages + List.filled(8, "9".repeat(94))
+    write_file("pay.ach", lines.map(line => "{line.pad_end(94)}\n").join(""))
+    write_file("ach.json", samples.balanced_json())
+    expect run_command("split pay.ach --layout ach.json --out out --max-bytes 950").stdout == """
+      pay-001.ach: 10 records, 950 bytes, value 10307.50
+      pay-002.ach: 10 records, 950 bytes, value 4266.50
+
+      """
+    expect offsets_in("out/pay-001.ach") == ["27 0000515375"]
+    expect offsets_in("out/pay-002.ach") == ["27 0000213325"]
+  })
+}

@@ -5,6 +5,8 @@ const payments_json_bytes: [u8] = embed "../examples/payments.json"
 const payments_bytes: [u8] = embed "../examples/payments.csv"
 const ach_json_bytes: [u8] = embed "../examples/ach.json"
 const payroll_bytes: [u8] = embed "../examples/payroll.ach"
+const balanced_json_bytes: [u8] = embed "../examples/ach-balanced.json"
+const balanced_bytes: [u8] = embed "../examples/balanced.ach"
 
 pub fn payments_json() -> Text { payments_json_bytes.utf8_lossy() }
 
@@ -17,6 +19,10 @@ pub fn payroll() -> Text { payroll_bytes.utf8_lossy() }
 pub fn ach_json() -> Text { ach_json_bytes.utf8_lossy() }
 
 pub fn ach_layout() -> Layout { layout.parse(ach_json()) }
+
+pub fn balanced_json() -> Text { balanced_json_bytes.utf8_lossy() }
+
+pub fn balanced() -> Text { balanced_bytes.utf8_lossy() }
 
 // The trailer holds the payments less the refunds, and its receiver takes no minus sign.
 pub const net_json: Str = `

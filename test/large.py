@@ -1,5 +1,5 @@
 #!/usr/bin/env python3
-"""Splits and joins a large ACH file and a large delimited one with the built program, $PROGRAM,
+"""Splits and joins large ACH files and a large delimited one with the built program, $PROGRAM,
 and checks the parts without its help. It runs in an empty folder. An argument sets the size."""
 import json
 import os
@@ -86,6 +86,34 @@ def check_ach():
         ]
 
 
+def balanced(batch):
+    """Puts the offset of a batch's debits before it, and that of its credits after."""
+    def offset(code, of):
+        total = sum(int(line[29:39]) for line in batch if line[1:3] in of)
+        return [f"{f'6{code}091000019':29}{total:010}{'':15}OFFSET".ljust(94)] if total else []
+
+    return offset("22", ["27", "55"]) + batch + offset("27", ["22"])
+
+
+def check_offsets():
+    batches = [[]]
+    for trace in range(DETAILS):
+        if batches[-1] and rng.random() < (0.1 if trace < DETAILS // 2 else 0.00001):
+            batches.append([])
+        start = f"6{rng.choice(['22', '27', '55'])}{rng.randrange(10**9):09}".ljust(29)
+        batches[-1].append(f"{start}{rng.randrange(10_000):010}".ljust(79) + f"09100001{trace:07}")
+    entries = [line for batch in batches for line in batch]
+    text = ach_file([balanced(batch) for batch in batches], "A")
+    dollars, found = DETAILS * 10, []
+    parts = split_and_join("balanced.ach", text, "ach-balanced.json", "--max-value", dollars)
+    for index, part in enumerate(parts):
+        own = [[line for line in batch if "OFFSET" not in line] for batch in ach_batches(part)]
+        assert part == ach_file([balanced(batch) for batch in own], chr(ord("A") + index))
+        assert sum(int(line[29:39]) for batch in ach_batches(part) for line in batch) <= dollars * 100
+        found += [line for batch in own for line in batch]
+    assert found == entries
+
+
 def check_reversals():
     """A tenth of the details reverse one that may be far away. Each is named for its first number."""
     lines, total = ["FILE,Acme,today,1", "BATCH,1,all"], 0
@@ -111,4 +139,5 @@ def check_reversals():
 
 
 check_ach()
+check_offsets()
 check_reversals()
