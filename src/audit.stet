@@ -1,6 +1,7 @@
 // The last check before anything is written: the parts are read back as a receiver would read them,
 // and joined as the join command would join them.
 import json
+import ./funding
 import ./join
 import ./layout { Control, Layout }
 import ./manifest { Manifest }
@@ -19,6 +20,7 @@ pub spec fn reads_back(original: Original, part: Part) -> Bool {
   verify.read(original.layout, part.bytes) returns file
     and verify.has_right_controls(original.layout, file.records)
     and verify.has_allowed_signs(original.layout, file.records)
+    and funding.has_right_offsets(original.layout, file.records)
     and part.record_count == records.line_count(part.bytes)
     and part.amount == file.records.sum(record => record.amount)
     and part.value == file.records.sum(record => record.amount.abs())

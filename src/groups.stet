@@ -8,35 +8,43 @@ import ./records { Record }
 // A batch with no details is a group too, which its header stands for, so that it isn't lost.
 // A record that's `copied` into the parts that need it is in no group.
 pub fn of(all: [Record], copied: [Bool]) -> List<List<Size>> {
-  claim every group in result { is_whole(all, group) }
-  claim result.sum(group => amount_of(all, group)) == all.sum(record => record.amount)
-  claim every index in 0..all.size {
-    if is_payload(all, index) { result.sum(group => times(group, index)) == 1 }
+  require copied.size == all.size
+  proved require every one in 0..all.size {
+    every other in 0..all.size {
+      if belongs_to(all, one, other) { copied[one] == copied[other] }
+    }
   }
 
-  positions = cargo(all, copied)
-  groups = by_leader(positions, leaders(all.size, ties(all)))
-  proof same_amount(all, groups, positions)
-  groups
+  claim every group in result { is_whole(all, group) }
+  claim every group in result {
+    every index in group { index < all.size and not copied[index] }
+  }
+
+  claim every index in 0..all.size {
+    if is_payload(all, index) and not copied[index] {
+      result.sum(group => times(group, index)) == 1
+    }
+  }
+
+  by_leader(cargo(all, copied), leaders(all.size, ties(all)))
 }
 
 // The positions of the records that go in just one part.
 fn cargo(all: [Record], copied: [Bool]) -> List<Size> {
-  claim every index in result { index < all.size }
+  require copied.size == all.size
+  claim every index in result { index < all.size and not copied[index] }
   claim every index in 0..all.size {
-    if is_payload(all, index) { result.has(index) and times(result, index) == 1 }
+    if is_payload(all, index) and not copied[index] {
+      result.has(index) and times(result, index) == 1
+    }
   }
-
-  claim amount_of(all, result) == all.sum(record => record.amount)
 
   var found = List<Size>()
   for index in 0..all.size {
-    invariant every each in found { each < index }
+    invariant every each in found { each < index and not copied[each] }
     invariant every done in 0..index {
-      if is_payload(all, done) { found.has(done) and times(found, done) == 1 }
+      if is_payload(all, done) and not copied[done] { found.has(done) and times(found, done) == 1 }
     }
-
-    invariant amount_of(all, found) == all[..index].sum(record => record.amount)
 
     if is_cargo(all, index) and not copied[index] { found.push(index) }
   }
@@ -47,7 +55,7 @@ fn cargo(all: [Record], copied: [Bool]) -> List<Size> {
 fn by_leader(positions: [Size], leader: [Size]) -> List<List<Size>> {
   require every index in positions { index < leader.size }
   claim every group in result {
-    every index in group { index < leader.size }
+    every index in group { index < leader.size and positions.has(index) }
   }
 
   claim every group in result {

@@ -5,10 +5,6 @@ part of groups
 // The amount of the record at a position.
 pub spec fn amount_at(all: [Record], index: Int) -> Int { all.get(index)?.amount else 0 }
 
-pub spec fn amount_of(all: [Record], chosen: [Size]) -> Int {
-  chosen.sum(index => amount_at(all, index))
-}
-
 // How often a position is among the chosen ones.
 pub spec fn times(chosen: [Size], index: Int) -> Int {
   chosen.sum(each => if each == index { 1 } else { 0 })
@@ -39,50 +35,38 @@ pub spec fn is_whole(all: [Record], chosen: [Size]) -> Bool {
 pub proof fn about_joined(all: [Record], groups: [List<Size>]) {
   require every group in groups { is_whole(all, group) }
   claim is_whole(all, groups.flat_map(group => group))
-  claim amount_of(all, groups.flat_map(group => group))
-    == groups.sum(group => amount_of(all, group))
   claim every index in 0..all.size {
     times(groups.flat_map(group => group), index) == groups.sum(group => times(group, index))
   }
 }
 
-// Adding headers and trailers, and reordering, leaves the details and their amounts as they were.
+// Adding headers and trailers, and reordering, leaves the details as they were.
 pub proof fn about_framed(all: [Record], cargo: [Size], frame: [Size], framed: [Size]) {
   require is_permutation(framed, cargo + frame)
   require every index in frame { not is_payload(all, index) }
-  claim amount_of(all, framed) == amount_of(all, cargo)
-
   claim every index in 0..all.size {
     if is_payload(all, index) { times(framed, index) == times(cargo, index) }
   }
 }
 
-// Groups that hold each position as often as a list does have the same amount as that list.
-proof fn same_amount(all: [Record], groups: [List<Size>], positions: [Size]) {
-  require every index in positions { index < all.size }
-  require every group in groups {
-    every index in group { index < all.size }
+// A sum over some positions takes each position as often as it's there.
+pub proof fn by_position(chosen: [Size], count: Int, term: fn(Int) -> Int) {
+  require every index in chosen { index < count }
+  claim chosen.sum(index => term(index))
+    == range_list(0, count).sum(index => times(chosen, index) * term(index))
+
+  if chosen.last() is some(last) {
+    rest = chosen[..chosen.size - 1]
+    by_position(rest, count, term)
+    sum_differs_at(
+      range_list(0, count),
+      last,
+      index => times(chosen, index) * term(index),
+      index => times(rest, index) * term(index),
+    )
   }
-
-  require every index in 0..all.size {
-    groups.sum(group => times(group, index)) == times(positions, index)
-  }
-
-  claim groups.sum(group => amount_of(all, group)) == amount_of(all, positions)
-
-  joined = groups.flat_map(group => group)
-  prove every index in joined + positions {
-    joined.count_of(index) == positions.count_of(index)
-  } by {
-    sum_by_pieces(joined, groups, each => if each == index { 1 } else { 0 })
-    times_is_count(joined, index)
-    times_is_count(positions, index)
-  }
-
-  permutation_sum(joined, positions, index => amount_at(all, index))
-  sum_by_pieces(joined, groups, index => amount_at(all, index))
 }
 
-proof fn times_is_count(chosen: [Size], index: Size) {
-  claim times(chosen, index) == chosen.count_of(index)
+pub proof fn about_times(chosen: [Size]) {
+  claim every index: Size { chosen.has(index) == (times(chosen, index) > 0) }
 }

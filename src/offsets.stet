@@ -1,8 +1,14 @@
+part offsets_proofs
+
 // Finds a file's offsets, and works out the share of each that some details call for.
+import ./funding {
+  covers, has_right_offsets, is_copied, is_offset_at, is_shared, owed, rule_at, share_of,
+}
+import ./groups { amount_at, times }
 import ./layout { Layout }
 import ./numbers
 import ./records { Record, invalid, is_offset }
-import ./totals
+import ./totals { start_of }
 
 // By the position of each offset. One that's left out has a share of zero.
 pub type Shares = Map<Size, Int>
@@ -16,8 +22,16 @@ pub type Offsets {
   batches: List<Size>,               // where each record's batch starts
   by_batch: Map<Size?, List<Size>>,  // the offsets within each batch, or with none, the file
 }
+  claim @copied.size == @records.size
+    and every index, is_so in @copied { is_so == is_copied(@layout, @records, index) }
+  claim @batches.size == @records.size
+    and every index, start in @batches { start == start_of(@records, :batch, index) }
+  claim lists_copies(@layout, @records, @copies)
+  claim lists_offsets(@layout, @records, @by_batch)
 
 pub fn Offsets.new(layout: Layout, all: [Record]) -> Offsets {
+  claim identical(result.layout, layout) and identical(result.records, all)
+
   batches = totals.starts(all, :batch)
   by_batch = positions(all).filter(index => is_offset(layout, all[index])).group_by(index => {
     if layout.kinds[all[index].kind].offset?.within == :batch { batches[index] } else { none }
@@ -29,15 +43,38 @@ pub fn Offsets.new(layout: Layout, all: [Record]) -> Offsets {
   Offsets { layout, records: all, copied, copies, batches, by_batch }
 }
 
-fn positions(all: [Record]) -> List<Size> { List.filled_by(all.size, index => index) }
+fn positions(all: [Record]) -> List<Size> {
+  claim result.size == all.size and every at, index in result { index == at }
+  claim every index: Int {
+    times(result, index) == if 0 <= index < all.size { 1 } else { 0 }
+  }
+
+  List.filled_by(all.size, index => index)
+}
 
 // Fails with a `records.Invalid` if an offset is repeated, negative or wrong.
 pub fn check(layout: Layout, all: [Record]) {
+  claim if succeeds { has_right_offsets(layout, all) }
+
   if layout.kinds.all(kind => kind.offset is none) { return }
   found = Offsets.new(layout, all)
   found.check_unique()
-  shares = found.shares(positions(all))
+  everything = positions(all)
+  shares = found.shares(everything)
+  prove every offset in 0..all.size {
+    share_of(layout, all, offset, everything)
+      == range_list(0, all.size).sum(index => owed(layout, all, offset, index))
+  } by {
+    whole_share(layout, all, offset, everything)
+  }
+
   for index, record in all {
+    invariant every done in 0..index {
+      if is_offset_at(layout, all, done) {
+        0 <= all[done].amount and all[done].amount == share_of(layout, all, done, everything)
+      }
+    }
+
     if is_offset(layout, record) {
       check_amount(layout, index, record.amount, shares.get(index) else 0)
     }
@@ -65,29 +102,91 @@ fn Offsets.check_unique(self) {
 
 // The shares of the records at some positions.
 pub fn Offsets.shares(self, chosen: [Size]) -> Shares {
+  claim every offset: Size {
+    (result.get(offset) else 0) == share_of(@layout, @records, offset, chosen)
+  }
+
   var shares = Shares()
-  if @by_batch.is_empty() { return shares }
-  for index in chosen {
-    for offset in @covering(index) { shares.get_or_insert(offset, 0) += @added_to(offset, index) }
+  if @by_batch.is_empty() {
+    prove every offset: Size { share_of(@layout, @records, offset, chosen) == 0 } by {
+      no_offset(@layout, @records, @by_batch, offset)
+    }
+
+    return shares
+  }
+
+  for at, index in chosen {
+    invariant every offset: Size {
+      (shares.get(offset) else 0) == share_of(@layout, @records, offset, chosen[..at])
+    }
+
+    @add(edit shares, index)
   }
 
   shares
 }
 
+fn Offsets.add(self, edit shares: Shares, index: Size) {
+  claim every offset: Size {
+    (shares.get(offset) else 0)
+      == ((old shares).get(offset) else 0) + owed(@layout, @records, offset, index)
+  }
+
+  found = @covering(index)
+  for at, offset in found {
+    invariant every other: Size {
+      (shares.get(other) else 0)
+        == ((old shares).get(other) else 0)
+          + times(found[..at], other) * funding.weighted(@layout, @records, other, index)
+    }
+
+    shares.get_or_insert(offset, 0) += @added_to(offset, index)
+  }
+}
+
 pub fn Offsets.has_copies(self) -> Bool { not @copies.is_empty() }
+
+// Whether a record is copied into a part with these shares.
+pub spec fn Offsets.is_needed(self, shares: Shares, index: Int) -> Bool {
+  is_copied(@layout, @records, index)
+    and (shares.get(start_of(@records, :detail, index)) else 0) != 0
+}
 
 // The positions of the offsets and the addenda that are copied into a part with these shares.
 pub fn Offsets.copies_for(self, shares: Shares) -> List<Size> {
+  claim every index: Int {
+    times(result, index) == if @is_needed(shares, index) { 1 } else { 0 }
+  }
+
   var found = List<Size>()
   for offset, share in shares {
+    invariant every index: Int {
+      times(found, index)
+        == if @is_needed(shares, index) and not _rest.has(start_of(@records, :detail, index)) {
+          1
+        } else {
+          0
+        }
+    }
+
     if share != 0 and @copies.get(offset) is some(lines) { found.extend(lines) }
   }
 
   found
 }
 
+pub spec fn Offsets.amount_under(self, shares: Shares, index: Size) -> Int {
+  if is_shared(@layout, @records, index) {
+    shares.get(index) else 0
+  } else {
+    amount_at(@records, index)
+  }
+}
+
 // A record's amount in a part with these shares. An offset of zero stays as it is.
 pub fn Offsets.amount_with(self, shares: Shares, index: Size) -> Int {
+  claim result == @amount_under(shares, index)
+
   record = @records[index]
   if @copied[index] and record.role is :detail { shares.get(index) else 0 } else { record.amount }
 }
@@ -136,6 +235,10 @@ fn Offsets.width(self, offset: Size, share: Int) -> Size {
 
 // The offsets of the file, and of a record's batch.
 fn Offsets.covering(self, index: Size) -> List<Size> {
+  claim every offset: Int {
+    times(result, offset) == if covers(@layout, @records, offset, index) { 1 } else { 0 }
+  }
+
   if is_offset(@layout, @records[index]) { return [] }
   (@by_batch.get(none) else []) + (@by_batch.get(@batches[index]) else [])
 }

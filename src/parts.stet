@@ -3,7 +3,8 @@ part parts_proofs
 // Builds one part from some of the original's details, and holds it to the receiver's limits.
 import ./controls { NoRoom }
 import ./copies { Values }
-import ./groups { amount_at, amount_of, is_payload, times }
+import ./funding { amount_in, has_own_copies, is_copied, owed, share_of }
+import ./groups { is_payload, is_whole, times }
 import ./layout { Layout }
 import ./offsets { Offsets, Shares }
 import ./records { BatchFile, Record }
@@ -51,11 +52,18 @@ pub spec fn is_within(part: Part, limits: Limits) -> Bool {
     and part.value <= (limits.value else part.value)
 }
 
-// A part's figures are those of the records that it was built from.
+spec fn is_counted(part: Part, layout: Layout) -> Bool {
+  part.record_count == part.sources.size + layout.filler_count(part.sources.size)
+}
+
+// A part's figures are those of the records that it was built from, with its share in each copy.
 pub spec fn is_measured(part: Part, original: Original) -> Bool {
-  part.record_count == part.sources.size + original.layout.filler_count(part.sources.size)
-    and part.amount == amount_of(original.file.records, part.sources)
-    and part.value == part.sources.sum(source => amount_at(original.file.records, source).abs())
+  all = original.file.records
+  is_counted(part, original.layout)
+    and part.amount
+      == part.sources.sum(source => amount_in(original.layout, all, part.sources, source))
+    and part.value
+      == part.sources.sum(source => amount_in(original.layout, all, part.sources, source).abs())
 }
 
 // Whether a position is that of a batch header.
@@ -83,6 +91,23 @@ pub spec fn keeps_batches(all: [Record], sources: [Size]) -> Bool {
   }
 }
 
+// Whether a part's records are unchanged, in order and under their own headers, with all that
+// belongs to them and the copies that they call for.
+pub spec fn is_sound(part: Part, original: Original) -> Bool {
+  all = original.file.records
+  is_measured(part, original)
+    and has_same_text(part, original)
+    and part.sources.is_sorted()
+    and keeps_batches(all, part.sources)
+    and is_whole(all, part.sources)
+    and has_own_copies(original.layout, all, part.sources)
+}
+
+// Whether a position is that of a detail or an addendum that isn't copied.
+pub spec fn Original.goes_once(self, index: Int) -> Bool {
+  is_payload(@file.records, index) and not is_copied(@layout, @file.records, index)
+}
+
 // A verified file, with its offsets and the positions of its batches' headers and trailers.
 pub type Original {
   pub readonly layout: read Layout,
@@ -91,6 +116,7 @@ pub type Original {
   headers: List<Size>,
   trailers: List<Size>,
 }
+  claim identical(@offsets.layout, @layout) and identical(@offsets.records, @file.records)
   claim every index in @headers + @trailers { not is_payload(@file.records, index) }
   claim lists_headers(@file.records, @headers, @file.records.size)
 
@@ -109,7 +135,31 @@ pub fn Original.new(layout: Layout, file: BatchFile) -> Original {
 // Builds the part that carries the records at the positions in `cargo`, and its share of each
 // offset, or fails with an Obstacle. `index` is how many parts come before it.
 pub fn Original.build(self, cargo: [Size], index: Size, limits: Limits) -> Part {
-  @build_with(cargo, @offsets.shares(cargo), index, limits)
+  claim if succeeds { is_within(result, limits) }
+  claim if succeeds and funding.has_untied_copies(@layout, @file.records) and @is_cargo(cargo) {
+    is_sound(result, self) and @are_shares(result.shares, result.sources)
+  }
+
+  // Apart from copies, a part has the details and addenda that it was given, and no others.
+  claim if succeeds {
+    every payload in 0..@file.records.size {
+      if @goes_once(payload) { times(result.sources, payload) == times(cargo, payload) }
+    }
+  }
+
+  part = @build_with(cargo, @offsets.shares(cargo), index, limits)
+  prove if funding.has_untied_copies(@layout, @file.records) and @is_cargo(cargo) {
+    @are_shares(part.shares, part.sources)
+      and has_own_copies(@layout, @file.records, part.sources)
+      and is_whole(@file.records, part.sources)
+      and is_measured(part, self)
+  } by {
+    with_own_shares(self, part.sources, cargo, part.shares)
+    stays_whole(self, part.sources, cargo, part.shares)
+    with_own_figures(self, part)
+  }
+
+  part
 }
 
 // Whether a part is sure to fit after each of these groups is added, given that it does after the
@@ -140,21 +190,13 @@ fn Original.build_with(
   index: Size,
   limits: Limits,
 ) -> Part {
-  claim if succeeds { is_within(result, limits) }
-  claim if succeeds { is_measured(result, self) }
-  claim if succeeds { has_same_text(result, self) }
-
-  // A part has the details and addenda that it was given, and no others.
   claim if succeeds {
-    every payload in 0..@file.records.size {
-      if is_payload(@file.records, payload) {
-        result.sources.has(payload) == cargo.has(payload)
-          and times(result.sources, payload) == times(cargo, payload)
-      }
-    }
+    is_within(result, limits) and identical(result.shares, old shares)
   }
 
-  claim if succeeds { result.amount == amount_of(@file.records, cargo) }
+  claim if succeeds { @has_figures(result) }
+  claim if succeeds { has_same_text(result, self) }
+  claim if succeeds { @carries(result.sources, cargo, result.shares) }
   claim if succeeds {
     result.sources.is_sorted() and keeps_batches(@file.records, result.sources)
   }
@@ -224,6 +266,8 @@ fn Original.frame(self, cargo: [Size]) -> List<Size> {
 }
 
 fn checked_value(chosen: [Record]) -> Int? {
+  claim if result is some(total) { total == chosen.sum(record => record.amount.abs()) }
+
   var value = 0
   for record in chosen { value = try value.checked_add(record.amount.abs()) }
   value

@@ -61,6 +61,9 @@ pub spec fn has_every_line(layout: Layout, file: BatchFile, bytes: [u8]) -> Bool
 pub fn read(layout: Layout, bytes: [u8]) -> BatchFile {
   from bytes
   claim if succeeds { has_every_line(layout, result, bytes) }
+  claim if succeeds {
+    every record in result.records { record.target is none }
+  }
 
   body = bytes.strip_prefix(utf8_mark) else bytes
   var records = List<Record>(), previous: Role? = none, value = 0

@@ -1,7 +1,9 @@
 // Finds the detail that each reversal refers to.
 import ./fields { Field }
+import ./funding { has_untied_copies, is_copied }
 import ./layout { Layout }
 import ./records { Record, invalid, is_offset, quoted }
+import ./totals { start_of }
 
 spec fn differs_only_in_targets(all: [Record], before: [Record]) -> Bool {
   all.size == before.size and every at, record in all {
@@ -9,19 +11,53 @@ spec fn differs_only_in_targets(all: [Record], before: [Record]) -> Bool {
   }
 }
 
+proof fn same_detail(all: [Record], before: [Record], index: Int) {
+  require differs_only_in_targets(all, before)
+  claim start_of(all, :detail, index) == start_of(before, :detail, index)
+}
+
+proof fn same_copies(layout: Layout, all: [Record], before: [Record]) {
+  require differs_only_in_targets(all, before)
+  claim every index: Int {
+    is_copied(layout, all, index) == is_copied(layout, before, index)
+  } by {
+    same_detail(all, before, index)
+  }
+}
+
 // Sets each reversal's `target`. A reversal may come before its detail, or reverse another
 // reversal.
 pub fn resolve(layout: Layout, edit all: List<Record>) {
   claim differs_only_in_targets(all, old all)
+  claim if has_untied_copies(layout, old all) { has_untied_copies(layout, all) }
 
   if layout.kinds.all(kind => kind.reverses is none) { return }
   var start = 0
   for end in 1..=all.size {
     if end == all.size or (layout.ids_within is :batch and all[end].role is :batch_header) {
-      for (reversal, target) in links(layout, all, start, end) { all[reversal].target = target }
+      link(layout, edit all, start, end)
       start = end
     }
   }
+}
+
+fn link(layout: Layout, edit all: List<Record>, start: Size, end: Size) {
+  proved require start_of(all, :detail, start) == start
+  claim differs_only_in_targets(all, old all)
+  claim if has_untied_copies(layout, old all) { has_untied_copies(layout, all) }
+
+  for (reversal, target) in links(layout, all, start, end) {
+    invariant differs_only_in_targets(all, old all)
+    invariant every index, record in all {
+      if record.target is some(its) and its != (old all)[index].target {
+        not is_copied(layout, old all, index) and not is_copied(layout, old all, its)
+      }
+    }
+
+    all[reversal].target = target
+  }
+
+  proof same_copies(layout, all, old all)
 }
 
 // `detail` is the reversal itself, or the detail that it's an addendum of.
@@ -29,13 +65,24 @@ data Reference { index: Size, detail: Size, id: List<u8> }
 
 // The position of each reversal among the records start..end, and that of its detail.
 fn links(layout: Layout, all: [Record], start: Size, end: Size) -> List<(Size, Size)> {
+  proved require start_of(all, :detail, start) == start
+  claim if succeeds {
+    every pair in result {
+      not is_copied(layout, all, pair.0) and not is_copied(layout, all, pair.1)
+    }
+  }
+
   var references = List<Reference>(), details_by_id = Map<List<u8>, List<Size>>()
 
   // In some formats a reversal has the same id as its detail. Such an echo is a candidate only if
   // the detail is outside the file.
   var echoes = Set<Size>(), first_echo_by_id = Map<List<u8>, Size>(), detail = start
   for index in start..end {
-    if all[index].role is :detail { detail = index }
+    invariant detail == start_of(all, :detail, max(index - 1, start))
+    invariant every found in references { not is_copied(layout, all, found.index) }
+    invariant every _, echo in first_echo_by_id { not is_copied(layout, all, echo) }
+
+    if all[index].role is not :addendum { detail = index }
     id = id_in(layout, all, index, layout.kinds[all[index].kind].reverses) else continue
     if is_offset(layout, all[detail]) {
       fail invalid(index, "an offset or its addendum can't reverse anything")
@@ -50,6 +97,11 @@ fn links(layout: Layout, all: [Record], start: Size, end: Size) -> List<(Size, S
   }
 
   for index in start..end {
+    invariant every _, found in details_by_id {
+      every each in found { each < all.size and all[each].role is :detail }
+    }
+
+    if all[index].role is not :detail { continue }
     id = own_id(layout, all, index) else continue
     if not echoes.has(index) and edit details_by_id.get(id) is some(details) { details.push(index) }
   }

@@ -1,7 +1,13 @@
+part split_proofs
+
 // Decides which details go in which part.
-import ./groups { amount_of, is_payload, is_whole, times }
+import ./funding {
+  amount_in, has_own_copies, has_right_offsets, has_untied_copies, is_offset_at, is_shared, owed,
+  share_of,
+}
+import ./groups { amount_at, is_whole, times }
 import ./parts {
-  Limits, Obstacle, Original, Part, has_same_text, is_measured, is_within, keeps_batches,
+  Limits, Obstacle, Original, Part, has_same_text, is_measured, is_sound, is_within, keeps_batches,
 }
 
 // A group that doesn't fit in a part, even alone. It's empty if the file has no details.
@@ -12,7 +18,10 @@ pub data NegativeShare { part: Int, offset: Size, share: Int }
 
 // Fills each part with as many of the next groups as fit.
 pub fn split(original: Original, limits: Limits) -> List<Part> {
-  // No part is over a limit.
+  proved require has_right_offsets(original.layout, original.file.records)
+  proved require has_untied_copies(original.layout, original.file.records)
+
+  // No part is over a limit, with its copies counted.
   claim if succeeds {
     every part in result { is_within(part, limits) and is_measured(part, original) }
   }
@@ -34,13 +43,31 @@ pub fn split(original: Original, limits: Limits) -> List<Part> {
     }
   }
 
-  // Every detail and addendum is in just one part, once.
+  // Every detail and addendum that isn't copied is in just one part, once.
   claim if succeeds {
     every index in 0..original.file.records.size {
-      if is_payload(original.file.records, index) {
-        result.sum(part => times(part.sources, index)) == 1
+      if original.goes_once(index) { result.sum(part => times(part.sources, index)) == 1 }
+    }
+  }
+
+  // A part has one copy of each offset that it has a share of, and no other.
+  claim if succeeds {
+    every part in result {
+      has_own_copies(original.layout, original.file.records, part.sources)
+    }
+  }
+
+  // No more and no less is funded than in the original, and no part has a negative share.
+  claim if succeeds {
+    every offset in 0..original.file.records.size {
+      if is_offset_at(original.layout, original.file.records, offset) {
+        is_shared_out(original, result, offset)
       }
     }
+  }
+
+  claim if succeeds {
+    every part in result { is_payable(part, original) }
   }
 
   // The parts' amounts sum exactly to the original's.
@@ -55,56 +82,46 @@ pub fn split(original: Original, limits: Limits) -> List<Part> {
   // doesn't.
   whole = original.build(all.flatten(), 0, limits) catch Obstacle(obstacle) {
     if all.is_empty() { fail Refusal { group: [], obstacle } }
-    return divide(original, all, limits)
+    made = divide(original, all, limits)
+    proof adds_up(original, made)
+    return made
   }
 
+  proof adds_up(original, [whole])
   [whole]
 }
 
 // How many bytes a part takes depends on the digits of its totals and numbers. So this doesn't
 // estimate that, but builds parts of several sizes and measures them.
 fn divide(original: Original, all: [List<Size>], limits: Limits) -> List<Part> {
-  proved require every group in all { is_whole(original.file.records, group) }
-  claim if succeeds {
-    every part in result { is_whole(original.file.records, part.sources) }
-  }
-
-  claim if succeeds {
-    every part in result { is_within(part, limits) and is_measured(part, original) }
-  }
-
+  proved require has_untied_copies(original.layout, original.file.records)
+  proved require every group in all { original.is_cargo(group) }
   claim if succeeds {
     every part in result {
-      part.sources.is_sorted() and keeps_batches(original.file.records, part.sources)
+      is_within(part, limits) and is_sound(part, original) and is_payable(part, original)
     }
   }
 
   claim if succeeds {
     every index in 0..original.file.records.size {
-      if is_payload(original.file.records, index) {
+      if original.goes_once(index) {
         result.sum(part => times(part.sources, index)) == all.sum(group => times(group, index))
       }
     }
   }
 
-  claim if succeeds {
-    every part in result { has_same_text(part, original) }
-  }
-
-  claim if succeeds {
-    result.sum(part => part.amount) == all.sum(group => amount_of(original.file.records, group))
-  }
-
   var done = List<Part>(), start = 0, count = 1
   while start < all.size {
-    // The finished parts hold the amounts of just the groups before `start`.
-    invariant done.sum(part => part.amount)
-      == all[..start].sum(group => amount_of(original.file.records, group))
+    // The finished parts hold just the groups before `start`.
     invariant every index in 0..original.file.records.size {
-      if is_payload(original.file.records, index) {
+      if original.goes_once(index) {
         done.sum(part => times(part.sources, index))
           == all[..start].sum(group => times(group, index))
       }
+    }
+
+    invariant every part in done {
+      is_within(part, limits) and is_sound(part, original) and is_payable(part, original)
     }
 
     rest = all[start..]
@@ -169,6 +186,8 @@ fn before_first_misfit(available: Size, guess: Size, all_fit: fn(Size, Size) -> 
 }
 
 fn check_shares(part: Part, number: Int) {
+  claim succeeds == every _, share in part.shares { share >= 0 }
+
   for offset, share in part.shares {
     if share < 0 { fail NegativeShare { part: number, offset, share } }
   }

@@ -1,5 +1,6 @@
 // Reads a file, and makes every check on it. This doesn't use the code that writes a part's
 // controls, so that reading a part back can catch a mistake there.
+import ./funding
 import ./layout { Control, Layout }
 import ./numbers
 import ./offsets
@@ -54,6 +55,8 @@ pub fn read(layout: Layout, bytes: [u8]) -> BatchFile {
   claim if succeeds { records.has_every_line(layout, result, bytes) }
   claim if succeeds { has_right_controls(layout, result.records) }
   claim if succeeds { has_allowed_signs(layout, result.records) }
+  claim if succeeds { funding.has_right_offsets(layout, result.records) }
+  claim if succeeds { funding.has_untied_copies(layout, result.records) }
 
   var file = records.read(layout, bytes)
   reversals.resolve(layout, edit file.records)

@@ -1,0 +1,53 @@
+part of offsets
+
+// The terms and lemmas for the proof that the shares are right. None of this is built.
+
+// Whether each record that's copied is listed once, under its offset, and no other is.
+spec fn lists_copies(layout: Layout, all: [Record], copies: Map<Size, List<Size>>) -> Bool {
+  every offset: Size {
+    every index: Int {
+      times(copies.get(offset) else [], index)
+        == if is_copied(layout, all, index) and start_of(all, :detail, index) == offset {
+          1
+        } else {
+          0
+        }
+    }
+  }
+}
+
+// Whether a record is an offset within the batch that starts there, or with none, within the file.
+spec fn is_offset_of(layout: Layout, all: [Record], index: Int, batch: Size?) -> Bool {
+  rule = rule_at(layout, all, index) else return false
+  if batch is some(start) {
+    rule.within is :batch and start == start_of(all, :batch, index)
+  } else {
+    rule.within is :file
+  }
+}
+
+// Whether each offset is listed once, under what it covers, and no other record is.
+spec fn lists_offsets(layout: Layout, all: [Record], by_batch: Map<Size?, List<Size>>) -> Bool {
+  every batch: Size? {
+    every index: Int {
+      times(by_batch.get(batch) else [], index)
+        == if is_offset_of(layout, all, index, batch) { 1 } else { 0 }
+    }
+  }
+}
+
+proof fn no_offset(layout: Layout, all: [Record], by_batch: Map<Size?, List<Size>>, index: Size) {
+  require lists_offsets(layout, all, by_batch) and by_batch.is_empty()
+  claim not is_offset_at(layout, all, index)
+
+  prove not is_offset_of(layout, all, index, none)
+  prove not is_offset_of(layout, all, index, start_of(all, :batch, index))
+}
+
+proof fn whole_share(layout: Layout, all: [Record], offset: Int, chosen: [Size]) {
+  require every at, index in chosen { index == at }
+  claim share_of(layout, all, offset, chosen)
+    == range_list(0, chosen.size).sum(index => owed(layout, all, offset, index))
+
+  if not chosen.is_empty() { whole_share(layout, all, offset, chosen[..chosen.size - 1]) }
+}
