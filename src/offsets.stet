@@ -116,6 +116,7 @@ pub fn Offsets.shares(self, chosen: [Size]) -> Shares {
   }
 
   for at, index in chosen {
+    // Each offset has its share of the records so far.
     invariant every offset: Size {
       (shares.get(offset) else 0) == share_of(@layout, @records, offset, chosen[..at])
     }

@@ -103,5 +103,4 @@ proof fn stays_whole(original: Original, sources: [Size], cargo: [Size], shares:
   claim is_whole(original.file.records, sources)
 
   groups.about_times(sources)
-  groups.about_times(cargo)
 }

@@ -11,17 +11,10 @@ spec fn differs_only_in_targets(all: [Record], before: [Record]) -> Bool {
   }
 }
 
-proof fn same_detail(all: [Record], before: [Record], index: Int) {
-  require differs_only_in_targets(all, before)
-  claim start_of(all, :detail, index) == start_of(before, :detail, index)
-}
-
 proof fn same_copies(layout: Layout, all: [Record], before: [Record]) {
   require differs_only_in_targets(all, before)
   claim every index: Int {
     is_copied(layout, all, index) == is_copied(layout, before, index)
-  } by {
-    same_detail(all, before, index)
   }
 }
 
@@ -47,7 +40,6 @@ fn link(layout: Layout, edit all: List<Record>, start: Size, end: Size) {
   claim if has_untied_copies(layout, old all) { has_untied_copies(layout, all) }
 
   for (reversal, target) in links(layout, all, start, end) {
-    invariant differs_only_in_targets(all, old all)
     invariant every index, record in all {
       if record.target is some(its) and its != (old all)[index].target {
         not is_copied(layout, old all, index) and not is_copied(layout, old all, its)

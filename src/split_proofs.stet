@@ -95,13 +95,6 @@ proof fn shares_add_up(original: Original, made: [Part], offset: Int) {
     groups.by_position(part.sources, all.size, index => owed(layout, all, offset, index))
   }
 
-  prove every index in 0..all.size {
-    made.sum(part => times(part.sources, index) * owed(layout, all, offset, index))
-      == owed(layout, all, offset, index)
-  } by {
-    factor_out(made, index, owed(layout, all, offset, index))
-  }
-
   sum_by_rows_or_columns(
     made,
     positions,
@@ -130,16 +123,10 @@ proof fn all_is_held(original: Original, made: [Part], index: Int) {
       part => share_of(original.layout, all, index, part.sources),
     )
   } else {
-    factor_out(made, index, amount_at(all, index))
     sum_same(
       made,
       part => held(original, part, index),
       part => times(part.sources, index) * amount_at(all, index),
     )
   }
-}
-
-proof fn factor_out(made: [Part], index: Int, amount: Int) {
-  claim made.sum(part => times(part.sources, index) * amount)
-    == made.sum(part => times(part.sources, index)) * amount
 }
