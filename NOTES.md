@@ -48,7 +48,8 @@ None.
 - A control in the original has to be padded as the layout says. A sum may leave out zeros after
   its decimal point. An amount with too many places is refused, and never rounded.
 - A delimited field's `width` is only padding, so the file number after `999` is `1000`.
-- The amounts, ignoring their signs, have to add up to less than 2^63 of their smallest unit.
+- The amounts, ignoring their signs, have to add up to less than 2^63 of their smallest unit. So do
+  each part's, with its copies.
 - A record is one line, ended by LF or CR LF, in any encoding that extends ASCII. An empty line, or
   a quoted cell that runs over a line, is an error. Verifying stops at the first error.
 - Each line keeps its ending. Every part has a byte-order mark, or lacks its last line ending, if
@@ -69,8 +70,11 @@ None.
   that's too wide for its columns closes the part early, as a total does.
 - An offset that's zero in the original takes room only in the one part that it goes in. Any part's
   share of it has to be zero, or else some part's is negative, and the refusal names that one.
+- Offsets are verified before other controls, so a wrong one is named, and not a total that it spoils.
 - An offset can't reverse even a detail that's outside the file.
 - A hash may take in an offset's amount, though no other control. A split is refused if a copy would
   then have more than digits in the hashed field, such as a decimal point.
 - In examples/ach.json, 55 is the only transaction code that ends in 5. A 798 or 799 addendum is
   counted in the trailers, but takes no place in the numbering of its detail's 705 addenda.
+- examples/ach-balanced.json takes only the transaction codes of checking, savings, general ledger
+  and loan accounts. An offset's name has to be exactly `OFFSET`, with spaces after it.

@@ -2,8 +2,9 @@
 
 Divides a file of headers, details and trailers so that each part meets a receiver's limits on
 records, bytes and total value. It verifies the original, keeps each detail with its addenda and
-reversals, repeats the headers, rebuilds the counts, sums and numbers, and writes a manifest from
-which the original can be rebuilt byte for byte. Records may be fixed-width or delimited.
+reversals, repeats the headers, shares out any offsets, rebuilds the counts, sums and numbers, and
+writes a manifest from which the original can be rebuilt byte for byte. Records may be fixed-width
+or delimited.
 
 ## Running it
 
@@ -13,10 +14,14 @@ Build it with `stet release -o out/batchsplit`. Then, with out/ on your PATH:
     batchsplit split examples/payments.csv --layout examples/payments.json --out parts --max-records 10 --max-value 2000.00
     batchsplit join parts --out rejoined.csv
     batchsplit split examples/payroll.ach --layout examples/ach.json --out ach --max-bytes 1000 --dry-run
+    batchsplit split examples/balanced.ach --layout examples/ach-balanced.json --out balanced --max-value 6000.00
 
 `split` needs at least one of `--max-records`, `--max-bytes` and `--max-value`. Headers, trailers,
 filler and line endings all count. A part's value is the sum of its amounts, ignoring their signs.
-It makes the folder, with payments-001.csv and so on, and manifest.json. `join` needs only that
+**Copies of offsets count toward all three limits,** with the addenda, headers and trailers that
+they bring. So credits of 90 with their offset have a value of 180.
+
+`split` makes the folder, with payments-001.csv and so on, and manifest.json. `join` needs only that
 folder. Both refuse an `--out` that exists in any form, even an empty folder, a link or `.`. The
 folder above it has to exist. `--dry-run` fails on those as the split does, and writes nothing.
 
@@ -29,13 +34,14 @@ permissions for new files.
 |-|-|
 | 1 | The original is invalid, or a part or the manifest is damaged |
 | 2 | A wrong option or layout, or a file that can't be read |
-| 3 | The split is refused. The message names the lines that don't fit, or the part and the field that would be negative |
+| 3 | The split is refused. The message names the lines that don't fit, or the part and the field or share that would be negative |
 | 4 | `--out` already exists, or the output couldn't be written |
 
 Output is saved before anything is printed, so a failure to print leaves it whole, though the exit
 code isn't 0.
 
-Files are held in memory. An ACH file of a million details (114 MB) takes 4 to 8 seconds and 550 MB.
+Files are held in memory. An ACH file of a million details (114 MB) takes 4 to 8 seconds and 610 MB.
+With offsets, it takes about 9 seconds.
 
 ## Describing a file
 
@@ -75,6 +81,7 @@ batch's, and one detail with its addenda in either of those.
 |-|-|
 | `count` | How many records there are `of` those kinds. Filler isn't counted |
 | `sum` | The amounts `of` those kinds, less those of the kinds in `minus` |
+| `offset` | In a detail's `amount`: the same sum, `within` the `file` (the default) or its own `batch`. See below |
 | `hash` | The last `digits` of the sum of a `field` `of` those kinds. In a fixed-width file, `digits` defaults to the width |
 | `blocks` | How many blocks the file has |
 | `sequence` | The record's number, from `start` (1), among those `of` some kinds (its own role), `within` the `file` (the default), `batch` or `detail`. If it's also the `id`, reversals are changed to match. Leave this out for numbers that may have gaps, and they'll be kept |
@@ -89,6 +96,28 @@ have that. Zero is allowed, but an original with a negative value there is inval
 divided just as they are without the mark, and if a part would then be negative there, the split is
 refused.
 
+### Balanced files
+
+An *offset* is a detail that funds others, such as one debit for all of a batch's credits:
+
+    {"at": "30-39", "holds": "offset", "of": ["credit"], "minus": ["debit"], "within": "batch"}
+
+`at` has to be that kind's `amount`, and neither `of` nor `minus` may take in a kind of offset. In
+examples/ach-balanced.json, an entry named `OFFSET` balances its batch: a debit offsets the credits,
+and a credit the debits.
+
+An offset may come anywhere among its details. A batch or a file needn't have one, and then none is
+added. The original is invalid if an offset is wrong or negative, if two of one kind cover the same
+batch or file, if a reversal refers to one, or if one or its addendum reverses something.
+
+A part's *share* is the same sum over just that part's details. Unless that's zero, the part gets a
+copy of the offset and its addenda, with the share as its amount. The copy keeps the offset's place,
+under its own batch's header, and other controls treat it as a detail with its new amount. Outside
+its controls it's unchanged, so in the ACH example every copy has the offset's trace number. If a
+finished part's share would be negative, the split is refused, and no other division is tried. An
+offset that's zero in the original isn't copied, but goes in one part like any other detail. `join`
+gives back each offset once.
+
 ## What's proved and what's tested
 
 ### Proved
@@ -98,18 +127,24 @@ Of every file that passes verification:
 - Its counts, sums, hashes, block counts, sequence numbers and `same` fields are what its records
   call for. The arithmetic is proved against plain definitions, in src/totals.stet.
 - No sum that's marked `never_negative` is negative.
+- Each offset's amount is the sum of the details that it covers, and isn't negative. The plain
+  definitions are in src/funding.stet.
 
 Of every split that succeeds:
-- Every detail and addendum is in exactly one part, once. Within a part, records keep their order.
+- Every detail and addendum is in exactly one part, once, apart from an offset that isn't zero and
+  its addenda. Those are once in each part whose share isn't zero, and in no other. Within a part,
+  records keep their order.
+- No part's share of an offset is negative, and the shares add up to the offset's amount.
 - **No record is changed outside its controls.** A part's bytes are the original's byte-order mark,
   its records' lines with new text in only their control fields, and then nothing but filler
   characters and line endings. A reference to a renumbered id counts as a control.
-- The parts' amounts, as read from the original, sum exactly to the original's.
+- The parts' amounts, as read from the original but with each copy at its share, sum exactly to the
+  original's.
 - A detail is under its own batch's header.
 - A detail is in the same part as its addenda, and as each reversal that was found to refer to it.
   Finding them is only tested.
 - No part has more bytes than `--max-bytes`. The records that a part is built from, with the filler
-  that they call for, are within `--max-records` and `--max-value`.
+  and the copies that they call for, are within `--max-records` and `--max-value`.
 
 Of the commands:
 - Parts are saved only after the original has been verified and the read-back below has passed. The
@@ -129,28 +164,32 @@ also take these jobs as the code does them, so a mistake in one would leave them
 - reading a layout, which decides what's a control, which kinds and records it covers, and whether
   it may be negative;
 - cutting a file into lines, telling a line's kind, and finding a field in it;
-- reading the digits of an amount, a limit, a control or a hashed field;
+- reading the digits of an amount, a limit, a control or a hashed field, which in a copy may be its
+  new amount;
 - finding the detail that a reversal refers to;
 - working out how many lines of filler are due.
 
-What's written *into* a part's controls isn't proved. That's left to the read-back.
+What's written *into* a part's controls isn't proved, and that includes a copy's amount. That's left
+to the read-back.
 
 ### Checked on every run
 
 Before `split` writes anything, it reads each part's bytes back. This doesn't run the writer, though
 the two share the proved arithmetic, the jobs above and the padding of numbers. The split is refused
 unless:
-- the part passes verification, so its controls are right and no marked sum is negative;
+- the part passes verification, so its controls are right, each offset in it is the sum of that
+  part's details, and no marked sum is negative;
 - its bytes have the number of lines, the amount and the value that the limits were applied to;
-- each record has its source's kind, amount, line ending and text outside the controls;
+- each record has its source's kind, amount, line ending and text outside the controls, except that
+  a copy of an offset has its own amount, which isn't zero;
 - each detail and batch trailer is under its own batch's header, each addendum follows its own
   detail, and each reversal refers to the same detail as before;
 - its file number is the next one, and it begins and ends as the original does;
 - joining the parts by the manifest gives back the original.
 
-It's proved that the first two checks can't be skipped, so no saved part has a wrong count or sum,
-has a negative value in a sum marked `never_negative`, or is over a limit on the command line. But
-that holds because it's checked: a mistake in the writer would show as a refused split.
+It's proved that the first two checks can't be skipped, so no saved part has a wrong count, sum or
+offset, has a negative value in a sum marked `never_negative`, or is over a limit on the command
+line. But that holds because it's checked: a mistake in the writer would show as a refused split.
 
 `join` checks the SHA-256, the records and the bytes of each part and of its result. It's proved
 that it writes nothing unless the result has the digest that the manifest gives, and the result and
@@ -162,13 +201,14 @@ it passes.
 ### Only tested
 
 The five jobs above; how a control is padded; the figures and digests that a split puts in the
-manifest; that a good file passes and a split succeeds when it should; and that a kill, a power cut
-or a failing disk leaves all of the output or none, and a failure to print leaves all of it.
+manifest; that an offset is refused if it's repeated or has a part in a reversal; where a part ends;
+that a good file passes and a split succeeds when it should; and that a kill, a power cut or a
+failing disk leaves all of the output or none, and a failure to print leaves all of it.
 
 src/any_layout.tests draws layouts and files at random, and compares verifying and splitting with a
 slow model. It draws fixed-width and delimited records, filler, hashes, totals in headers, ids
-within a batch, addenda that reverse, and layouts that lack a header or a trailer, and tests that
-each turns up. It marks sums `never_negative` too. src/model.tests has a second model, for one
+within a batch, addenda that reverse, offsets, and layouts that lack a header or a trailer, and tests
+that each turns up. It marks sums `never_negative` too. src/model.tests has a second model, for one
 layout, and tries damaged files too. src/named_details.tests draws ids that collide and are quoted
 in different ways, to see that no reversal is parted from a detail whose id it names.
 src/audit.tests spoils parts to see that the read-back refuses them. test/large.py checks large
