@@ -173,16 +173,14 @@ pub fn Original.fits_throughout(
 ) -> Bool {
   peak = @offsets.peak(added, known)
   if limits.value is some(limit) and peak.value > limit { return false }
-  _ = @build_with(added.flatten(), peak.shares, index, Limits {
-    ..limits,
-    value: none,
-  }) catch Obstacle(_) {
-    return false
-  }
 
+  // The widest shares would overstate the value, which is already known exactly.
+  sizes = Limits { ..limits, value: none }
+  _ = @build_with(added.flatten(), peak.shares, index, sizes) catch Obstacle(_) { return false }
   true
 }
 
+// Builds a part with copies for these shares, whether or not they're its own.
 fn Original.build_with(
   self,
   cargo: [Size],
