@@ -7,7 +7,8 @@ None.
 1. No part is over a limit, with its headers, trailers, filler and copies of offsets counted.
 2. No payment is lost, sent twice or changed, so the parts' amounts sum exactly to the original's.
    Every detail but an offset is in exactly one part. Only the fields that the layout calls controls
-   may differ from the original, and a reversal's reference if its detail was renumbered.
+   may differ from the original, a reversal's reference if its detail was renumbered, and a line's
+   ending if `--line-ending` is given.
 3. A detail is under its own batch's header, and in the same part as its addenda and its reversals.
    A reversal still refers to the same detail after renumbering.
 4. Every part's counts, sums and numbers are right, and an original whose own are wrong isn't split.
@@ -18,6 +19,8 @@ None.
 8. No saved part has a negative value in a sum marked `never_negative`.
 9. Every saved part carries exactly its own share of each offset: one copy if that's above zero, and
    none if it's zero. No share is negative, and an offset's shares add up to its amount.
+10. With `--line-ending`, every line of every saved part has that ending, and no other.
+11. Converting a line changes nothing in it but its ending.
 
 ## Other rules
 - Value is gross: every detail counts by its size, whatever its sign, so a reversal never makes room
@@ -52,9 +55,10 @@ None.
   each part's, with its copies.
 - A record is one line, ended by LF or CR LF, in any encoding that extends ASCII. An empty line, or
   a quoted cell that runs over a line, is an error. Verifying stops at the first error.
-- Each line keeps its ending. Every part has a byte-order mark, or lacks its last line ending, if
-  the original does. A split is refused if a part would begin with a line whose own first bytes
-  would be taken for one.
+- Without `--line-ending`, each line keeps its ending, and every part lacks its last line ending if
+  the original does.
+- Every part has a byte-order mark if the original does. A split is refused if a part would begin
+  with a line whose own first bytes would be taken for one.
 - `--out` is looked at last, so an invalid original or a refused split is reported first. A dry run
   doesn't try to write, so it passes if the disk is full or the folder above `--out` is read-only.
 - `join` compares the manifest's amounts and values as numbers, so `120.0` is the sum of `90` and
