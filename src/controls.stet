@@ -40,7 +40,7 @@ pub fn rebuild(layout: Layout, file: BatchFile, part_index: Size) -> Rebuilt {
   Rebuilt { bytes: finished(layout, file, take writer.bytes), values: writer.values }
 }
 
-// Adds any filler, and leaves off the last line's ending if the original does.
+// Adds any filler, and leaves off the last line's ending if the file is to have none.
 fn finished(layout: Layout, file: BatchFile, take lines: List<u8>) -> List<u8> {
   claim consists_of(layout, result, lines)
 

@@ -7,7 +7,7 @@ import ./funding { amount_in, has_own_copies, is_copied, owed, share_of }
 import ./groups { is_payload, is_whole, times }
 import ./layout { Layout }
 import ./offsets { Offsets, Shares }
-import ./records { BatchFile, Record }
+import ./records { BatchFile, Ending, Newline, Record }
 
 pub data Limits {
   records: Int? = none,
@@ -33,7 +33,8 @@ pub type Part {
   pub readonly control_values: ProofOnly<List<Values>>,  // for each of its records
 }
 
-// Whether a part's bytes are the lines that it was built from, changed only in their controls.
+// Whether a part's bytes are the lines that it was built from, changed only in their controls and
+// to any ending that was asked for.
 pub spec fn has_same_text(part: Part, original: Original) -> Bool {
   all = original.file.records
   (every source in part.sources { source < all.size })
@@ -41,9 +42,17 @@ pub spec fn has_same_text(part: Part, original: Original) -> Bool {
       original.layout,
       part.bytes,
       original.file.byte_order_mark,
-      part.sources.map(source => all[source]),
+      part.sources.map(source => converted(all[source], original.newline)),
       part.control_values,
     )
+}
+
+spec fn converted(record: Record, newline: Newline?) -> Record {
+  match newline {
+    some(:lf) => Record { ..record, ending: :lf }
+    some(:crlf) => Record { ..record, ending: :crlf }
+    none => record
+  }
 }
 
 pub spec fn is_within(part: Part, limits: Limits) -> Bool {
@@ -112,6 +121,7 @@ pub spec fn Original.goes_once(self, index: Int) -> Bool {
 pub type Original {
   pub readonly layout: read Layout,
   pub readonly file: read BatchFile,
+  pub readonly newline: Newline?,  // for its parts. With none, each line keeps its own ending.
   pub readonly offsets: Offsets,
   headers: List<Size>,
   trailers: List<Size>,
@@ -120,7 +130,7 @@ pub type Original {
   claim every index in @headers + @trailers { not is_payload(@file.records, index) }
   claim lists_headers(@file.records, @headers, @file.records.size)
 
-pub fn Original.new(layout: Layout, file: BatchFile) -> Original {
+pub fn Original.new(layout: Layout, file: BatchFile, newline: Newline? = none) -> Original {
   var headers = List<Size>(), trailers = List<Size>()
   for index, record in file.records {
     invariant lists_headers(file.records, headers, index)
@@ -129,8 +139,14 @@ pub fn Original.new(layout: Layout, file: BatchFile) -> Original {
     if record.role is :batch_trailer { trailers.push(index) }
   }
 
-  Original { layout, file, offsets: Offsets.new(layout, file.records), headers, trailers }
+  Original { layout, file, newline, offsets: Offsets.new(layout, file.records), headers, trailers }
 }
+
+// The ending that one of the original's records has in a part.
+pub fn Original.ending_for(self, record: Record) -> Ending { @newline?.ending else record.ending }
+
+// Whether a part's last line has an ending.
+pub fn Original.ends_last_line(self) -> Bool { @newline is not none or @file.ends_with_newline }
 
 // Builds the part that carries the records at the positions in `cargo`, and its share of each
 // offset, or fails with an Obstacle. `index` is how many parts come before it.
@@ -209,23 +225,25 @@ fn Original.build_with(
     fail Obstacle.records(record_count, limit)
   }
 
-  chosen = sources.map(
-    source => moved(@file.records[source], @offsets.amount_with(shares, source), sources)
-  )
+  chosen = sources.map(source => {
+    record = @file.records[source]
+    moved(record, @offsets.amount_with(shares, source), @ending_for(record), sources)
+  })
+
   value = checked_value(chosen) else fail Obstacle.overflow
   if limits.value is some(limit) and value > limit { fail Obstacle.value(value, limit) }
   amount = chosen.sum(record => record.amount)
   file = BatchFile {
     byte_order_mark: @file.byte_order_mark,
     records: chosen,
-    ends_with_newline: @file.ends_with_newline,
+    ends_with_newline: @ends_last_line(),
   }
 
   rebuilt = controls.rebuild(@layout, file, index) catch NoRoom(e) { fail Obstacle.field(e) }
   proof copies.same_lines(
     @layout,
     file.records,
-    sources.map(source => @file.records[source]),
+    sources.map(source => converted(@file.records[source], @newline)),
     rebuilt.values,
   )
   bytes = take rebuilt.bytes
@@ -273,12 +291,12 @@ fn checked_value(chosen: [Record]) -> Int? {
 
 // A record as it is in a part, where the detail that it reverses has a new position. A copy of an
 // offset has a new amount too, which isn't in its text until it's written.
-fn moved(record: Record, amount: Int, sources: [Size]) -> Record {
+fn moved(record: Record, amount: Int, ending: Ending, sources: [Size]) -> Record {
   from record
-  claim identical(result, Record { ..record, amount, target: result.target })
+  claim identical(result, Record { ..record, amount, ending, target: result.target })
 
-  target = record.target else return Record { ..record, amount }
+  target = record.target else return Record { ..record, amount, ending }
   position = sources.partition_point(source => source < target)
   if sources.get(position) != target { panic("a reversal was parted from its detail") }
-  Record { ..record, amount, target: position }
+  Record { ..record, amount, ending, target: position }
 }

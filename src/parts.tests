@@ -1,9 +1,15 @@
 import ./samples { ach_layout, changed, payments, payments_layout, payroll }
 import ./verify
 
-fn built(described: Layout, text: Str, cargo: [Size], limits: Limits = Limits {}) -> Text {
+fn built(
+  described: Layout,
+  text: Str,
+  cargo: [Size],
+  limits: Limits = Limits {},
+  newline: Newline? = none,
+) -> Text {
   file = verify.read(described, text)
-  Original.new(described, file).build(cargo, 0, limits).bytes.utf8_lossy()
+  Original.new(described, file, newline).build(cargo, 0, limits).bytes.utf8_lossy()
 }
 
 const reversed_part: Str = """
@@ -57,14 +63,31 @@ test "filler makes up a part's last block, and counts toward its limits" {
   expect built(ach_layout(), payroll(), [10], Limits { bytes: 949 }) fails :bytes(950, 949)
 }
 
-test "a part ends with a newline only if the original does" {
-  described = layout.parse(`
+fn blocks_of_three() -> Layout {
+  layout.parse(`
     {"record_length": 1, "blocks": {"records": 3, "filler": "#"}, "records": [
       {"role": "file_trailer", "match": {"1": ["T"]}}, {"role": "detail", "amount": "1"}]}
     `)
+}
+
+test "a part ends with a newline only if the original does" {
+  described = blocks_of_three()
   expect built(described, "1\r\n2\r\nT", [0]) == "1\r\nT\r\n#"
   expect built(described, "1\n2\n3\nT\n#\n#", [0, 1]) == "1\n2\nT"
   expect built(described, "1\n2\n3\nT\n#\n#\n", [0]) == "1\nT\n#\n"
+}
+
+test "an ending that's asked for is on every line, with the filler and the last" {
+  text = each("1\n2\nT\n", "1\r\n2\r\nT\r\n", "1\r\n2\nT", "1\n2\n3\nT\r\n#\r\n#")
+  expect built(blocks_of_three(), text, [0], newline: :lf) == "1\nT\n#\n"
+  expect built(blocks_of_three(), text, [0], newline: :crlf) == "1\r\nT\r\n#\r\n"
+  expect built(blocks_of_three(), text, [0, 1], newline: :crlf) == "1\r\n2\r\nT\r\n"
+}
+
+test "a part's bytes are counted with their new endings" {
+  limits = Limits { bytes: 6 }
+  expect built(blocks_of_three(), "1\n2\nT", [0, 1], limits, :crlf) fails :bytes(9, 6)
+  expect built(blocks_of_three(), "1\r\n2\r\nT\r\n", [0, 1], limits, :lf) == "1\n2\nT\n"
 }
 
 // These spoil a part as a fault in building it might, for the tests of the audit.

@@ -15,6 +15,12 @@ pub table Ending | text: Str {
   missing        | ""
 }
 
+// An ending that a receiver can ask for on every line.
+pub table Newline | ending: Ending {
+  lf              | :lf
+  crlf            | :crlf
+}
+
 pub data Record {
   text: [u8],
   ending: Ending,
