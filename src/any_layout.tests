@@ -6,7 +6,7 @@ import ./drawn_layouts { coin, pick }
 import ./layout
 import ./manifest
 import ./parts { Limits, Original }
-import ./records
+import ./records { Newline }
 import ./split { NegativeShare, Refusal }
 import ./verify
 
@@ -136,11 +136,11 @@ fn Drawn.finished_part(self, carriers: [Int], index: Int, limits: Limits) -> Tex
   @part(carriers, index, limits)
 }
 
-fn Drawn.actual_parts(self, limits: Limits) -> List<Text>? {
+fn Drawn.actual_parts(self, limits: Limits, newline: Newline?) -> List<Text>? {
   described = layout.parse(@shape.json())
   text = @original()
   file = verify.read(described, text)
-  original = Original.new(described, file)
+  original = Original.new(described, file, newline)
   made = split.split(original, limits) catch Refusal(_) | NegativeShare(_) { return none }
   audit.check(original, text, made, manifest.of("in", text, original, made).encode()) catch e {
     expect e.reason.ends_with("can't be negative")
@@ -150,9 +150,16 @@ fn Drawn.actual_parts(self, limits: Limits) -> List<Text>? {
   made.map(part => part.bytes.utf8_lossy())
 }
 
+// With a line ending, the parts are those of a file that had it on every line to begin with.
+fn Drawn.as_sent(self, newline: Newline?) -> Drawn {
+  ending = if (newline else return self) is :lf { "\n" } else { "\r\n" }
+  Drawn { ..self, lines: @lines.map(line => Line { ..line, ending }), has_last_ending: true }
+}
+
 // Each limit is a share of the whole file, so that most of them bite. Returns the number of parts.
-fn compare(file: Drawn, edit rng: random.Rng) -> Int {
-  text = file.original()
+fn compare(file: Drawn, edit rng: random.Rng, newline: Newline? = none) -> Int {
+  sent = file.as_sent(newline)
+  text = sent.original()
   value = file.lines.sum(line => line.units.abs())
   limits = Limits {
     records: if coin(edit rng) { share(edit rng, text.lines().size) } else { none },
@@ -160,8 +167,8 @@ fn compare(file: Drawn, edit rng: random.Rng) -> Int {
     value: if coin(edit rng) { share(edit rng, value) } else { none },
   }
 
-  expected = file.expected_parts(limits)
-  expect file.actual_parts(limits) == expected
+  expected = sent.expected_parts(limits)
+  expect file.actual_parts(limits, newline) == expected
   expected?.size else 0
 }
 
@@ -171,6 +178,12 @@ test "a split of a drawn file matches the model" (seed: u32) {
   var rng = random.new(seed)
   file = drawn_files.draw(edit rng, has_offsets: each(false, true))
   _ = compare(file, edit rng)
+}
+
+test "a split with a line ending matches the model, and joins to make the original" (seed: u32) {
+  var rng = random.new(seed)
+  file = drawn_files.draw(edit rng, has_offsets: each(false, true))
+  _ = compare(file, edit rng, each(Newline.all))
 }
 
 test "a sum that's never negative refuses just the files and the splits that have it so" {

@@ -15,12 +15,13 @@ import ./verify
 pub data Unsound { reason: Text }
 
 // Whether a part's bytes make a valid file, which has the figures that the part gives for itself,
-// and a copy of each record that it was built from.
+// a copy of each record that it was built from, and any line ending that was asked for.
 pub spec fn reads_back(original: Original, part: Part) -> Bool {
   verify.read(original.layout, part.bytes) returns file
     and verify.has_right_controls(original.layout, file.records)
     and verify.has_allowed_signs(original.layout, file.records)
     and funding.has_right_offsets(original.layout, file.records)
+    and (if original.newline is some(newline) { records.has_only_ending(part.bytes, newline) })
     and part.record_count == records.line_count(part.bytes)
     and part.amount == file.records.sum(record => record.amount)
     and part.value == file.records.sum(record => record.amount.abs())
@@ -29,7 +30,7 @@ pub spec fn reads_back(original: Original, part: Part) -> Bool {
 }
 
 spec fn is_copy_of(original: Original, position: Int, record: Record) -> Bool {
-  original.file.records.get(position) is some(source) and is_copy(original.layout, source, record)
+  original.file.records.get(position) is some(source) and is_copy(original, source, record)
 }
 
 // `bytes` is the whole of the original.
@@ -79,7 +80,7 @@ fn check_part(original: Original, original_parents: [Size?], part: Part, index: 
       fail invalid(at, "it would be a different record")
     }
 
-    if not is_copy(original.layout, source, record) {
+    if not is_copy(original, source, record) {
       fail invalid(at, "it would be changed outside its controls")
     }
 
@@ -92,8 +93,12 @@ fn check_part(original: Original, original_parents: [Size?], part: Part, index: 
     }
   }
 
+  if original.newline is some(newline) and not records.ends_every_line(part.bytes, newline) {
+    fail invalid(0, "the part wouldn't have {newline.name} at the end of every line")
+  }
+
   if file.byte_order_mark != original.file.byte_order_mark
-      or file.ends_with_newline != original.file.ends_with_newline {
+      or file.ends_with_newline != original.ends_last_line() {
     fail invalid(0, "the part wouldn't begin and end as the original does")
   }
 
@@ -142,15 +147,16 @@ fn file_number(layout: Layout, header: Record, control: Control) -> Int? {
   symbols.bytes.find_bytes(text)
 }
 
-// Whether a record of a part is the same as its source, apart from what its controls hold. Joining
-// can't tell, since the manifest records every difference, whether or not it was meant.
-fn is_copy(layout: Layout, source: Record, record: Record) -> Bool {
+// Whether a record of a part is the same as its source, apart from what its controls hold and any
+// ending that was asked for. Joining can't tell, since the manifest records every difference,
+// whether or not it was meant.
+fn is_copy(original: Original, source: Record, record: Record) -> Bool {
   // Only a file's last line lacks an ending, and a part may end at another line.
-  if record.ending != source.ending and record.ending != :missing and source.ending != :missing {
-    return false
-  }
+  ending = original.ending_for(source)
+  if record.ending != ending and record.ending != :missing and ending != :missing { return false }
 
   if record.text == source.text { return true }
+  layout = original.layout
   var source_at = 0, record_at = 0
   for control in layout.kinds[source.kind].controls {
     was = layout.format.locate(source.text, control.field) else return false

@@ -1,11 +1,18 @@
 import ./parts { Limits }
+import ./records { Newline }
 import ./samples { ach_layout, payments, payments_layout, payroll }
 import ./split
 
 // Splits a file, and audits the parts after `spoil` has had its way with them.
-fn verdict(described: Layout, text: Str, limits: Limits, spoil: fn(edit List<Part>)) -> Text {
+fn verdict(
+  described: Layout,
+  text: Str,
+  limits: Limits,
+  spoil: fn(edit List<Part>),
+  newline: Newline? = none,
+) -> Text {
   file = verify.read(described, text)
-  original = Original.new(described, file)
+  original = Original.new(described, file, newline)
   var made = split.split(original, limits)
   spoil(edit made)
   listing = manifest.of("in", text, original, made)
@@ -60,6 +67,27 @@ test "a part keeps its line endings, and has a byte-order mark only if the origi
   expect verdict_after("Wages\n", "Wages\r\n") == changed_at(2, 2)
   expect verdict_after("FILE", "\u{feff}FILE") == different
   expect verdict_after("9,895.24\n", "9,895.24") == different
+}
+
+// The verdict on a file with filler that's converted, after one change to its part. A slash in the
+// change stands for the ending that was asked for.
+fn converted_verdict(newline: Newline, from: Str, to: Str) -> Text {
+  described = layout.parse(`
+    {"record_length": 2, "blocks": {"records": 4, "filler": "#"}, "records": [
+      {"role": "file_trailer", "match": {"1": ["T"]}}, {"role": "detail", "amount": "1"}]}
+    `)
+  ending = newline.ending.text
+  verdict(described, "1a\r\nTb\n##\r\n##", Limits { records: 4 }, made => {
+    parts.change(edit made[0], from.replace("/", ending), to.replace("/", ending))
+  }, newline)
+}
+
+test "a converted part doesn't pass with any other ending, or with a change beside an ending" {
+  (newline, other) = each((Newline.lf, "\r\n"), (Newline.crlf, "\n"))
+  expect converted_verdict(newline, "1a/", "1a/") == "sound"
+  expect converted_verdict(newline, "1a/", each("1a{other}", "1x/")) == changed_at(1, 1)
+  expect converted_verdict(newline, "##/##/", each("##{other}##/", "##/##{other}", "##/##"))
+    == "line 1 of part 1 wouldn't read back: the part wouldn't have {newline.name} at the end of every line"
 }
 
 test "a line that begins like a byte-order mark can't begin a part, where it would be misread" {

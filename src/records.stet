@@ -215,3 +215,23 @@ pub fn count_lines(bytes: [u8]) -> Int {
   is_open = bytes.last() is some(last) and last != '\n'
   bytes.count(byte => byte == '\n') + if is_open { 1 } else { 0 }
 }
+
+// Whether every line has this ending, even the last, and there's no other CR or LF.
+pub spec fn has_only_ending(bytes: [u8], newline: Newline) -> Bool {
+  bytes.last() == '\n' and match newline {
+    :lf => not bytes.has('\r')
+    :crlf => every at in 0..bytes.size { (bytes[at] == '\n') == (bytes.get(at - 1) == '\r') }
+  }
+}
+
+pub fn ends_every_line(bytes: [u8], newline: Newline) -> Bool {
+  claim result == has_only_ending(bytes, newline)
+
+  if bytes.last() != '\n' { return false }
+  if newline is :lf { return not bytes.has('\r') }
+  for at, byte in bytes {
+    if (byte == '\n') != (bytes.get(at - 1) == '\r') { return false }
+  }
+
+  true
+}

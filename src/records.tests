@@ -64,3 +64,10 @@ test "a text to match may have a quote, which a quoted cell doubles" {
   text = [`1,5" nail`, `1,"5"" nail"`, `1,5"" nail`].join("\n")
   expect read(described, text).records.map(record => record.kind) == [0, 0, 1]
 }
+
+test "a file has an ending only if every line has it, and there's no stray CR or LF" {
+  expect ends_every_line("a\nb\n", :lf) and ends_every_line("a\r\nb\r\n", :crlf)
+  expect not ends_every_line("a\r\n", :lf) and not ends_every_line("a\n", :crlf)
+  text = each("", "a", "a\r", "a\nb", "a\r\nb", "a\r\nb\n", "\na\r\n", "a\r\r\n", "a\rb\r\n")
+  expect not ends_every_line(text, each(Newline.all))
+}
