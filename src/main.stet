@@ -14,7 +14,7 @@ import ./layout { BadLayout, Layout }
 import ./manifest { Manifest }
 import ./numbers
 import ./parts { Limits, Original, Part }
-import ./records { BatchFile }
+import ./records { BatchFile, Newline }
 import ./report
 import ./split { NegativeShare, Refusal }
 import ./verify
@@ -64,7 +64,7 @@ spec fn has_read_private() -> Bool {
   any read_opened(_) returned input { input.is_private }
 }
 
-// A split's limits are those on the command line.
+// A split's limits and line ending are those on the command line.
 claim before split_file(_, given) {
   any cli.read<Options>(_, _, _, _, _) returned options {
     options.command is :split(_, asked) and identical(asked, given)
@@ -89,6 +89,7 @@ data Split {
   max_records: Positive?,  // the most lines that a part may have
   max_bytes: Positive?,    // the most bytes that a part may have
   max_value: Text?,        // the most that a part's amounts may add up to, ignoring their signs
+  line_ending: Newline?,   // end every line of every part this way
   dry_run: Bool,           // list the parts, but write nothing
 }
 
@@ -97,7 +98,10 @@ data Join {
 }
 
 Options is cli.Cli { command as "COMMAND" }
-Split is cli.Cli { out as "--out FOLDER", max_value as "--max-value AMOUNT" }
+
+Split is cli.Cli {
+  out as "--out FOLDER", max_value as "--max-value AMOUNT", line_ending as "--line-ending"
+}
 
 table Trouble | exit_code: u8 {
   invalid     | 1
@@ -169,11 +173,13 @@ fn limits_of(described: Layout, options: Split) -> Limits {
   limits
 }
 
-// Whether a file is within each limit on the command line. This measures the bytes themselves, and
-// doesn't go through `limits_of` or a part's own figures.
+// Whether a file is within each limit on the command line, and has the line ending that's given
+// there. This measures the bytes themselves, and doesn't go through `limits_of` or a part's own
+// figures.
 spec fn obeys(options: Split, described: Layout, bytes: [u8]) -> Bool {
   (if options.max_records is some(most) { records.line_count(bytes) <= most })
     and (if options.max_bytes is some(most) { bytes.size <= most })
+    and (if options.line_ending is some(newline) { records.has_only_ending(bytes, newline) })
     and if options.max_value is some(text) {
       numbers.read(text, described.decimals) is some(most)
         and verify.read(described, bytes) returns file
@@ -185,6 +191,7 @@ spec fn obeys(options: Split, described: Layout, bytes: [u8]) -> Bool {
 // The prover can find this in `split_file`, but only by a long search.
 proof fn within_options(options: Split, original: Original, limits: Limits, made: [Part]) {
   require limits.records == options.max_records and limits.bytes == options.max_bytes
+  require original.newline == options.line_ending
   require if options.max_value is some(text) {
     limits.value is some(most) and numbers.read(text, original.layout.decimals) == most
   }
@@ -211,6 +218,7 @@ fn split_file(file: cli.File, options: Split) {
     last verified returned contents
       and last split.split(original, _) returned divided
       and identical(original.file, contents)
+      and original.newline == options.line_ending
       and identical(divided, saved)
       and every part in saved { audit.reads_back(original, part) }
   }
@@ -223,7 +231,7 @@ fn split_file(file: cli.File, options: Split) {
   limits = limits_of(described, options)
   Input { bytes, is_private } = read_original(file)
   contents = verified(described, file, bytes)
-  original = Original.new(described, contents)
+  original = Original.new(described, contents, options.line_ending)
   made = split.split(original, limits) catch e {
     reason = match e {
       Refusal(refused) => report.refusal(described, refused)

@@ -389,9 +389,7 @@ test "join prints the manifest's figures only if they're right" with scenarios {
 }
 
 fn split_funded(words: Str, limit: Str, described: Str = funded_json) -> CommandResult {
-  write_file("day.txt", as_lines(words))
-  write_file("day.json", described)
-  run_command("split day.txt --layout day.json --out out --max-{limit}")
+  split_text(as_lines(words), "--max-{limit}", described)
 }
 
 test "each part gets its share of its batch's offset" with scenarios {
@@ -495,5 +493,126 @@ test "a copy counts toward an ACH part's blocks" with scenarios {
       """
     expect offsets_in("out/pay-001.ach") == ["27 0000515375"]
     expect offsets_in("out/pay-002.ach") == ["27 0000213325"]
+  })
+}
+
+fn split_text(text: Str, options: Str, described: Str = funded_json) -> CommandResult {
+  write_file("day.txt", text)
+  write_file("day.json", described)
+  run_command("split day.txt --layout day.json --out out {options}")
+}
+
+fn as_crlf_lines(words: Str) -> Text { as_lines(words).replace("\n", "\r\n") }
+
+const mixed_day: Str = "B,1\r\nP,50\nP,40\r\nP,30\nT,3"
+
+test "--line-ending ends every line that way, and join still gives back the original"
+    with scenarios {
+  with_tool(() => {
+    day = each("B,1\nP,50\nP,40\nP,30\nT,3\n", mixed_day)
+    expect split_text(day, "--max-records 4 --line-ending crlf") == CommandResult {
+      stdout: "day-001.txt: 4 records, 22 bytes, value 90\nday-002.txt: 3 records, 16 bytes, value 30\n",
+    }
+
+    expect read_file("out/day-001.txt") == as_crlf_lines("B,1 P,50 P,40 T,2")
+    expect read_file("out/day-002.txt") == as_crlf_lines("B,1 P,30 T,1")
+    expect run_command("check out/day-001.txt --layout day.json")
+      == CommandResult { stdout: "out/day-001.txt: 4 records, 22 bytes, value 90\n" }
+    expect run_command("join out --out back.txt")
+      == CommandResult { stdout: "back.txt: 5 records, {day.size} bytes, value 120\n" }
+    expect read_file("back.txt") == day
+  })
+}
+
+test "without --line-ending, each line keeps its own" with scenarios {
+  with_tool(() => {
+    expect split_text(mixed_day, "--max-records 4") == CommandResult {
+      stdout: "day-001.txt: 4 records, 19 bytes, value 90\nday-002.txt: 3 records, 13 bytes, value 30\n",
+    }
+
+    expect read_file("out/day-001.txt") == "B,1\r\nP,50\nP,40\r\nT,2"
+  })
+}
+
+test "copies of an offset and its addenda are converted too" with scenarios {
+  with_tool(() => {
+    day = as_crlf_lines("B,1 P,50 P,40 P,30 O,120 A,bank T,4")
+    expect split_text(day, "--max-value 200 --line-ending lf") == CommandResult {
+      stdout: "day-001.txt: 6 records, 30 bytes, value 180\nday-002.txt: 5 records, 25 bytes, value 60\n",
+    }
+
+    expect read_file("out/day-001.txt") == as_lines("B,1 P,50 P,40 O,90 A,bank T,3")
+    expect read_file("out/day-002.txt") == as_lines("B,1 P,30 O,30 A,bank T,2")
+    expect run_command("join out --out back.txt").exit_code == 0
+    expect read_file("back.txt") == day
+  })
+}
+
+const blocked_json: Str = `
+  {"record_length": 6, "blocks": {"records": 5, "filler": "9"}, "records": [
+    {"role": "file_header", "match": {"1": ["H"]}},
+    {"role": "detail", "match": {"1": ["D"]}, "amount": "2-6"},
+    {"role": "file_trailer", "match": {"1": ["T"]}, "controls": [
+      {"at": "2-6", "holds": "sum", "of": ["detail"]}]}]}
+  `
+
+const blocked_day: Str = "HACME \nD00050\nD00040\nT00090\n999999\n"
+
+test "a file that fits in one part is converted with its filler, and keeps its byte-order mark"
+    with scenarios {
+  with_tool(() => {
+    day = "\u{feff}{blocked_day}"
+    expect split_text(day, "--max-records 10 --line-ending crlf", blocked_json)
+      == CommandResult { stdout: "day-001.txt: 5 records, 43 bytes, value 90\n" }
+    expect read_file("out/day-001.txt") == day.replace("\n", "\r\n")
+    expect run_command("join out --out back.txt").exit_code == 0
+    expect read_file("back.txt") == day
+  })
+}
+
+test "a dry run lists the converted sizes, and writes nothing" with scenarios {
+  with_tool(() => {
+    expect split_text(blocked_day, "--max-value 60 --line-ending crlf --dry-run", blocked_json)
+      == CommandResult {
+        stdout: "day-001.txt: 5 records, 40 bytes, value 50\nday-002.txt: 5 records, 40 bytes, value 40\n",
+      }
+
+    expect not main_host().run_function(() => io.exists("out"))
+  })
+}
+
+test "--max-bytes applies to the converted parts" with scenarios {
+  with_tool(() => {
+    // This has 23 bytes with LF, and 28 with CR LF.
+    words = "B,1 P,50 P,40 P,30 T,3"
+    expect split_text(as_lines(words), "--max-bytes 27 --line-ending crlf --dry-run").stdout
+      == "day-001.txt: 4 records, 22 bytes, value 90\nday-002.txt: 3 records, 16 bytes, value 30\n"
+    expect split_text(as_crlf_lines(words), "--max-bytes 23 --line-ending lf --dry-run").stdout
+      == "day-001.txt: 5 records, 23 bytes, value 120\n"
+    expect split_text(as_lines(words), "--max-bytes 15 --line-ending crlf") == stopped(
+      3,
+      "day.txt can't be split: a part with only line 2 would have 16 bytes, and the limit is 15",
+    )
+  })
+}
+
+test "--line-ending is lf or crlf, only split takes it, and it isn't a limit" with scenarios {
+  with_tool(() => {
+    _ = run_command("{split_pay} --max-records 10")
+    before = everything()
+    split_new = "split pay.csv --layout pay.json --out new"
+    wrong = run_command(
+      each(
+        "{split_new} --max-records 10 --line-ending{each(" cr", " missing", " LF", "=", "")}",
+        "check pay.csv --layout pay.json --line-ending lf",
+        "join out --out new --line-ending lf",
+      )
+    )
+    expect wrong.exit_code == 2 and wrong.stdout == "" and wrong.stderr.contains("--line-ending")
+    expect run_command("{split_new} --line-ending lf")
+      == stopped(2, "give at least one of --max-records, --max-bytes and --max-value")
+    expect everything() == before
+    expect run_command("split --help").stdout
+      .contains("--line-ending NAME  end every line of every part this way (one of lf, crlf)")
   })
 }
