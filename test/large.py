@@ -20,16 +20,21 @@ def run(*arguments):
     print(f"{time.monotonic() - start:.1f} s: {arguments[0]} {arguments[1]} {arguments[-2]} {arguments[-1]}")
 
 
-def split_and_join(name, text, layout, option, limit):
+def read(path):
+    """Unlike read_text, this leaves line endings as they are."""
+    return Path(path).read_bytes().decode()
+
+
+def split_and_join(name, text, layout, option, limit, *more):
     """Returns the text of each part."""
-    Path(name).write_text(text)
+    Path(name).write_bytes(text.encode())
     folder = Path(f"{name}{option}")
-    run("split", name, "--layout", EXAMPLES / layout, "--out", folder, option, limit)
+    run("split", name, "--layout", EXAMPLES / layout, "--out", folder, option, limit, *more)
     run("join", folder, "--out", f"{folder}.joined")
-    assert Path(f"{folder}.joined").read_text() == text
+    assert read(f"{folder}.joined") == text
     entries = json.loads((folder / "manifest.json").read_text())["parts"]
     assert len(entries) > 1
-    return [(folder / entry["file"]["name"]).read_text() for entry in entries]
+    return [read(folder / entry["file"]["name"]) for entry in entries]
 
 
 def ach_totals(lines):
@@ -83,6 +88,21 @@ def check_ach():
             assert part == ach_file(ach_batches(part), chr(ord("A") + index))
         assert [line for part in parts for batch in ach_batches(part) for line in batch] == [
             line for batch in batches for line in batch
+        ]
+    check_line_endings(text)
+
+
+def check_line_endings(text):
+    """Converts an ACH file that mixes its endings, and lacks the last."""
+    mixed = "".join(line + rng.choice(["\n", "\r\n"]) for line in text.splitlines()).rstrip("\r\n")
+    limit = len(text) // 3
+    for name, ending in [("lf", "\n"), ("crlf", "\r\n")]:
+        parts = split_and_join(f"{name}.ach", mixed, "ach.json", "--max-bytes", limit, "--line-ending", name)
+        for index, part in enumerate(parts):
+            assert len(part) <= limit
+            assert part == ach_file(ach_batches(part), chr(ord("A") + index)).replace("\n", ending)
+        assert [line for part in parts for batch in ach_batches(part) for line in batch] == [
+            line for batch in ach_batches(text) for line in batch
         ]
 
 
