@@ -64,7 +64,8 @@ None.
 - `join` compares the manifest's amounts and values as numbers, so `120.0` is the sum of `90` and
   `30`. It prints the value as the manifest spells it.
 - The manifest holds the original text of each stretch of a line that was changed, so it should be
-  kept as private as the parts.
+  kept as private as the parts. If a line's ending was converted, the stretch runs from its first
+  changed control to its end.
 - Only a file's own mode makes it private, and not its folder's, an access list or the layout's. A
   link counts as what it leads to. A shell's pipe has mode 600, so what comes through one is private.
 - The folder of a private split is for its owner alone too.

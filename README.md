@@ -15,11 +15,17 @@ Build it with `stet release -o out/batchsplit`. Then, with out/ on your PATH:
     batchsplit join parts --out rejoined.csv
     batchsplit split examples/payroll.ach --layout examples/ach.json --out ach --max-bytes 1000 --dry-run
     batchsplit split examples/balanced.ach --layout examples/ach-balanced.json --out balanced --max-value 6000.00
+    batchsplit split examples/payroll.ach --layout examples/ach.json --out crlf --max-bytes 1000 --line-ending crlf
 
 `split` needs at least one of `--max-records`, `--max-bytes` and `--max-value`. Headers, trailers,
 filler and line endings all count. A part's value is the sum of its amounts, ignoring their signs.
 **Copies of offsets count toward all three limits,** with the addenda, headers and trailers that
 they bring. So credits of 90 with their offset have a value of 180.
+
+`split --line-ending lf` or `--line-ending crlf` ends every line of every part that way, including
+filler and the last line, whichever endings the original has. `--max-bytes` and the bytes that are
+printed are those of the converted parts. `join` still gives back the original, with its own endings.
+Without the option, each line keeps its ending.
 
 `split` makes the folder, with payments-001.csv and so on, and manifest.json. `join` needs only that
 folder. Both refuse an `--out` that exists in any form, even an empty folder, a link or `.`. The
@@ -41,7 +47,8 @@ Output is saved before anything is printed, so a failure to print leaves it whol
 code isn't 0.
 
 Files are held in memory. An ACH file of a million details (114 MB) takes 4 to 8 seconds and 610 MB.
-With offsets, it takes about 9 seconds.
+With offsets, it takes about 9 seconds. Changing every line's ending takes up to 780 MB in all, and
+adds about 25 bytes a line to the manifest.
 
 ## Describing a file
 
@@ -137,7 +144,8 @@ Of every split that succeeds:
 - No part's share of an offset is negative, and the shares add up to the offset's amount.
 - **No record is changed outside its controls.** A part's bytes are the original's byte-order mark,
   its records' lines with new text in only their control fields, and then nothing but filler
-  characters and line endings. A reference to a renumbered id counts as a control.
+  characters and line endings. A reference to a renumbered id counts as a control. With
+  `--line-ending`, those lines have that ending in place of their own, and no other change.
 - The parts' amounts, as read from the original but with each copy at its share, sum exactly to the
   original's.
 - A detail is under its own batch's header.
@@ -180,16 +188,19 @@ unless:
 - the part passes verification, so its controls are right, each offset in it is the sum of that
   part's details, and no marked sum is negative;
 - its bytes have the number of lines, the amount and the value that the limits were applied to;
-- each record has its source's kind, amount, line ending and text outside the controls, except that
-  a copy of an offset has its own amount, which isn't zero;
+- with `--line-ending`, every line has that ending, even the last, and there's no other CR or LF;
+- each record has its source's kind, amount and text outside the controls, except that a copy of an
+  offset has its own amount, which isn't zero. Without `--line-ending`, it has its source's ending;
 - each detail and batch trailer is under its own batch's header, each addendum follows its own
   detail, and each reversal refers to the same detail as before;
-- its file number is the next one, and it begins and ends as the original does;
+- its file number is the next one, and it begins as the original does. Without `--line-ending`, it
+  ends as the original does too;
 - joining the parts by the manifest gives back the original.
 
-It's proved that the first two checks can't be skipped, so no saved part has a wrong count, sum or
-offset, has a negative value in a sum marked `never_negative`, or is over a limit on the command
-line. But that holds because it's checked: a mistake in the writer would show as a refused split.
+It's proved that the first three checks can't be skipped, so no saved part has a wrong count, sum or
+offset, has a negative value in a sum marked `never_negative`, is over a limit on the command line,
+or has a line without the ending that's given there. But that holds because it's checked: a mistake
+in the writer would show as a refused split.
 
 `join` checks the SHA-256, the records and the bytes of each part and of its result. It's proved
 that it writes nothing unless the result has the digest that the manifest gives, and the result and
@@ -208,8 +219,8 @@ failing disk leaves all of the output or none, and a failure to print leaves all
 src/any_layout.tests draws layouts and files at random, and compares verifying and splitting with a
 slow model. It draws fixed-width and delimited records, filler, hashes, totals in headers, ids
 within a batch, addenda that reverse, offsets, and layouts that lack a header or a trailer, and tests
-that each turns up. It marks sums `never_negative` too. src/model.tests has a second model, for one
-layout, and tries damaged files too. src/named_details.tests draws ids that collide and are quoted
-in different ways, to see that no reversal is parted from a detail whose id it names.
-src/audit.tests spoils parts to see that the read-back refuses them. test/large.py checks large
-splits independently.
+that each turns up. It marks sums `never_negative` and converts line endings too. src/model.tests
+has a second model, for one layout, and tries damaged files too. src/named_details.tests draws ids
+that collide and are quoted in different ways, to see that no reversal is parted from a detail whose
+id it names. src/audit.tests spoils parts to see that the read-back refuses them. test/large.py
+checks large splits independently.
