@@ -117,11 +117,6 @@ proof fn all_is_held(original: Original, made: [Part], index: Int) {
   all = original.file.records
   if is_shared(original.layout, all, index) {
     shares_add_up(original, made, index)
-    sum_same(
-      made,
-      part => held(original, part, index),
-      part => share_of(original.layout, all, index, part.sources),
-    )
   } else {
     sum_same(
       made,
