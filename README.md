@@ -138,9 +138,9 @@ Of every file that passes verification:
   definitions are in src/funding.stet.
 
 Of every split that succeeds:
-- Every detail and addendum is in exactly one part, once, apart from an offset that isn't zero and
-  its addenda. Those are once in each part whose share isn't zero, and in no other. Within a part,
-  records keep their order.
+- Every detail and addendum is in exactly one part, once. The exception is an offset that isn't
+  zero: each part with a share of it has one copy, with its addenda, and other parts have none.
+- Within a part, records keep their order.
 - No part's share of an offset is negative, and the shares add up to the offset's amount.
 - **No record is changed outside its controls.** A part's bytes are the original's byte-order mark,
   its records' lines with new text in only their control fields, and then nothing but filler
@@ -155,20 +155,20 @@ Of every split that succeeds:
   and the copies that they call for, are within `--max-records` and `--max-value`.
 
 Of the commands:
-- Parts are saved only after the original has been verified and the read-back below has passed. The
-  bytes that are handed over to be saved are the ones that were read back, each under its name in
-  the manifest.
+- Parts are saved only after the original has been verified and the parts have been read back (see
+  "Checked on every run"). The bytes that are handed over to be saved are the ones that were read
+  back, each under its name in the manifest.
 - A dry run writes nothing.
-- The only ways of writing that are used are those that refuse to replace a file or a folder, even
-  an empty one.
+- Output is written only in ways that refuse to replace a file or a folder, even an empty one.
 - Output is saved as private if, and only if, the original, the manifest or a part that was read is
   private. That the standard library then keeps others out, from the first byte, is only tested.
 
 ### Where the proofs stop
 
-They don't say that a good file passes or that a split succeeds, or that the program never panics
-and always finishes. They trust the compiler, the standard library and the operating system. They
-also take these jobs as the code does them, so a mistake in one would leave them all true:
+The proofs don't say that a good file passes, that a split succeeds when it could, or that the reason
+given for a refusal is right. Nor do they say that the program never panics and always finishes. They
+trust the compiler, the standard library and the operating system. They also take these five jobs as
+the code does them, so a mistake in one would leave every proof true:
 - reading a layout, which decides what's a control, which kinds and records it covers, and whether
   it may be negative;
 - cutting a file into lines, telling a line's kind, and finding a field in it;
@@ -177,30 +177,31 @@ also take these jobs as the code does them, so a mistake in one would leave them
 - finding the detail that a reversal refers to;
 - working out how many lines of filler are due.
 
-What's written *into* a part's controls isn't proved, and that includes a copy's amount. That's left
-to the read-back.
+What's written *into* a part's controls isn't proved, and that includes a copy's amount. It's checked
+on every run instead.
 
 ### Checked on every run
 
-Before `split` writes anything, it reads each part's bytes back. This doesn't run the writer, though
-the two share the proved arithmetic, the jobs above and the padding of numbers. The split is refused
-unless:
-- the part passes verification, so its controls are right, each offset in it is the sum of that
-  part's details, and no marked sum is negative;
-- its bytes have the number of lines, the amount and the value that the limits were applied to;
-- with `--line-ending`, every line has that ending, even the last, and there's no other CR or LF;
-- each record has its source's kind, amount and text outside the controls, except that a copy of an
-  offset has its own amount, which isn't zero. Without `--line-ending`, it has its source's ending;
+Before `split` saves anything, it reads each part's bytes back, and refuses the split if a check
+fails. So a mistake in building a part shows as a refusal. This read-back doesn't run the code that
+builds a part, though the two share the proved arithmetic, the five jobs and the padding of numbers.
+
+It's proved that no part is saved unless:
+- it passes verification, so its counts, sums, hashes, sequence numbers and offsets are right, and no
+  sum marked `never_negative` is negative;
+- its lines, bytes and value are within the limits on the command line;
+- with `--line-ending`, every line has that ending, even the last, and there's no other CR or LF.
+
+The read-back also checks the following. That these checks work is only tested, so **a part's file
+number and a reversal's renumbered reference aren't proved to be right:**
+- each record has the kind, the amount and the text outside its controls that it had in the original,
+  except that a copy of an offset has its own amount, which isn't zero. Without `--line-ending`, it
+  has the same ending too;
 - each detail and batch trailer is under its own batch's header, each addendum follows its own
   detail, and each reversal refers to the same detail as before;
-- its file number is the next one, and it begins as the original does. Without `--line-ending`, it
-  ends as the original does too;
+- each part has the next file number, and the original's byte-order mark, if any. Without
+  `--line-ending`, its last line is ended, or not, as the original's is;
 - joining the parts by the manifest gives back the original.
-
-It's proved that the first three checks can't be skipped, so no saved part has a wrong count, sum or
-offset, has a negative value in a sum marked `never_negative`, is over a limit on the command line,
-or has a line without the ending that's given there. But that holds because it's checked: a mistake
-in the writer would show as a refused split.
 
 `join` checks the SHA-256, the records and the bytes of each part and of its result. It's proved
 that it writes nothing unless the result has the digest that the manifest gives, and the result and
@@ -214,7 +215,7 @@ it passes.
 The five jobs above; how a control is padded; the figures and digests that a split puts in the
 manifest; that an offset is refused if it's repeated or has a part in a reversal; where a part ends;
 that a good file passes and a split succeeds when it should; and that a kill, a power cut or a
-failing disk leaves all of the output or none, and a failure to print leaves all of it.
+failing disk leaves all of the output at `--out` or none, and a failure to print leaves all of it.
 
 src/any_layout.tests draws layouts and files at random, and compares verifying and splitting with a
 slow model. It draws fixed-width and delimited records, filler, hashes, totals in headers, ids
