@@ -92,3 +92,75 @@ and no warning.
   the split can't save it. The message blames `--out`.
 - `join` refuses a part that's a symbolic link, with exit 2.
 - If a limit is given twice, the last one counts, even if it's the looser.
+
+## 2027-01-07, second review, at 73d1cad
+
+One new bug, which refuses a good file. It loses no money and saves no wrong part. The code hasn't
+changed since the review above, so its two bugs are still open.
+
+Tried, with the built program, where that review didn't look:
+- About 6,000 drawn layouts, with renumbered ids and references, addenda that reverse, chains of
+  `same` fields, totals in any record, quoted controls, and each kind of padding. Each saved part was
+  byte for byte what a separate model wrote, and each join gave back the original.
+- 28,000 more splits under all three limits at once, against a model of where a part ends. None was
+  wrongly refused. Three passed though the model refused them, all fixed-width and without copies.
+- A full disk and I/O errors, injected by strace into each open, read, write, sync, rename and close
+  of a split and a join, in 142 runs. `--out` was always whole or absent, and whole after exit 0.
+- Nearly 1,000 spoiled manifests, with huge numbers, paths out of the folder and terminal escapes.
+- Layouts with repeated and misspelled keys, each ASCII symbol in a file's name, and three umasks.
+- Splitting and joining 2.3 GB, checking 4.4 GB, and dry runs with 400,000 parts, 300,000 reversals
+  of one id, and very uneven groups and amounts. The slowest took 45 s.
+
+A power cut and a network file system weren't tried.
+
+### Bug 3: a padded sum can't leave out its last zeros
+
+    {"decimals": 2, "decimal_point": true, "records": [
+      {"role": "detail", "match": {"1": ["P"]}, "amount": "2-9"},
+      {"role": "file_trailer", "match": {"1": ["T"]},
+       "controls": [{"at": "2-9", "holds": "sum", "of": ["detail"], "padding": "spaces"}]}]}
+
+The input:
+
+    printf 'P    10.5\nP      20\nP      30\nT    60.5\n' > short.dat
+    batchsplit check short.dat --layout layout.json
+
+**The right answer** is that the file passes, with a value of 60.50. NOTES.md says: "A control in the
+original has to be padded as the layout says. A sum may leave out zeros after its decimal point."
+This sum is right, and is padded with spaces to its 8 columns.
+
+**The program** exits 1, with `line 4: field 2-9 is "    60.5", but should be "   60.50"`. It refuses
+`T      50` as the sum of 20 and 30 too.
+
+In a delimited file with `"width": 8`, both halves of the rule go wrong. `T,000060.5` is padded to 8
+and is refused, while `T,00060.5` has only 7 characters and passes.
+
+### For the owner to decide
+
+README.md or NOTES.md allows each of these, but each could hurt a user. All were seen, with exit 0
+and no warning.
+
+- **A balanced ACH file whose offset is named `Offset` gives unbalanced parts.** With that change to
+  examples/balanced.ach, examples/ach-balanced.json and `--max-value 6000.00`, part 1 had credits of
+  4690.50 and no debit, and part 2 had debits of 5640.50 and no credit. Should a layout be able to
+  say that every batch must have an offset?
+- **A stray delimiter can hide an amount from `--max-value`,** if the layout has no sum to catch it.
+  With the amount in cell 2, `Ann,900.00` and `Bo,1,200.00` made one part under `--max-value 1500`,
+  with a printed value of 901.00. Should a layout be able to say how many cells a record has?
+- **So can a name in Big5 or Shift JIS, if the delimiter is `|`,** since that byte can be the second
+  half of a character. With the amount in cell 3, `工會|1|900` and `工會|2|900` in Big5 made one part
+  under `--max-value 1000`, with a printed value of 3. NOTES.md allows "any encoding that extends
+  ASCII". If that's meant to take in these encodings, this is a bug. If not, it should say so.
+- **A reversal whose reference is blank is parted from its detail,** even without
+  `outside_reversals`. With the last cell of `REV` emptied in examples/payments.csv, and
+  `--max-records 10`, the payment went in part 1 and its reversal in part 2.
+
+### Smaller things, which aren't documented
+
+- Filler takes the ending of a part's first line, and doesn't keep its own. examples/payroll.ach with
+  CR LF on its records and LF on its filler has 1,915 bytes. As one part it has 1,920, so
+  `--max-bytes 1915` splits it in two.
+- A fixed-width sum that fills its columns without its decimals, such as `T30000000` in bug 3's
+  layout, passes `check`. But a part's new sum is written with them, so the split is refused.
+- If the last sync of a split fails, it exits 4 with `it may or may not have been done`, though all
+  of the parts are at `--out`. It says the same after an earlier sync fails, when none of them is.
