@@ -616,3 +616,60 @@ test "--line-ending is lf or crlf, only split takes it, and it isn't a limit" wi
       .contains("--line-ending NAME  end every line of every part this way (one of lf, crlf)")
   })
 }
+
+test "a balanced ACH file whose offset is misspelled isn't split" with scenarios {
+  with_tool(() => {
+    day = samples.balanced().replace("OFFSET", "Offset")
+    expect split_text(day, "--max-value 6000.00", samples.balanced_json()) == stopped(
+      1,
+      `day.txt: line 2: the batch lacks the offset "debit offset", which is required for 4690.50`,
+    )
+    expect read_file("out/day-001.txt") is none
+  })
+}
+
+const required_json: Str = `
+  {"delimiter": ",", "records": [
+    {"role": "batch_header", "match": {"1": ["B"]}, "controls": [{"at": "2", "holds": "sequence"}]},
+    {"name": "funding", "role": "detail", "match": {"1": ["D"], "2": ["OFFSET"]}, "amount": "3",
+     "controls": [{"at": "3", "holds": "offset", "of": ["credit"], "within": "batch", "required": true}]},
+    {"name": "credit", "role": "detail", "match": {"1": ["C"]}, "amount": "3"},
+    {"name": "debit", "role": "detail", "match": {"1": ["D"]}, "amount": "3"},
+    {"role": "batch_trailer", "match": {"1": ["T"]}, "controls": [
+      {"at": "2", "holds": "count", "of": ["detail"]}]}]}
+  `
+
+test "a batch has to have a required offset, unless there's nothing to fund" with scenarios {
+  with_tool(() => {
+    expect split_funded("B,1 C,Ann,50 C,Bo,40 D,Offset,90, T,3", "value 100", required_json)
+      == stopped(
+        1,
+        `day.txt: line 1: the batch lacks the offset "funding", which is required for 90`,
+      )
+    day = "B,1\nC,\"Lee, Bo\",50\nC,Ann,40\nD,OFFSET,90\nT,3\nB,2\nD,Cy,7,\nT,1\n"
+    expect split_text(day, "--max-value 100", required_json) == CommandResult {
+      stdout: "day-001.txt: 4 records, 35 bytes, value 100\nday-002.txt: 7 records, 45 bytes, value 87\n",
+    }
+  })
+}
+
+const net_required_json: Str = `
+  {"delimiter": ",", "records": [
+    {"name": "credit", "role": "detail", "match": {"1": ["C"]}, "amount": "2"},
+    {"name": "debit", "role": "detail", "match": {"1": ["D"]}, "amount": "2"},
+    {"name": "funding", "role": "detail", "match": {"1": ["O"]}, "amount": "2", "controls": [
+      {"at": "2", "holds": "offset", "of": ["credit"], "minus": ["debit"], "required": true}]},
+    {"role": "file_trailer", "match": {"1": ["T"]}, "controls": [
+      {"at": "2", "holds": "count", "of": ["detail"]}]}]}
+  `
+
+test "a split is refused if a part would lack a required offset" with scenarios {
+  with_tool(() => {
+    expect split_funded("C,50 D,50 T,2", "records 2{each("", " --dry-run")}", net_required_json)
+      == stopped(
+        3,
+        `day.txt can't be split: line 1 of part 1 wouldn't read back: the file lacks the offset "funding", which is required for 50`,
+      )
+    expect read_file("out/day-001.txt") is none
+  })
+}
