@@ -129,10 +129,11 @@ fn Drawn.expected_parts(self, limits: Limits) -> List<Text>? {
   done + [try @finished_part(current, done.size, limits)]
 }
 
-// A part doesn't end elsewhere to keep a sum or a share from being negative.
+// A part doesn't end elsewhere to keep a sum or a share from being negative, or to need no offset.
 fn Drawn.finished_part(self, carriers: [Int], index: Int, limits: Limits) -> Text? {
   lines = @lines_for(carriers)
   if @first_negative(lines) is not none or @has_negative_share(lines) { return none }
+  if @first_unfunded(lines) is not none { return none }
   @part(carriers, index, limits)
 }
 
@@ -143,7 +144,7 @@ fn Drawn.actual_parts(self, limits: Limits, newline: Newline?) -> List<Text>? {
   original = Original.new(described, file, newline)
   made = split.split(original, limits) catch Refusal(_) | NegativeShare(_) { return none }
   audit.check(original, text, made, manifest.of("in", text, original, made).encode()) catch e {
-    expect e.reason.ends_with("can't be negative")
+    expect e.reason.ends_with("can't be negative") or e.reason.contains("lacks the offset")
     return none
   }
 
@@ -193,6 +194,31 @@ test "a sum that's never negative refuses just the files and the splits that hav
     var file = copy plain
     file.mark_sums(edit rng)
     if file.first_negative(file.lines) is some(at) {
+      expect verify.read(layout.parse(file.shape.json()), file.original()) fails records.Invalid {
+        line: at + 1,
+        ..,
+      }
+
+      invalid += 1
+    } else if file != plain {
+      var same_limits = copy rng
+      count = compare(file, edit rng)
+      if count > 1 { divided += 1 }
+      if count != compare(plain, edit same_limits) { refused += 1 }
+    }
+  }
+
+  expect invalid >= 10 and refused >= 3 and divided >= 10
+}
+
+test "a required offset refuses just the files and the splits that lack it" {
+  set_time_limit(120s)
+  var rng = random.new(1), invalid = 0, refused = 0, divided = 0
+  for _ in 0..1500 {
+    plain = drawn_files.draw(edit rng, has_offsets: true)
+    var file = copy plain
+    file.mark_offsets(edit rng)
+    if file.first_unfunded(file.lines) is some(at) {
       expect verify.read(layout.parse(file.shape.json()), file.original()) fails records.Invalid {
         line: at + 1,
         ..,

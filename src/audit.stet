@@ -21,6 +21,7 @@ pub spec fn reads_back(original: Original, part: Part) -> Bool {
     and verify.has_right_controls(original.layout, file.records)
     and verify.has_allowed_signs(original.layout, file.records)
     and funding.has_right_offsets(original.layout, file.records)
+    and funding.has_required_offsets(original.layout, file.records)
     and (if original.newline is some(newline) { records.has_only_ending(part.bytes, newline) })
     and part.record_count == records.line_count(part.bytes)
     and part.amount == file.records.sum(record => record.amount)

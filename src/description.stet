@@ -77,6 +77,7 @@ pub data Offset {
   of: Names,
   minus: List<Text> = [],
   within: OffsetScope = :file,
+  required: Bool = false,
 }
 
 // Where the details that an offset balances are.

@@ -162,6 +162,26 @@ pub fn Drawn.first_negative(self, lines: [Line]) -> Size? {
   )
 }
 
+// Marks some of the layout's offsets as required, whether or not the file has them.
+pub fn Drawn.mark_offsets(edit self, edit rng: Rng) {
+  for _, edit columns in @shape.columns {
+    for edit column in columns {
+      if column.content is :offset(_, _, _) { column.is_required = coin(edit rng) }
+    }
+  }
+}
+
+// The first of `lines` whose batch or file would lack a required offset, if they made up a file.
+pub fn Drawn.first_unfunded(self, lines: [Line]) -> Size? {
+  lines.find_where(line => @shape.tags.any(tag => {
+    (of, minus, reach) = @shape.offset_of(tag) else return false
+    covered = within(lines, line, reach)
+    @shape.columns_of(tag).any(column => column.is_required)
+      and units(covered, of) > units(covered, minus)
+      and not covered.any(other => other.tag == tag)
+  }))
+}
+
 // The file that holds `lines`, and has `index` parts before it. Returns none if it has no number.
 pub fn Drawn.text(self, lines: [Line], index: Int) -> Text? {
   @text_of(lines, try @cells(lines, index))

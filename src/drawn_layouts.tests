@@ -40,6 +40,7 @@ pub data Column {
   has_spaces: Bool = false,
   is_signed: Bool = false,
   never_negative: Bool = false,
+  is_required: Bool = false,
 }
 
 pub data Shape {
@@ -300,6 +301,7 @@ fn Shape.control_json(self, column: Column) -> List<Text> {
   if column.has_spaces { members.push(member("padding", quote("spaces"))) }
   if column.is_signed { members.push(member("signed", "true")) }
   if column.never_negative { members.push(member("never_negative", "true")) }
+  if column.is_required { members.push(member("required", "true")) }
   if @delimiter is not none and column.width > 0 { members.push(member("width", "{column.width}")) }
 
   members

@@ -57,6 +57,38 @@ pub spec fn has_right_offsets(layout: Layout, all: [Record]) -> Bool {
   }
 }
 
+// Whether each batch or file has every required kind of offset that would hold more than zero.
+pub spec fn has_required_offsets(layout: Layout, all: [Record]) -> Bool {
+  every kind, described in layout.kinds {
+    if described.offset is some(rule) and rule.is_required { is_funded_by(all, kind, rule) }
+  }
+}
+
+pub spec fn is_funded_by(all: [Record], kind: Int, rule: Offset) -> Bool {
+  every start: Size {
+    if due_before(all, rule, start, all.size) > 0 {
+      any index, record in all {
+        record.kind == kind and scope_start(all, rule, index) == start
+      }
+    }
+  }
+}
+
+// What an offset would hold for the records before `end`, in the batch or the file at `start`.
+pub spec fn due_before(all: [Record], rule: Offset, start: Int, end: Int) -> Int {
+  range_list(0, end).sum(index => due_for(all, rule, start, index))
+}
+
+spec fn due_for(all: [Record], rule: Offset, start: Int, index: Int) -> Int {
+  record = all.get(index) else return 0
+  if scope_start(all, rule, index) != start { return 0 }
+  (rule.weights.get(record.kind) else 0) * record.amount
+}
+
+pub spec fn scope_start(all: [Record], rule: Offset, index: Int) -> Int {
+  if rule.within is :file { 0 } else { start_of(all, :batch, index) }
+}
+
 // Whether no reversal ties a record that's copied to another.
 pub spec fn has_untied_copies(layout: Layout, all: [Record]) -> Bool {
   every index, record in all {

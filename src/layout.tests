@@ -104,6 +104,20 @@ test "only a sum can be marked never_negative" {
     .ends_with("isn't allowed here")
 }
 
+test "only an offset can be required" {
+  expect problem(changed(funded_json, `"batch"}`, `"batch", "required": true}`)) == "none"
+  other = each(
+    `"count", "of": ["detail"]`,
+    `"sum", "of": ["detail"]`,
+    `"hash", "of": ["detail"], "field": "1"`,
+    `"blocks"`,
+    `"sequence"`,
+    `"same", "field": "2-3", "of": "file_header"`,
+    `"file_number"`,
+  )
+  expect problem_with("\"holds\": {other}, \"required\": true").ends_with("isn't allowed here")
+}
+
 test "references have to be able to follow their ids" {
   expect problem_after(`"role": "addendum"`, `"role": "addendum", "id": "2"`)
     == "addendum: only a detail has an id"

@@ -25,7 +25,7 @@ pub data Tally { measure: Measure, weights: List<Int> }
 pub type Measure = records | amounts | digits(Field)
 
 // An offset's amount is the sum of those that it covers, each times the weight of its kind.
-pub data Offset { weights: List<Int>, within: OffsetScope }
+pub data Offset { weights: List<Int>, within: OffsetScope, is_required: Bool }
 
 // What a record's totals cover.
 table scope_of(role: Role) -> Scope {
@@ -65,7 +65,7 @@ fn Layout.control_of(edit self, at: Size, described: description.Control) -> Con
       ensure(@kinds[at].amount == offset.number.value.at, "an offset has to be a detail's amount")
       ensure(offset.within is :file or @has(:batch_header), "the layout has no batches to offset")
       weights = @amount_weights(offset.of, offset.minus)
-      @kinds[at].offset = Offset { weights, within: offset.within }
+      @kinds[at].offset = Offset { weights, within: offset.within, is_required: offset.required }
       @number_control(offset.number.value, :offset, @written_places)
     }
     :hash(hash) => {

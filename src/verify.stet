@@ -56,6 +56,7 @@ pub fn read(layout: Layout, bytes: [u8]) -> BatchFile {
   claim if succeeds { has_right_controls(layout, result.records) }
   claim if succeeds { has_allowed_signs(layout, result.records) }
   claim if succeeds { funding.has_right_offsets(layout, result.records) }
+  claim if succeeds { funding.has_required_offsets(layout, result.records) }
   claim if succeeds { funding.has_untied_copies(layout, result.records) }
 
   var file = records.read(layout, bytes)
