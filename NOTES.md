@@ -21,6 +21,7 @@ None.
    none if it's zero. No share is negative, and an offset's shares add up to its amount.
 10. With `--line-ending`, every line of every saved part has that ending, and no other.
 11. Converting a line changes nothing in it but its ending.
+12. No saved part lacks a required offset.
 
 ## Other rules
 - Value is gross: every detail counts by its size, whatever its sign, so a reversal never makes room
@@ -76,6 +77,9 @@ None.
 - An offset that's zero in the original takes room only in the one part that it goes in. Any part's
   share of it has to be zero, or else some part's is negative, and the refusal names that one.
 - Offsets are verified before other controls, so a wrong one is named, and not a total that it spoils.
+- A missing required offset is named after any wrong one, and before other controls. If it's the
+  file's, the message gives line 1. A part that would lack one is named only if nothing else stops
+  the details from being divided.
 - An offset can't reverse even a detail that's outside the file.
 - A hash may take in an offset's amount, though no other control. A split is refused if a copy would
   then have more than digits in the hashed field, such as a decimal point.

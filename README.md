@@ -40,7 +40,7 @@ permissions for new files.
 |-|-|
 | 1 | The original is invalid, or a part or the manifest is damaged |
 | 2 | A wrong option or layout, or a file that can't be read |
-| 3 | The split is refused. The message names the lines that don't fit, or the part and the field or share that would be negative |
+| 3 | The split is refused. The message names the lines that don't fit, or the part and the field or share that would be negative, or the offset that it would lack |
 | 4 | `--out` already exists, or the output couldn't be written |
 
 Output is saved before anything is printed, so a failure to print leaves it whole, though the exit
@@ -113,9 +113,15 @@ An *offset* is a detail that funds others, such as one debit for all of a batch'
 examples/ach-balanced.json, an entry named `OFFSET` balances its batch: a debit offsets the credits,
 and a credit the debits.
 
-An offset may come anywhere among its details. A batch or a file needn't have one, and then none is
-added. The original is invalid if an offset is wrong or negative, if two of one kind cover the same
-batch or file, if a reversal refers to one, or if one or its addendum reverses something.
+An offset may come anywhere among its details. The original is invalid if an offset is wrong or
+negative, if two of one kind cover the same batch or file, if a reversal refers to one, or if one or
+its addendum reverses something.
+
+A batch or a file needn't have an offset, and then none is added. So a misspelled one can pass as an
+ordinary detail, and leave the parts unfunded. To prevent that, mark the control `"required": true`,
+as the ACH example does. No other control can have that. Each batch or file, as `within` says, is
+then invalid without that offset, if the sum that it would hold is above zero. Details are divided
+just as they are without the mark, and if a part would then lack the offset, the split is refused.
 
 A part's *share* is the same sum over just that part's details. Unless that's zero, the part gets a
 copy of the offset and its addenda, with the share as its amount. The copy keeps the offset's place,
@@ -136,6 +142,7 @@ Of every file that passes verification:
 - No sum that's marked `never_negative` is negative.
 - Each offset's amount is the sum of the details that it covers, and isn't negative. The plain
   definitions are in src/funding.stet.
+- No batch or file lacks a `required` offset that would hold more than zero.
 
 Of every split that succeeds:
 - Every detail and addendum is in exactly one part, once. The exception is an offset that isn't
@@ -170,7 +177,7 @@ given for a refusal is right. Nor do they say that the program never panics and 
 trust the compiler, the standard library and the operating system. They also take these five jobs as
 the code does them, so a mistake in one would leave every proof true:
 - reading a layout, which decides what's a control, which kinds and records it covers, and whether
-  it may be negative;
+  it may be negative or missing;
 - cutting a file into lines, telling a line's kind, and finding a field in it;
 - reading the digits of an amount, a limit, a control or a hashed field, which in a copy may be its
   new amount;
@@ -187,8 +194,8 @@ fails. So a mistake in building a part shows as a refusal. This read-back doesn'
 builds a part, though the two share the proved arithmetic, the five jobs and the padding of numbers.
 
 It's proved that no part is saved unless:
-- it passes verification, so its counts, sums, hashes, sequence numbers and offsets are right, and no
-  sum marked `never_negative` is negative;
+- it passes verification, so its counts, sums, hashes, sequence numbers and offsets are right, no sum
+  marked `never_negative` is negative, and no `required` offset is missing;
 - its lines, bytes and value are within the limits on the command line;
 - with `--line-ending`, every line has that ending, even the last, and there's no other CR or LF.
 
@@ -220,8 +227,10 @@ failing disk leaves all of the output at `--out` or none, and a failure to print
 src/any_layout.tests draws layouts and files at random, and compares verifying and splitting with a
 slow model. It draws fixed-width and delimited records, filler, hashes, totals in headers, ids
 within a batch, addenda that reverse, offsets, and layouts that lack a header or a trailer, and tests
-that each turns up. It marks sums `never_negative` and converts line endings too. src/model.tests
-has a second model, for one layout, and tries damaged files too. src/named_details.tests draws ids
-that collide and are quoted in different ways, to see that no reversal is parted from a detail whose
-id it names. src/audit.tests spoils parts to see that the read-back refuses them. test/large.py
-checks large splits independently.
+that each turns up. It marks sums `never_negative` and offsets `required`, and converts line endings
+too.
+
+src/model.tests has a second model, for one layout, and tries damaged files too.
+src/named_details.tests draws ids that collide and are quoted in different ways, to see that no
+reversal is parted from a detail whose id it names. src/audit.tests spoils parts to see that the
+read-back refuses them. test/large.py checks large splits independently.

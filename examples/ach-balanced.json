@@ -20,7 +20,9 @@
         "2-3": ["26", "27", "28", "29", "36", "37", "38", "39", "46", "47", "48", "49", "55", "56"]
       },
       "amount": "30-39",
-      "controls": [{ "at": "30-39", "holds": "offset", "of": ["credit"], "within": "batch" }]
+      "controls": [
+        { "at": "30-39", "holds": "offset", "of": ["credit"], "within": "batch", "required": true }
+      ]
     },
     {
       "name": "credit offset", "role": "detail",
@@ -29,7 +31,9 @@
         "2-3": ["21", "22", "23", "24", "31", "32", "33", "34", "41", "42", "43", "44", "51", "52", "53", "54"]
       },
       "amount": "30-39",
-      "controls": [{ "at": "30-39", "holds": "offset", "of": ["debit"], "within": "batch" }]
+      "controls": [
+        { "at": "30-39", "holds": "offset", "of": ["debit"], "within": "batch", "required": true }
+      ]
     },
     {
       "name": "credit", "role": "detail",

@@ -226,10 +226,13 @@ test "a required offset refuses just the files and the splits that lack it" {
 
       invalid += 1
     } else if file != plain {
-      var same_limits = copy rng
-      count = compare(file, edit rng)
-      if count > 1 { divided += 1 }
-      if count != compare(plain, edit same_limits) { refused += 1 }
+      // Few limits leave a part with something to fund where the original had nothing.
+      for _ in 0..4 {
+        var same_limits = copy rng
+        count = compare(file, edit rng)
+        if count > 1 { divided += 1 }
+        if count != compare(plain, edit same_limits) { refused += 1 }
+      }
     }
   }
 

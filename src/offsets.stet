@@ -2,10 +2,11 @@ part offsets_proofs
 
 // Finds a file's offsets, and works out the share of each that some details call for.
 import ./funding {
-  covers, has_right_offsets, is_copied, is_offset_at, is_shared, owed, rule_at, share_of,
+  covers, due_before, has_required_offsets, has_right_offsets, is_copied, is_funded_by,
+  is_offset_at, is_shared, owed, rule_at, scope_start, share_of,
 }
 import ./groups { amount_at, times }
-import ./layout { Layout }
+import ./layout { Layout, Offset }
 import ./numbers
 import ./records { Record, invalid, is_offset }
 import ./totals { start_of }
@@ -87,6 +88,57 @@ fn check_amount(layout: Layout, index: Size, amount: Int, due: Int) {
   if amount != due {
     fail invalid(index, "{subject}, but its details come to {layout.show_amount(due)}")
   }
+}
+
+// Fails with a `records.Invalid` at the first batch, or the file, that lacks a required offset.
+pub fn check_required(layout: Layout, all: [Record]) {
+  claim if succeeds { has_required_offsets(layout, all) }
+
+  var problems = List<records.Invalid>()
+  for at, kind in layout.kinds {
+    invariant if problems.is_empty() {
+      every done in 0..at {
+        if layout.kinds[done].offset is some(its) and its.is_required {
+          is_funded_by(all, done, its)
+        }
+      }
+    }
+
+    rule = kind.offset else continue
+    if not rule.is_required { continue }
+    (start, due) = first_unfunded(all, at, rule) else continue
+    lack = "the {rule.within.name} lacks the offset \"{kind.name}\""
+    problems.push(invalid(start, "{lack}, which is required for {layout.show_amount(due)}"))
+  }
+
+  if problems.min_by(problem => problem.line) is some(first) { fail first }
+}
+
+// Where a batch or the file starts that has no offset of a kind, and what one would hold there.
+fn first_unfunded(all: [Record], kind: Size, rule: Offset) -> (Size, Int)? {
+  claim (result is none) == is_funded_by(all, kind, rule)
+
+  starts = totals.starts(all, if rule.within is :batch { :batch } else { :file })
+  prove every index, start in starts { start == scope_start(all, rule, index) }
+  var sums = Map<Size, Int>(), funded = Set<Size>()
+  for index, record in all {
+    invariant every start: Size {
+      (sums.get(start) else 0) == due_before(all, rule, start, index)
+    }
+
+    invariant every start: Size {
+      funded.has(start) == any done in 0..index { all[done].kind == kind and starts[done] == start }
+    }
+
+    sums.get_or_insert(starts[index], 0) += rule.weights[record.kind] * record.amount
+    if record.kind == kind { funded.add(starts[index]) }
+  }
+
+  for start, due in sums {
+    if due > 0 and not funded.has(start) { return (start, due) }
+  }
+
+  none
 }
 
 fn Offsets.check_unique(self) {

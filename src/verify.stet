@@ -62,8 +62,9 @@ pub fn read(layout: Layout, bytes: [u8]) -> BatchFile {
   var file = records.read(layout, bytes)
   reversals.resolve(layout, edit file.records)
 
-  // This comes first, since a wrong offset may make a total above it wrong too.
+  // These come first, since a wrong or missing offset may make a total above it wrong too.
   offsets.check(layout, file.records)
+  offsets.check_required(layout, file.records)
   check_controls(layout, file.records)
   file
 }
