@@ -673,3 +673,28 @@ test "a split is refused if a part would lack a required offset" with scenarios 
     expect read_file("out/day-001.txt") is none
   })
 }
+
+test "a stray delimiter can't hide an amount from --max-value" with scenarios {
+  with_tool(() => {
+    described = `
+      {"delimiter": ",", "decimals": 2, "decimal_point": true, "records": [
+        {"role": "detail", "cells": 2, "amount": "2"}]}
+      `
+    expect split_funded("Ann,900.00 Bo,1,200.00", "value 1500", described)
+      == stopped(1, "day.txt: line 2: the line has 3 cells, but should have 2")
+    expect read_file("out/day-001.txt") is none
+  })
+}
+
+test "nor can a Big5 name that holds the delimiter's byte" with scenarios {
+  with_tool(() => {
+    name: List<u8> = [0xa4, 0x75, 0xb7, '|']
+    write_file("day.txt", concat([name, "|1|900\n", name, "|2|900\n"]))
+    write_file(
+      "day.json",
+      `{"delimiter": "|", "records": [{"role": "detail", "cells": 3, "amount": "3"}]}`,
+    )
+    expect run_command("split day.txt --layout day.json --out out --max-value 1000")
+      == stopped(1, "day.txt: line 1: the line has 4 cells, but should have 3")
+  })
+}
