@@ -18,6 +18,7 @@ pub data Unsound { reason: Text }
 // a copy of each record that it was built from, and any line ending that was asked for.
 pub spec fn reads_back(original: Original, part: Part) -> Bool {
   verify.read(original.layout, part.bytes) returns file
+    and (every record in file.records { records.has_right_cells(original.layout, record) })
     and verify.has_right_controls(original.layout, file.records)
     and verify.has_allowed_signs(original.layout, file.records)
     and funding.has_right_offsets(original.layout, file.records)

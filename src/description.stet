@@ -38,6 +38,7 @@ pub data Record {
   name: Text?,
   role: Role,
   conditions: Map<Field, List<Text>> = Map(),
+  cells: Positive?,
   amount: Field?,
   id: Field?,
   reverses: Field?,

@@ -84,14 +84,19 @@ pub fn Format.stands_for(self, whole: [u8], text: [u8]) -> Bool {
 
 // Whether a quoted cell runs on past the end of the line.
 pub fn Format.has_open_quote(self, line: [u8]) -> Bool {
-  :delimited(delimiter) = self else return false
-  if not line.has('"') { return false }
-  var start = 0
+  self is :delimited(_) and line.has('"') and @count_cells(line) is none
+}
+
+// Returns none if the line isn't delimited, or if it has an open quote.
+pub fn Format.count_cells(self, line: [u8]) -> Int? {
+  :delimited(delimiter) = self else return none
+  var start = 0, count = 0
   while start <= line.size {
-    start = (cell_end(line, start, delimiter) else return true) + 1
+    start = (try cell_end(line, start, delimiter)) + 1
+    count += 1
   }
 
-  false
+  count
 }
 
 // Returns none if the cell opens a quote and doesn't close it.

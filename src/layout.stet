@@ -26,6 +26,7 @@ pub data Kind {
   name: Text,
   role: Role,
   conditions: List<Condition>,
+  cells: Positive?,  // how many its line has to have
   amount: Field?,
   id: Field?,
   reverses: Field?,              // the id of the detail that this record reverses
@@ -112,6 +113,7 @@ fn kind_of(record: description.Record) -> Kind {
     name: record.name else record.role.title,
     role: record.role,
     conditions: record.conditions.map((field, choices) => Condition { field, choices }),
+    cells: record.cells,
     amount: record.amount,
     id: record.id,
     reverses: record.reverses,
@@ -129,6 +131,10 @@ fn Layout.check_kind(self, kind: Kind) {
   ensure(kind.amount is none or kind.role is :detail, "only a detail has an amount")
   ensure(kind.amount is not none or kind.role is not :detail, "a detail needs an amount")
   ensure(kind.id is none or kind.role is :detail, "only a detail has an id")
+  ensure(
+    kind.cells is none or @format is :delimited(_),
+    "only a delimited file's records have cells",
+  )
   if kind.reverses is not none {
     ensure(kind.role is :detail | :addendum, "only a detail or an addendum can reverse a detail")
     ensure(@kinds.any(other => other.id is not none), "no detail has an id to refer to")

@@ -48,6 +48,15 @@ test "fields have to suit the format" {
     == "detail: a text to match isn't as wide as field 1"
 }
 
+test "cells are a whole number from 1, in a delimited file" {
+  described = `{"delimiter": ",", "records": [{"role": "detail", "amount": "1", "cells": 1}]}`
+  expect problem(described) == "none"
+  expect problem(changed(described, `"delimiter": ",", `, ""))
+    == "detail: only a delimited file's records have cells"
+  wrong = each("0", "-1", "1.5", `"2"`, "true", "[2]")
+  expect problem(changed(described, ": 1}", ": {wrong}}")).contains("cells")
+}
+
 test "a control can't overwrite an amount, a record's type or another control" {
   moved = each(`"1", "holds": "count"`, `"3", "holds": "count"`)
   expect problem_after(`"2", "holds": "count"`, moved)

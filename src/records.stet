@@ -38,16 +38,24 @@ pub data BatchFile {
 
 const utf8_mark: Str = "\u{feff}"
 
-// Whether a record has all of a line's bytes, and the amount that's written in it.
+// Whether a record has all of a line's bytes, in the right number of cells, and the amount
+// that's written in it.
 spec fn is_read_from(layout: Layout, record: Record, line: [u8]) -> Bool {
   kind = layout.kinds.get(record.kind) else return false
   record.text + record.ending.text.bytes == line
     and record.role == kind.role
+    and has_right_cells(layout, record)
     and match kind.amount {
       some(field) => layout.format.get(record.text, field) is some(written)
         and numbers.read(written, layout.written_places) == record.amount
       none => record.amount == 0
     }
+}
+
+// Whether a record has as many cells as its kind calls for.
+pub spec fn has_right_cells(layout: Layout, record: Record) -> Bool {
+  kind = layout.kinds.get(record.kind) else return false
+  if kind.cells is some(wanted) { layout.format.count_cells(record.text) == wanted }
 }
 
 spec fn is_filler(layout: Layout, line: [u8]) -> Bool {

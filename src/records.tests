@@ -71,3 +71,38 @@ test "a file has an ending only if every line has it, and there's no stray CR or
   text = each("", "a", "a\r", "a\nb", "a\r\nb", "a\r\nb\n", "\na\r\n", "a\r\r\n", "a\rb\r\n")
   expect not ends_every_line(text, each(Newline.all))
 }
+
+// Each of these is one cell. A quote counts only at the start of one.
+const some_cells: List<Text> = ["", " ", "7", `""`, `"a,b"`, `","`, `"a"",""b"`, `5" nail`, `"a,"b`]
+
+test "a line passes just if it has its kind's number of cells" (picks: List<u8>, more: u8) {
+  cells = ["D", "1"] + picks.first_items(5).map(pick => some_cells[pick % some_cells.size])
+  wanted = Int(more) % 8 + 1
+
+  // The line would do for the second kind, but its cells don't choose its kind.
+  described = layout.parse(
+    changed(
+      `
+        {"delimiter": ",", "records": [
+          {"name": "counted", "role": "detail", "match": {"1": ["D"]}, "cells": N, "amount": "2"},
+          {"name": "other", "role": "detail", "amount": "2"}]}
+        `,
+      "N",
+      "{wanted}",
+    )
+  )
+  expect problem(described, "X,1,,\n{cells.join(",")}{each("", "\n", "\r\n")}")
+    == if cells.size == wanted {
+      "none"
+    } else {
+      "2: the line has {cells.size} cells, but should have {wanted}"
+    }
+}
+
+test "a delimiter that's added anywhere in the example is found, unless it's in quotes" {
+  var text = payments()
+  at = each(0..265)
+  is_quoted = text[..at].count("\"") % 2 == 1
+  text.insert(at, ",")
+  expect (problem(payments_layout(), text) == "none") == is_quoted
+}
