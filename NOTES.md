@@ -21,7 +21,7 @@ None.
    none if it's zero. No share is negative, and an offset's shares add up to its amount.
 10. With `--line-ending`, every line of every saved part has that ending, and no other.
 11. Converting a line changes nothing in it but its ending.
-12. No saved part lacks a required offset.
+12. No saved part lacks a required offset, or has a line with the wrong number of `cells`.
 
 ## Other rules
 - Value is gross: every detail counts by its size, whatever its sign, so a reversal never makes room
@@ -54,8 +54,9 @@ None.
 - A delimited field's `width` is only padding, so the file number after `999` is `1000`.
 - The amounts, ignoring their signs, have to add up to less than 2^63 of their smallest unit. So do
   each part's, with its copies.
-- A record is one line, ended by LF or CR LF, in any encoding that extends ASCII. An empty line, or
-  a quoted cell that runs over a line, is an error. Verifying stops at the first error.
+- A record is one line, ended by LF or CR LF, in any encoding that extends ASCII. In a delimited
+  file, no other character may hold the delimiter's byte. An empty line, or a quoted cell that runs
+  over a line, is an error. Verifying stops at the first error.
 - Without `--line-ending`, each line keeps its ending, and every part lacks its last line ending if
   the original does.
 - Every part has a byte-order mark if the original does. A split is refused if a part would begin

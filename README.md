@@ -75,10 +75,15 @@ Each kind of record has these:
 | `role` | `file_header`, `batch_header`, `detail`, `addendum`, `batch_trailer` or `file_trailer`. Only `detail` is required, but each header and trailer that the layout has, the file must have |
 | `name` | Needed if several kinds have one role |
 | `match` | The texts that fields must hold, as in `{"1": ["6"], "2-3": ["22", "32"]}`. With none, any line matches |
+| `cells` | In a delimited file, how many cells the line must have. An empty last cell counts, and a delimiter in quotes starts none. This plays no part in telling a line's kind |
 | `amount` | A detail's amount. It may have a sign before it |
 | `id` | The field by which a reversal refers to this detail |
 | `reverses` | In a detail or an addendum, the id of the detail that's reversed, or blank. If zeros mean "none" in your file, match those in an earlier kind that has no `reverses` |
 | `controls` | The fields that are verified in the original and rebuilt in each part. **Any other field is copied as it is** |
+
+**Without `cells`, a stray delimiter can pass unnoticed.** `Bo,1,200.00` then has 1 in cell 2, and
+that's the amount that `--max-value` counts. **Encodings such as Big5 and Shift JIS aren't supported
+in delimited files,** since their characters can hold a delimiter's byte.
 
 A control is written as `{"at": "5-10", "holds": "count", "of": ["detail", "addendum"]}`. In `of`,
 list names, roles or `"all"`. A total covers the file in a file's header or trailer, the batch in a
@@ -137,6 +142,7 @@ gives back each offset once.
 
 Of every file that passes verification:
 - Each line but the filler is read as a record, with all its bytes and the amount in its field.
+- Each record has the number of `cells` that its kind gives, if any. Counting them is only tested.
 - Its counts, sums, hashes, block counts, sequence numbers and `same` fields are what its records
   call for. The arithmetic is proved against plain definitions, in src/totals.stet.
 - No sum that's marked `never_negative` is negative.
@@ -178,7 +184,7 @@ trust the compiler, the standard library and the operating system. They also tak
 the code does them, so a mistake in one would leave every proof true:
 - reading a layout, which decides what's a control, which kinds and records it covers, and whether
   it may be negative or missing;
-- cutting a file into lines, telling a line's kind, and finding a field in it;
+- cutting a file into lines, telling a line's kind, counting its cells and finding a field in it;
 - reading the digits of an amount, a limit, a control or a hashed field, which in a copy may be its
   new amount;
 - finding the detail that a reversal refers to;
@@ -195,7 +201,7 @@ builds a part, though the two share the proved arithmetic, the five jobs and the
 
 It's proved that no part is saved unless:
 - it passes verification, so its counts, sums, hashes, sequence numbers and offsets are right, no sum
-  marked `never_negative` is negative, and no `required` offset is missing;
+  marked `never_negative` is negative, no `required` offset is missing, and each record has its `cells`;
 - its lines, bytes and value are within the limits on the command line;
 - with `--line-ending`, every line has that ending, even the last, and there's no other CR or LF.
 

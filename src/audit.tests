@@ -1,6 +1,6 @@
 import ./parts { Limits }
 import ./records { Newline }
-import ./samples { ach_layout, payments, payments_layout, payroll }
+import ./samples { ach_layout, any_cells_layout, payments, payments_layout, payroll }
 import ./split
 
 // Splits a file, and audits the parts after `spoil` has had its way with them.
@@ -38,9 +38,9 @@ test "renumbering can't turn a record into another kind" {
 }
 
 // The verdict on the example file's split, after one change to its second part.
-fn verdict_after(from: Str, to: Str) -> Text {
+fn verdict_after(from: Str, to: Str, described: Layout = any_cells_layout()) -> Text {
   verdict(
-    payments_layout(),
+    described,
     payments(),
     Limits { records: 10 },
     made => parts.change(edit made[1], from, to),
@@ -59,6 +59,11 @@ test "a part with a wrong name, account or date doesn't pass, though it would jo
   expect verdict(ach_layout(), payroll(), Limits { records: 10 }, made => {
     parts.change(edit made[0], "0764012511003", "0764012511009")
   }) == changed_at(6, 1)
+}
+
+test "a part with a cell too many doesn't pass" {
+  expect verdict_after("19.99", "19.99,", payments_layout())
+    == "line 7 of part 2 wouldn't read back: the line has 5 cells, but should have 4"
 }
 
 test "a part keeps its line endings, and has a byte-order mark only if the original does" {

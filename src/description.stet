@@ -38,7 +38,7 @@ pub data Record {
   name: Text?,
   role: Role,
   conditions: Map<Field, List<Text>> = Map(),
-  cells: Positive?,
+  cells: Positive??,  // This tells a null, which is refused, from a key that's left out.
   amount: Field?,
   id: Field?,
   reverses: Field?,

@@ -113,7 +113,7 @@ fn kind_of(record: description.Record) -> Kind {
     name: record.name else record.role.title,
     role: record.role,
     conditions: record.conditions.map((field, choices) => Condition { field, choices }),
-    cells: record.cells,
+    cells: record.cells.map(given => given else fail BadLayout { reason: "cells can't be null" }),
     amount: record.amount,
     id: record.id,
     reverses: record.reverses,

@@ -53,7 +53,7 @@ test "cells are a whole number from 1, in a delimited file" {
   expect problem(described) == "none"
   expect problem(changed(described, `"delimiter": ",", `, ""))
     == "detail: only a delimited file's records have cells"
-  wrong = each("0", "-1", "1.5", `"2"`, "true", "[2]")
+  wrong = each("0", "-1", "1.5", `"2"`, "true", "null", "[2]")
   expect problem(changed(described, ": 1}", ": {wrong}}")).contains("cells")
 }
 

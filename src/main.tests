@@ -630,12 +630,13 @@ test "a balanced ACH file whose offset is misspelled isn't split" with scenarios
 
 const required_json: Str = `
   {"delimiter": ",", "records": [
-    {"role": "batch_header", "match": {"1": ["B"]}, "controls": [{"at": "2", "holds": "sequence"}]},
-    {"name": "funding", "role": "detail", "match": {"1": ["D"], "2": ["OFFSET"]}, "amount": "3",
+    {"role": "batch_header", "match": {"1": ["B"]}, "cells": 2,
+     "controls": [{"at": "2", "holds": "sequence"}]},
+    {"name": "funding", "role": "detail", "match": {"1": ["D"], "2": ["OFFSET"]}, "cells": 3, "amount": "3",
      "controls": [{"at": "3", "holds": "offset", "of": ["credit"], "within": "batch", "required": true}]},
-    {"name": "credit", "role": "detail", "match": {"1": ["C"]}, "amount": "3"},
-    {"name": "debit", "role": "detail", "match": {"1": ["D"]}, "amount": "3"},
-    {"role": "batch_trailer", "match": {"1": ["T"]}, "controls": [
+    {"name": "credit", "role": "detail", "match": {"1": ["C"]}, "cells": 3, "amount": "3"},
+    {"name": "debit", "role": "detail", "match": {"1": ["D"]}, "cells": 4, "amount": "3"},
+    {"role": "batch_trailer", "match": {"1": ["T"]}, "cells": 2, "controls": [
       {"at": "2", "holds": "count", "of": ["detail"]}]}]}
   `
 

@@ -157,6 +157,16 @@ fn read_record(layout: Layout, line: [u8], index: Int) -> Record {
 
   if layout.format.has_open_quote(text) { fail invalid(index, "a quote isn't closed") }
   kind = layout.classify(text) else fail invalid(index, "no record in the layout matches the line")
+  if layout.kinds[kind].cells is some(wanted) {
+    found = layout.format.count_cells(text) else panic("only a delimited file's records have cells")
+    if found != wanted {
+      fail invalid(
+        index,
+        "the line has {found.with_noun("cell", "cells")}, but should have {wanted}",
+      )
+    }
+  }
+
   var amount = 0
   if layout.kinds[kind].amount is some(field) {
     written = field_text(layout, text, field, index)

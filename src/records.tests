@@ -1,4 +1,4 @@
-import ./samples { changed, payments, payments_layout }
+import ./samples { any_cells_layout, changed, payments, payments_layout }
 
 fn problem(described: Layout, text: [u8]) -> Text {
   _ = read(described, text) catch e { return "{e.line}: {e.reason}" }
@@ -7,7 +7,7 @@ fn problem(described: Layout, text: [u8]) -> Text {
 
 // The problem with the example file after one change to it.
 fn problem_after(from: Str, to: Str) -> Text {
-  problem(payments_layout(), changed(payments(), from, to))
+  problem(any_cells_layout(), changed(payments(), from, to))
 }
 
 fn details_only() -> Layout {

@@ -14,6 +14,13 @@ pub fn payments() -> Text { payments_bytes.utf8_lossy() }
 
 pub fn payments_layout() -> Layout { layout.parse(payments_json()) }
 
+// The same without `cells`, for the checks that a line with the wrong number wouldn't reach.
+pub fn any_cells_layout() -> Layout {
+  var text = payments_json()
+  for count in 3..=5 { text = text.replace("\"cells\": {count},", "") }
+  layout.parse(text)
+}
+
 pub fn payroll() -> Text { payroll_bytes.utf8_lossy() }
 
 pub fn ach_json() -> Text { ach_json_bytes.utf8_lossy() }

@@ -1,5 +1,6 @@
 import ./samples {
-  ach_layout, as_lines, changed, file_funded_json, funded_json, payments, payments_layout, payroll,
+  ach_layout, any_cells_layout, as_lines, changed, file_funded_json, funded_json, payments,
+  payments_layout, payroll,
 }
 
 fn problem(described: Layout, text: [u8]) -> Text {
@@ -9,7 +10,7 @@ fn problem(described: Layout, text: [u8]) -> Text {
 
 // The problem with the example file after one change to it.
 fn problem_after(from: Str, to: Str) -> Text {
-  problem(payments_layout(), changed(payments(), from, to))
+  problem(any_cells_layout(), changed(payments(), from, to))
 }
 
 test "a wrong count, sum or number is found" {

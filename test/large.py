@@ -135,13 +135,14 @@ def check_offsets():
 
 
 def check_reversals():
-    """A tenth of the details reverse one that may be far away. Each is named for its first number."""
+    """A tenth of the details reverse one that may be far away. Each is named for its first number,
+    and a reversal for its detail's too."""
     lines, total = ["FILE,Acme,today,1", "BATCH,1,all"], 0
     for number in range(1, DETAILS + 1):
         amount = rng.randrange(1000)
         if number > 1 and rng.random() < 0.1:
             target = rng.randrange(1, number)
-            lines.append(f"REV,{number},{number},{amount}.00,{target},{target}")
+            lines.append(f"REV,{number},{number} {target},{amount}.00,{target}")
             total -= amount
         else:
             lines.append(f"PAY,{number},{number},{amount}.00")
@@ -151,9 +152,10 @@ def check_reversals():
     for part in split_and_join("big.csv", "\n".join(lines), "payments.json", "--max-value", limit):
         rows = [line.split(",") for line in part.splitlines()]
         details = rows[2:-2]
+        own = [row[2].split()[0] for row in details]
         assert sum(int(row[3][:-3]) for row in details) <= limit
-        assert all(details[int(row[4]) - 1][2] == row[5] for row in details if row[0] == "REV")
-        names += [int(row[2]) for row in details]
+        assert all(own[int(row[4]) - 1] == row[2].split()[1] for row in details if row[0] == "REV")
+        names += map(int, own)
         net += int(rows[-1][3][:-3])
     assert sorted(names) == list(range(1, DETAILS + 1)) and net == total
 
