@@ -699,3 +699,54 @@ test "nor can a Big5 name that holds the delimiter's byte" with scenarios {
       == stopped(1, "day.txt: line 1: the line has 4 cells, but should have 3")
   })
 }
+
+const spaced_json: Str = `
+  {"decimals": 2, "decimal_point": true, "records": [
+    {"role": "detail", "match": {"1": ["P"]}, "amount": "2-9"},
+    {"role": "file_trailer", "match": {"1": ["T"]}, "controls": [
+      {"at": "2-9", "holds": "sum", "of": ["detail"], "padding": "spaces"}]}]}
+  `
+
+test "a padded sum may leave out its last zeros, but a part's new sum has them" with scenarios {
+  with_tool(() => {
+    expect split_text(
+      "P    10.5\nP      20\nP      30\nT    60.5\n",
+      "--max-records 3",
+      spaced_json,
+    )
+      == CommandResult {
+        stdout: "day-001.txt: 3 records, 30 bytes, value 30.50\nday-002.txt: 2 records, 20 bytes, value 30.00\n",
+      }
+
+    expect read_file("out/day-001.txt") == "P    10.5\nP      20\nT   30.50\n"
+    expect read_file("out/day-002.txt") == "P      30\nT   30.00\n"
+  })
+}
+
+test "a padded sum may leave out its point, and keeps its text if it's unchanged" with scenarios {
+  with_tool(() => {
+    expect split_text("P      50\nP       0\nT      50\n", "--max-records 2", spaced_json).exit_code
+      == 0
+    expect read_file("out/day-001.txt") == "P      50\nT      50\n"
+    expect read_file("out/day-002.txt") == "P       0\nT    0.00\n"
+  })
+}
+
+test "a sum that leaves out its last zeros still has to fill its width" with scenarios {
+  with_tool(() => {
+    write_file(
+      "day.json",
+      `
+        {"delimiter": ",", "decimals": 2, "decimal_point": true, "records": [
+          {"role": "detail", "match": {"1": ["P"]}, "amount": "2"},
+          {"role": "file_trailer", "match": {"1": ["T"]}, "controls": [
+            {"at": "2", "holds": "sum", "of": ["detail"], "width": 8}]}]}
+        `,
+    )
+    write_file("day.txt", as_lines("P,10.5 P,50 T,00060.5"))
+    expect run_command("check day.txt --layout day.json")
+      == stopped(1, `day.txt: line 3: field 2 is "00060.5", but should be "00060.50"`)
+    write_file("day.txt", as_lines("P,10.5 P,50 T,000060.5"))
+    expect run_command("check day.txt --layout day.json").exit_code == 0
+  })
+}
