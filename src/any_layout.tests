@@ -187,6 +187,14 @@ test "a split with a line ending matches the model, and joins to make the origin
   _ = compare(file, edit rng, each(Newline.all))
 }
 
+test "sums and offsets may leave out zeros, and keep that text while they're unchanged" (
+  seed: u32,
+) {
+  var rng = random.new(seed)
+  file = drawn_files.draw(edit rng, has_offsets: true)
+  _ = compare(Drawn { ..file, dropped_zeros: each(1, 3) }, edit rng)
+}
+
 test "a sum that's never negative refuses just the files and the splits that have it so" {
   var rng = random.new(1), invalid = 0, refused = 0, divided = 0
   for _ in 0..500 {

@@ -26,6 +26,7 @@ pub data Drawn {
   has_quotes: Bool,
   endings: List<Text>,
   first_number: Int,
+  dropped_zeros: Int = 0,  // the most that the original leaves out of a sum or an offset
 }
 
 pub fn draw(edit rng: Rng, has_offsets: Bool = false) -> Drawn {
@@ -239,12 +240,12 @@ fn Drawn.quoted(self, cell: Str, delimiter: Str) -> Text {
 
 fn Drawn.cell(self, lines: [Line], line: Line, column: Column, index: Int) -> Text? {
   covered = within(lines, line, line.tag.covers)
-  places = if @shape.has_point { @shape.decimals } else { 0 }
   match column.content {
     :tag => "{Int(line.tag)}"
     :account => line.account.zero_pad(column.width)
     :name => "Lee, \"Bo\" | {line.key};".pad_end(column.width, '.')
-    :amount | :offset(_, _, _) => number(line.units, column, places)
+    :amount => number(line.units, column, @places())
+    :offset(_, _, _) => @sum_text(line.units, @lines[line.key].units, column)
     :kept_id => line.id.pad_end(column.width)
     :reference => match line.reverses {
       :nothing => " ".repeat(column.width)
@@ -252,7 +253,11 @@ fn Drawn.cell(self, lines: [Line], line: Line, column: Column, index: Int) -> Te
       :detail(key) => @cell(lines, @lines[key], @shape.columns_of(:payment)[@shape.number_at()], 0)
     }
     :count(of) => number(covered.count(other => of.has(other.tag)), column)
-    :sum(of, minus) => number(units(covered, of) - units(covered, minus), column, places)
+    :sum(of, minus) => {
+      whole = within(@lines, line, line.tag.covers)
+      was = units(whole, of) - units(whole, minus)
+      @sum_text(units(covered, of) - units(covered, minus), was, column)
+    }
     :hash(of, digits) => {
       total = covered.filter(other => of.has(other.tag)).sum(other => other.account)
       number(total % Int(10).pow(digits), column)
@@ -270,6 +275,23 @@ fn Drawn.cell(self, lines: [Line], line: Line, column: Column, index: Int) -> Te
     :file_number => number(@first_number + index, column)
     :file_symbol => "{Char(try drawn_layouts.symbols.get(@first_number % 7 + index))}"
   }
+}
+
+fn Drawn.places(self) -> Int {
+  if @shape.has_point { @shape.decimals } else { 0 }
+}
+
+// Only a sum that has its value from the original leaves out any zeros.
+fn Drawn.sum_text(self, value: Int, was: Int, column: Column) -> Text {
+  var digits = value, places = @places()
+  for _ in 0..@dropped_zeros {
+    if value == was and places > 0 and digits % 10 == 0 {
+      digits /= 10
+      places -= 1
+    }
+  }
+
+  number(digits, column, places)
 }
 
 fn within(lines: [Line], line: Line, reach: Reach) -> List<Line> {

@@ -83,10 +83,41 @@ test "a sum of zero has to be padded like any other" {
       {"role": "detail", "match": {"1": ["D"]}, "amount": "2"},
       {"role": "file_trailer", "controls": [{"at": "2", "holds": "sum", "of": ["detail"], "width": 6}]}]}
     `)
-  expect problem(described, "D,0\nT,{each("000.00", "000.0", "000")}\n") == "none"
-  short = each("0", "00")
+  expect problem(described, "D,0\nT,{each("000.00", "0000.0", "000000")}\n") == "none"
+  short = each("0", "00", "000", "000.0")
   expect problem(described, "D,0\nT,{short}\n")
     == "2: field 2 is \"{short}\", but should be \"000.00\""
+}
+
+test "a sum or an offset passes just if what's left of it is padded to its width" {
+  (amount, spellings) = each<(Text, List<Text>)>(
+    ("60.00", ["60.00", "60.0", "60"]),
+    ("60.50", ["60.50", "60.5"]),
+    ("60.05", ["60.05"]),
+    ("0.00", ["0.00", "0.0", "0"]),
+  )
+  (padding, fill) = each<(Text, u8)>(("zeros", '0'), ("spaces", ' '))
+  width = each(0, 3, 5, 8)
+  described = layout.parse(
+    `
+      {"delimiter": ",", "decimals": 2, "decimal_point": true, "records": [
+        {"name": "pay", "role": "detail", "match": {"1": ["P"]}, "amount": "2"},
+        {"name": "funding", "role": "detail", "match": {"1": ["O"]}, "amount": "2",
+         "controls": [{"at": "2", "holds": "offset", "of": ["pay"], STYLE}]},
+        {"role": "batch_header", "controls": [{"at": "2", "holds": "sum", "of": ["pay"], STYLE}]}]}
+      `.replace("STYLE", "\"width\": {width}, \"padding\": \"{padding}\"")
+  )
+  right = spellings.map(spelling => spelling.pad_start(width, fill))
+  for end in 1..=amount.size + 1 {
+    for size in 0..10 {
+      cut = "{amount}0"[..end]
+      for text in [cut.pad_start(size, '0'), cut.pad_start(size), cut.pad_end(size)] {
+        expect (problem(described, "B,{text}\nP,{amount}\n") == "none") == right.has(text)
+        expect (problem(described, "B,{right[0]}\nP,{amount}\nO,{text}\n") == "none")
+          == right.has(text)
+      }
+    }
+  }
 }
 
 fn offset_problem(words: Str, described: Str = funded_json) -> Text {
