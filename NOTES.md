@@ -49,8 +49,8 @@ None.
   for one in an id or a text to match. A `same` field has to double its quotes as its source does.
 - A reference that's renumbered is padded as the id is. Ids that are renumbered can't be used with
   `outside_reversals`, since another detail could be given the outside number.
-- A control in the original has to be padded as the layout says. A sum may leave out zeros after
-  its decimal point. An amount with too many places is refused, and never rounded.
+- A control in the original has to be padded as the layout says. A sum can't end with its point.
+  An amount with too many places is refused, and never rounded.
 - A delimited field's `width` is only padding, so the file number after `999` is `1000`.
 - The amounts, ignoring their signs, have to add up to less than 2^63 of their smallest unit. So do
   each part's, with its copies.

@@ -103,6 +103,10 @@ batch's, and one detail with its addenda in either of those.
 Numbers are padded on the left with zeros, or with `"padding": "spaces"`. In a delimited file they
 aren't padded unless they have a `width`. `"signed": true` writes a plus sign too.
 
+A sum or an offset in the original may leave out its last zeros, or the point too, and what's left
+is padded. So with `"width": 8`, 60.50 may be `000060.5`, but not `00060.5`. One that's unchanged in
+a part keeps its text, and a new one has all its decimals.
+
 If the receiver takes no minus sign in a sum, mark it `"never_negative": true`. No other control can
 have that. Zero is allowed, but an original with a negative value there is invalid. Details are
 divided just as they are without the mark, and if a part would then be negative there, the split is

@@ -110,8 +110,6 @@ fn Writer.new_text(edit self, control: Control, index: Size, found: [u8]) -> Lis
   claim identical(@due.layout, old @due.layout) and identical(@due.records, old @due.records)
 
   wanted = @text_for(control, index, found)
-  if found == wanted { return wanted }
-  if numbers.says_the_same(found, wanted, control.style.places) { return copy found }
   if @due.layout.format is :fixed_width and wanted.size != found.size {
     fail no_room(@due.layout, @due.records[index], control, wanted.utf8_lossy())
   }
@@ -147,7 +145,7 @@ fn Writer.text_for(edit self, control: Control, index: Size, found: [u8]) -> Lis
     }
   }
 
-  numbers.write(number, control.style).into_bytes()
+  numbers.rewrite(found, number, control.style)
 }
 
 fn Writer.out_of_file_numbers(self, control: Control) -> NoRoom {

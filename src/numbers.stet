@@ -39,15 +39,19 @@ pub fn write(units: Int, style: Style) -> Text {
   }
 }
 
-// Whether a field can stand for the text that's wanted there. The padding has to match, or the
-// parts would be written differently from the original. But a sum may leave out zeros after its
-// point.
-pub fn says_the_same(found: [u8], wanted: [u8], places: Places) -> Bool {
-  if found == wanted { return true }
-  places > 0
-    and wanted.starts_with(found)
-    and found.size >= wanted.find_or_end('.')
-    and read(found, places) == read(wanted, places)
+// Whether a text is a way to write a number in a style. It may leave out its last zeros, or the
+// point too. What's left has to be padded, or the parts would be written differently from the
+// original.
+pub fn stands_for(text: [u8], units: Int, style: Style) -> Bool {
+  if read(text, style.places) != units { return false }
+  (_, fraction) = text.cut('.')
+  places = Places.of(fraction?.size else 0) else return false
+  read(text, places) is some(shortened) and text == write(shortened, Style { ..style, places })
+}
+
+// The text for a number, in a field that has held `found`. One that's unchanged keeps its text.
+pub fn rewrite(found: [u8], units: Int, style: Style) -> List<u8> {
+  if stands_for(found, units, style) { copy found } else { write(units, style).into_bytes() }
 }
 
 fn with_point(units: Int, places: Places) -> Text {

@@ -128,10 +128,8 @@ fn check_control(edit due: Totals, index: Size, control: Control) {
 }
 
 fn check_number(index: Size, control: Control, found: [u8], number: Int) {
-  wanted = numbers.write(number, control.style)
-  places = control.style.places
-  if numbers.read(found, places) != number or not numbers.says_the_same(found, wanted, places) {
-    fail wrong(index, control, found, quoted(wanted))
+  if not numbers.stands_for(found, number, control.style) {
+    fail wrong(index, control, found, quoted(numbers.write(number, control.style)))
   }
 }
 
