@@ -136,3 +136,21 @@ test "a detail that doesn't fit beside its copies is refused, whatever follows i
     twice_funded_json,
   ) fails Refusal { group: [2], obstacle: :value(30, 27) }
 }
+
+// The trailer has the credits, and the debits with the offset.
+const two_sided_json: Str = `
+  {"delimiter": ",", "records": [
+    {"name": "credit", "role": "detail", "match": {"1": ["C"]}, "amount": "2"},
+    {"name": "debit", "role": "detail", "match": {"1": ["D"]}, "amount": "2"},
+    {"name": "offset", "role": "detail", "match": {"1": ["O"]}, "amount": "2",
+     "controls": [{"at": "2", "holds": "offset", "of": ["credit"], "minus": ["debit"]}]},
+    {"role": "file_trailer", "match": {"1": ["T"]}, "controls": [
+      {"at": "2", "holds": "sum", "of": ["credit"]},
+      {"at": "3", "holds": "sum", "of": ["debit", "offset"]}]}]}
+  `
+
+test "a part ends by its own totals, and not by those that an earlier share would give it" {
+  day = "C,10 C,100 C,500 D,100 C,1000 C,20 O,1530 T,1630,1630"
+  expect divided(day, Limits { bytes: each(33, 34, 35) }, two_sided_json)
+    == ["C,10 C,100 C,500 O,610 T,610,610", "D,100 C,1000 O,900 T,1000,1000", "C,20 O,20 T,20,20"]
+}
