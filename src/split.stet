@@ -16,6 +16,13 @@ pub data Refusal { group: List<Size>, obstacle: Obstacle }
 // A finished part's share of the offset at a position. Parts count from 1.
 pub data NegativeShare { part: Int, offset: Size, share: Int }
 
+// Whether a part was built from just the lines that a refusal names, and met just that obstacle.
+spec fn was_tried(refused: Refusal, limits: Limits) -> Bool {
+  any Original.build(_, cargo, _, given) failed obstacle {
+    cargo == refused.group and given == limits and obstacle == refused.obstacle
+  }
+}
+
 // Fills each part with as many of the next groups as fit.
 pub fn split(original: Original, limits: Limits) -> List<Part> {
   proved require has_right_offsets(original.layout, original.file.records)
@@ -75,6 +82,9 @@ pub fn split(original: Original, limits: Limits) -> List<Part> {
     result.sum(part => part.amount) == original.file.records.sum(record => record.amount)
   }
 
+  // Lines that are said not to fit in a part by themselves don't.
+  claim if fails Refusal(refused) { was_tried(refused, limits) }
+
   all = groups.of(original.file.records, original.offsets.copied)
   proof groups.about_joined(original.file.records, all)
 
@@ -109,6 +119,8 @@ fn divide(original: Original, all: [List<Size>], limits: Limits) -> List<Part> {
       }
     }
   }
+
+  claim if fails Refusal(refused) { was_tried(refused, limits) }
 
   var done = List<Part>(), start = 0, count = 1
   while start < all.size {
