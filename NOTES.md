@@ -22,6 +22,7 @@ None.
 10. With `--line-ending`, every line of every saved part has that ending, and no other.
 11. Converting a line changes nothing in it but its ending.
 12. No saved part lacks a required offset, or has a line with the wrong number of `cells`.
+13. A refusal that says some lines don't fit in a part by themselves is true.
 
 ## Other rules
 - Value is gross: every detail counts by its size, whatever its sign, so a reversal never makes room

@@ -171,6 +171,10 @@ Of every split that succeeds:
 - No part has more bytes than `--max-bytes`. The records that a part is built from, with the filler
   and the copies that they call for, are within `--max-records` and `--max-value`.
 
+Of a split that's refused because some lines don't fit in a part by themselves: a part was built from
+just those lines, with their copies, headers and trailers, and it met the obstacle that's reported.
+That the obstacle's figures are right is only tested.
+
 Of the commands:
 - Parts are saved only after the original has been verified and the parts have been read back (see
   "Checked on every run"). The bytes that are handed over to be saved are the ones that were read
@@ -182,8 +186,8 @@ Of the commands:
 
 ### Where the proofs stop
 
-The proofs don't say that a good file passes, that a split succeeds when it could, or that the reason
-given for a refusal is right. Nor do they say that the program never panics and always finishes. They
+The proofs don't say that a good file passes, that a split succeeds when it could, or that any other
+reason for a refusal is right. Nor do they say that the program never panics and always finishes. They
 trust the compiler, the standard library and the operating system. They also take these five jobs as
 the code does them, so a mistake in one would leave every proof true:
 - reading a layout, which decides what's a control, which kinds and records it covers, and whether

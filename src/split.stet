@@ -122,7 +122,7 @@ fn divide(original: Original, all: [List<Size>], limits: Limits) -> List<Part> {
 
   claim if fails Refusal(refused) { was_tried(refused, limits) }
 
-  var done = List<Part>(), start = 0, count = 1
+  var done = List<Part>(), start = 0, end = all.size, count = 1
   while start < all.size {
     // The finished parts hold just the groups before `start`.
     invariant every index in 0..original.file.records.size {
@@ -136,18 +136,22 @@ fn divide(original: Original, all: [List<Size>], limits: Limits) -> List<Part> {
       is_within(part, limits) and is_sound(part, original) and is_payable(part, original)
     }
 
-    rest = all[start..]
+    rest = all[start..end]
     count = next_count(original, rest, done.size, limits, count)
     proof groups.about_joined(original.file.records, rest[..count])
 
-    // Only a lone group can fail here, as any more than that have been tried.
     part = original.build(rest[..count].flatten(), done.size, limits) catch Obstacle(obstacle) {
-      fail Refusal { group: rest[0], obstacle }
+      if count == 1 { fail Refusal { group: rest[0], obstacle } }
+
+      // The search measured a part with other copies than its own, so it has to stop short of this.
+      end = start + count - 1
+      continue
     }
 
     check_shares(part, done.size + 1)
     done.push(part)
     start += count
+    end = all.size
   }
 
   done
