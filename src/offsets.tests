@@ -154,3 +154,22 @@ test "a part ends by its own totals, and not by those that an earlier share woul
   expect divided(day, Limits { bytes: each(33, 34, 35) }, two_sided_json)
     == ["C,10 C,100 C,500 O,610 T,610,610", "D,100 C,1000 O,900 T,1000,1000", "C,20 O,20 T,20,20"]
 }
+
+// The trailer's total is zero in every part.
+const zero_total_json: Str = `
+  {"records": [
+    {"name": "credit", "role": "detail", "match": {"1": ["C"]}, "amount": "2-9"},
+    {"name": "debit", "role": "detail", "match": {"1": ["D"]}, "amount": "2-9"},
+    {"name": "offset", "role": "detail", "match": {"1": ["O"]}, "amount": "2-13",
+     "controls": [{"at": "2-13", "holds": "offset", "of": ["credit"], "minus": ["debit"]}]},
+    {"role": "file_trailer", "match": {"1": ["T"]}, "controls": [
+      {"at": "2-9", "holds": "sum", "of": ["credit"], "minus": ["debit", "offset"]}]}]}
+  `
+
+test "a trailer may hold what an offset leaves over" {
+  day = "C00200000 C00200000 D00050000 C00200000 O000000550000 T00000000"
+  expect divided(day, Limits { records: 5 }, zero_total_json) == [
+    "C00200000 C00200000 D00050000 O000000350000 T00000000",
+    "C00200000 O000000200000 T00000000",
+  ]
+}

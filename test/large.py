@@ -14,9 +14,10 @@ DETAILS = int(sys.argv[1]) if len(sys.argv) > 1 else 200_000
 rng = random.Random(1)
 
 
-def run(*arguments):
+def run(*arguments, timeout=None):
     start = time.monotonic()
-    subprocess.run([os.environ["PROGRAM"], *map(str, arguments)], check=True, stdout=subprocess.DEVNULL)
+    subprocess.run([os.environ["PROGRAM"], *map(str, arguments)], check=True, stdout=subprocess.DEVNULL,
+                   timeout=timeout)
     print(f"{time.monotonic() - start:.1f} s: {arguments[0]} {arguments[1]} {arguments[-2]} {arguments[-1]}")
 
 
@@ -25,11 +26,11 @@ def read(path):
     return Path(path).read_bytes().decode()
 
 
-def split_and_join(name, text, layout, option, limit, *more):
+def split_and_join(name, text, layout, option, limit, *more, timeout=None):
     """Returns the text of each part."""
     Path(name).write_bytes(text.encode())
     folder = Path(f"{name}{option}")
-    run("split", name, "--layout", EXAMPLES / layout, "--out", folder, option, limit, *more)
+    run("split", name, "--layout", EXAMPLES / layout, "--out", folder, option, limit, *more, timeout=timeout)
     run("join", folder, "--out", f"{folder}.joined")
     assert read(f"{folder}.joined") == text
     entries = json.loads((folder / "manifest.json").read_text())["parts"]
@@ -160,6 +161,31 @@ def check_reversals():
     assert sorted(names) == list(range(1, DETAILS + 1)) and net == total
 
 
+def check_net_total(width):
+    """The trailer's total is always zero, while the offset's share rises and falls by far more."""
+    def detail(name, tag, last=9, **more):
+        return {"name": name, "role": "detail", "match": {"1": [tag]}, "amount": f"2-{last}", **more}
+
+    offset = {"at": "2-13", "holds": "offset", "of": ["credit"], "minus": ["debit"]}
+    total = {"at": f"2-{width + 1}", "holds": "sum", "of": ["credit"], "minus": ["debit", "offset"]}
+    Path("net.json").write_text(json.dumps({"records": [
+        detail("credit", "C"),
+        detail("debit", "D"),
+        detail("offset", "O", 13, controls=[offset]),
+        {"role": "file_trailer", "match": {"1": ["T"]}, "controls": [total]},
+    ]}))
+    credit, debit, trailer = "C00200000\n", "D00050000\n", f"T{0:0{width}}\n"
+    start = credit * 200_000 + debit * 160_000
+    text = f"{start}{credit * 120_000}O056000000000\n{trailer}"
+    layout = Path("net.json").resolve()
+    parts = split_and_join(f"net{width}.dat", text, layout, "--max-records", 400_000, timeout=30)
+    assert parts == [
+        f"{start}{credit * 39_998}O039999600000\n{trailer}",
+        f"{credit * 80_002}O016000400000\n{trailer}",
+    ]
+
+
+check_net_total(8)
 check_ach()
 check_offsets()
 check_reversals()
