@@ -3,6 +3,7 @@ import random
 import ./audit
 import ./drawn_files { Drawn, Line }
 import ./drawn_layouts { coin, pick }
+import ./groups
 import ./layout
 import ./manifest
 import ./parts { Limits, Original }
@@ -317,4 +318,53 @@ test "every kind of offset is in some drawn files that split into several parts"
   }
 
   expect reached.filter_map((name, count) => if count < 3 { name } else { none }) == []
+}
+
+// A file in which a share shrinks, and the totals that take it in have little room.
+fn draw_tight(edit rng: random.Rng) -> Drawn {
+  loop {
+    var file = drawn_files.draw(edit rng, has_offsets: true)
+    file.dropped_zeros = rng.below(3)
+    file.tighten(edit rng)
+    if file.has_shrinking_share() and not file.has_negative_share(file.lines) { return file }
+  }
+}
+
+test "a part ends at its first misfit, however its totals rise and fall" {
+  set_time_limit(120s)
+  var rng = random.new(1), divided = 0
+  for _ in 0..300 {
+    file = draw_tight(edit rng)
+    for _ in 0..4 {
+      if compare(file, edit rng) > 1 { divided += 1 }
+    }
+  }
+
+  expect divided >= 50
+}
+
+// Each false alarm makes the search take another step, and each step builds the whole part again.
+test "the search finds no room just where a total really is too wide" {
+  set_time_limit(120s)
+  var rng = random.new(2), recovered = 0
+  for _ in 0..300 {
+    file = draw_tight(edit rng)
+    described = layout.parse(file.shape.json())
+    text = file.original()
+    contents = verify.read(described, text)
+    original = Original.new(described, contents)
+    all = groups.of(contents.records, original.offsets.copied)
+    carriers = file.groups()
+    fits =
+      List.filled_by(all.size, at => file.part(carriers[..=at].flatten(), 0, Limits {}) is not none)
+    for tried in 1..=all.size {
+      for known in 0..tried {
+        all_fit = not fits[known..tried].has(false)
+        expect original.fits_throughout(all[..tried], known, 0, Limits {}) == all_fit
+        if fits[tried - 1] and not all_fit { recovered += 1 }
+      }
+    }
+  }
+
+  expect recovered >= 50
 }

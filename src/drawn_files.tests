@@ -53,9 +53,12 @@ fn draw_for(edit rng: Rng, shape: Shape) -> Drawn {
   file.add(edit rng, :file_trailer, none, none)
   if file.lines.is_empty() { file.add(edit rng, :payment, 0, 0) }
   file.link(edit rng)
-  file.lines =
-    file.lines.map(line => Line { ..line, units: file.share(line, file.lines) else line.units })
+  file.balance()
   file
+}
+
+fn Drawn.balance(edit self) {
+  @lines = @lines.map(line => Line { ..line, units: @share(line, @lines) else line.units })
 }
 
 // Does nothing if the layout has no such record.
@@ -183,7 +186,49 @@ pub fn Drawn.first_unfunded(self, lines: [Line]) -> Size? {
   }))
 }
 
-// The file that holds `lines`, and has `index` parts before it. Returns none if it has no number.
+// Makes the totals decide where a part ends. They swing widely, each record has a sum that takes in
+// an offset in place of its long name, and a fixed-width total has little room to spare.
+pub fn Drawn.tighten(edit self, edit rng: Rng) {
+  for edit line in @lines {
+    if details.has(line.tag) {
+      line.units = rng.between(-6, 9) * pick(edit rng, [1, 100, 100])
+    }
+  }
+
+  @balance()
+  for tag in copy @shape.tags {
+    for at, column in @shape.columns_of(tag) {
+      @shape.columns[tag][at] = @tightened(edit rng, tag, column)
+    }
+  }
+}
+
+fn Drawn.tightened(self, edit rng: Rng, tag: Tag, column: Column) -> Column {
+  var bare = Column { ..column, width: 0 }
+  if column.content is :name {
+    taken = details.filter(kind => kind is :funding or coin(edit rng))
+    minus = taken[1..].filter(_ => coin(edit rng))
+    bare.content = :sum(taken.filter(kind => not minus.has(kind)), minus)
+  }
+
+  if bare.content is not :sum(_, _) | :offset(_, _, _) | :hash(_, _) { return column }
+  if @shape.delimiter is not none { return bare }
+  texts = @lines.filter(line => line.tag == tag).filter_map(line => @cell(@lines, line, bare, 0))
+  Column {
+    ..bare,
+    width: (texts.map(text => text.size).max() else 1) + pick(edit rng, [0, 1, 5, 5]),
+  }
+}
+
+// Whether any detail takes something off the share of an offset that's copied.
+pub fn Drawn.has_shrinking_share(self) -> Bool {
+  @lines.any(
+    offset => offset.units != 0 and @lines.any(line => (@share(offset, [line]) else 0) < 0)
+  )
+}
+
+// The file that holds `lines`, and has `index` parts before it. Returns none if it has no number,
+// or if a value is too wide for its columns.
 pub fn Drawn.text(self, lines: [Line], index: Int) -> Text? {
   @text_of(lines, try @cells(lines, index))
 }
@@ -192,7 +237,12 @@ pub fn Drawn.cells(self, lines: [Line], index: Int) -> List<List<Text>>? {
   var rows = List<List<Text>>()
   for line in lines {
     var row = List<Text>()
-    for column in @shape.columns_of(line.tag) { row.push(try @cell(lines, line, column, index)) }
+    for column in @shape.columns_of(line.tag) {
+      cell = try @cell(lines, line, column, index)
+      if @shape.delimiter is none and cell.size > column.width { return none }
+      row.push(cell)
+    }
+
     rows.push(row)
   }
 
