@@ -1,7 +1,10 @@
 # Notes
 
 ## Open questions
-None.
+- Should a part always end at the first detail that makes a total too wide? Today the search may
+  step over a total that's too wide only for a while, so where such a part ends can depend on the
+  size of the one before. The saved parts are right either way. Always stopping there would refuse
+  some files that split today, so it's left as it is.
 
 ## Rules that must always hold
 1. No part is over a limit, with its headers, trailers, filler and copies of offsets counted.
@@ -32,9 +35,10 @@ None.
   that's being filled when the first of them is reached.
 - A split is refused if a detail, with all that travels with it, doesn't fit in a part by itself.
   That includes a lone detail whose total is too wide. There's no search for a mix in which it fits.
-- A part is also closed early if a total would be too wide for its columns. A total is never cut
-  short. A negative one is written with a minus sign first. Unless a sum is marked
-  `never_negative`, a part's may be negative though the original's isn't, with no warning.
+- A part is also closed early if a total would be too wide for its columns. If later details bring
+  the total back, this rule and the one above may not apply (see the open question).
+- A total is never cut short. A negative one is written with a minus sign first. Unless a sum is
+  marked `never_negative`, a part's may be negative though the original's isn't, with no warning.
 - A split is refused if it runs out of file numbers. The sender has to avoid giving a later file a
   number that a part has used.
 - A batch with no details is kept, in one part. A file with no details makes one part.

@@ -242,7 +242,7 @@ src/any_layout.tests draws layouts and files at random, and compares verifying a
 slow model. It draws fixed-width and delimited records, filler, hashes, totals in headers, ids
 within a batch, addenda that reverse, offsets, and layouts that lack a header or a trailer, and tests
 that each turns up. It marks sums `never_negative` and offsets `required`, and converts line endings
-too.
+too. Other drawn files leave out zeros, or have totals with little room that rise and fall.
 
 src/model.tests has a second model, for one layout, and tries damaged files too.
 src/named_details.tests draws ids that collide and are quoted in different ways, to see that no

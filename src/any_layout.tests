@@ -3,6 +3,7 @@ import random
 import ./audit
 import ./drawn_files { Drawn, Line }
 import ./drawn_layouts { coin, pick }
+import ./filling { Filling }
 import ./groups
 import ./layout
 import ./manifest
@@ -158,17 +159,21 @@ fn Drawn.as_sent(self, newline: Newline?) -> Drawn {
   Drawn { ..self, lines: @lines.map(line => Line { ..line, ending }), has_last_ending: true }
 }
 
-// Each limit is a share of the whole file, so that most of them bite. Returns the number of parts.
-fn compare(file: Drawn, edit rng: random.Rng, newline: Newline? = none) -> Int {
-  sent = file.as_sent(newline)
-  text = sent.original()
-  value = file.lines.sum(line => line.units.abs())
-  limits = Limits {
+// Each limit is a share of the whole file, so that most of them bite.
+fn Drawn.draw_limits(self, edit rng: random.Rng) -> Limits {
+  text = @original()
+  value = @lines.sum(line => line.units.abs())
+  Limits {
     records: if coin(edit rng) { share(edit rng, text.lines().size) } else { none },
     bytes: if coin(edit rng) { share(edit rng, text.size) } else { none },
     value: if coin(edit rng) { share(edit rng, value) } else { none },
   }
+}
 
+// Returns the number of parts.
+fn compare(file: Drawn, edit rng: random.Rng, newline: Newline? = none) -> Int {
+  sent = file.as_sent(newline)
+  limits = sent.draw_limits(edit rng)
   expected = sent.expected_parts(limits)
   expect file.actual_parts(limits, newline) == expected
   expected?.size else 0
@@ -330,21 +335,43 @@ fn draw_tight(edit rng: random.Rng) -> Drawn {
   }
 }
 
-test "a part ends at its first misfit, however its totals rise and fall" {
-  set_time_limit(120s)
-  var rng = random.new(1), divided = 0
-  for _ in 0..300 {
-    file = draw_tight(edit rng)
-    for _ in 0..4 {
-      if compare(file, edit rng) > 1 { divided += 1 }
+// Whether some groups have a total that's too wide, and yet are within the limits with one more.
+fn Drawn.outgrows_a_misfit(self, limits: Limits) -> Bool {
+  all = @groups()
+  for start in 0..all.size {
+    for end in start + 1..all.size {
+      if @part(all[start..end].flatten(), 0, Limits {}) is none
+          and @part(all[start..=end].flatten(), 0, limits) is not none {
+        return true
+      }
     }
   }
 
-  expect divided >= 50
+  false
+}
+
+test "a part ends at its first misfit, unless that's a total that's too wide only for a while" {
+  set_time_limit(120s)
+  var rng = random.new(1), divided = 0, stepped_over = 0
+  for _ in 0..300 {
+    file = draw_tight(edit rng)
+    for _ in 0..4 {
+      limits = file.draw_limits(edit rng)
+      expected = file.expected_parts(limits)
+      if file.actual_parts(limits, none) != expected {
+        expect file.outgrows_a_misfit(limits)
+        stepped_over += 1
+      } else if (expected?.size else 0) > 1 {
+        divided += 1
+      }
+    }
+  }
+
+  expect divided >= 50 and stepped_over <= 5
 }
 
 // Each false alarm makes the search take another step, and each step builds the whole part again.
-test "the search finds no room just where a total really is too wide" {
+test "the careful search finds no room just where a total really is too wide" {
   set_time_limit(120s)
   var rng = random.new(2), recovered = 0
   for _ in 0..300 {
@@ -357,14 +384,35 @@ test "the search finds no room just where a total really is too wide" {
     carriers = file.groups()
     fits =
       List.filled_by(all.size, at => file.part(carriers[..=at].flatten(), 0, Limits {}) is not none)
-    for tried in 1..=all.size {
-      for known in 0..tried {
+    for known in 0..all.size {
+      for tried in known + 1..=all.size {
+        var part = Filling.holding(original, all[..known])
         all_fit = not fits[known..tried].has(false)
-        expect original.fits_throughout(all[..tried], known, 0, Limits {}) == all_fit
+        expect part.try_to_hold(all[..tried], 0, Limits {}) == all_fit
         if fits[tried - 1] and not all_fit { recovered += 1 }
       }
     }
   }
 
   expect recovered >= 50
+}
+
+test "the careful search passes only parts that are within the limits all the way" (seed: u32) {
+  var rng = random.new(seed)
+  file = draw_tight(edit rng)
+  limits = file.draw_limits(edit rng)
+  described = layout.parse(file.shape.json())
+  text = file.original()
+  contents = verify.read(described, text)
+  original = Original.new(described, contents)
+  all = groups.of(contents.records, original.offsets.copied)
+  carriers = file.groups()
+  known = rng.below(all.size)
+  var all_fit = true
+  for tried in known + 1..=all.size {
+    all_fit = all_fit and file.part(carriers[..tried].flatten(), 0, limits) is not none
+    var part = Filling.holding(original, all[..known])
+    passes = part.try_to_hold(all[..tried], 0, limits)
+    expect if tried == known + 1 { passes == all_fit } else { all_fit or not passes }
+  }
 }

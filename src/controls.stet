@@ -16,6 +16,10 @@ fn no_room(layout: Layout, record: Record, control: Control, wanted: Str) -> NoR
   NoRoom { record_name: layout.kinds[record.kind].name, field: control.field, wanted }
 }
 
+// Numbers to write in place of some totals, to see if they'd fit. Each goes by its record's
+// position and its field.
+pub type StandIns = Map<(Size, Field), Int>
+
 pub data Rebuilt {
   bytes: List<u8>,
   values: ProofOnly<List<Values>>,  // for each record
@@ -23,13 +27,18 @@ pub data Rebuilt {
 
 // Writes out some of a verified file's records as a file of their own. `part_index` is how many
 // parts come before it.
-pub fn rebuild(layout: Layout, file: BatchFile, part_index: Size) -> Rebuilt {
+pub fn rebuild(
+  layout: Layout,
+  file: BatchFile,
+  part_index: Size,
+  take stand_ins: StandIns,
+) -> Rebuilt {
   claim if succeeds {
     is_file_of(layout, result.bytes, file.byte_order_mark, file.records, result.values)
   }
 
   due = Totals.new(layout, file.records) catch _ { panic("a verified record can be hashed") }
-  var writer = Writer { due, part_index, bytes: copy file.byte_order_mark }
+  var writer = Writer { due, part_index, stand_ins, bytes: copy file.byte_order_mark }
   for index in 0..file.records.size {
     invariant has_values(layout, file.records[..index], writer.values)
     invariant writer.bytes == file.byte_order_mark + lines_with(layout, file.records, writer.values)
@@ -65,6 +74,7 @@ fn add_filler(layout: Layout, file: BatchFile, edit bytes: List<u8>) {
 type Writer {
   due: Totals,
   part_index: Size,
+  stand_ins: StandIns,
   bytes: List<u8>,
   lines: List<Span> = [],  // where each record that has been written is in `bytes`
   values: ProofOnly<List<Values>> = proof_only([]),
@@ -119,8 +129,10 @@ fn Writer.new_text(edit self, control: Control, index: Size, found: [u8]) -> Lis
 
 fn Writer.text_for(edit self, control: Control, index: Size, found: [u8]) -> List<u8> {
   number = match control.rule {
-    :total(_, _) | :hash(_, _, _) | :blocks(_) | :sequence(_) =>
-      @due.number(control.rule, index) else panic("this rule has a number")
+    :total(_, _) | :hash(_, _, _) | :blocks(_) | :sequence(_) => {
+      stand_in = @stand_ins.get((index, control.field))
+      stand_in else @due.number(control.rule, index) else panic("this rule has a number")
+    }
     :offset => @due.records[index].amount
     :reference(sequence) => {
       target = @due.records[index].target else return copy found

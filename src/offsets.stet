@@ -7,7 +7,6 @@ import ./funding {
 }
 import ./groups { amount_at, times }
 import ./layout { Layout, Offset }
-import ./numbers
 import ./records { Record, invalid, is_offset }
 import ./totals { start_of }
 
@@ -20,7 +19,7 @@ pub type Offsets {
   // whether each record is an offset that isn't zero, or its addendum
   pub readonly copied: List<Bool>,
   copies: Map<Size, List<Size>>,     // each of those offsets, with its addenda
-  batches: List<Size>,               // where each record's batch starts
+  pub readonly batches: List<Size>,  // where each record's batch starts
   by_batch: Map<Size?, List<Size>>,  // the offsets within each batch, or with none, the file
 }
   claim @copied.size == @records.size
@@ -197,7 +196,16 @@ fn Offsets.add(self, edit shares: Shares, index: Size) {
   }
 }
 
-pub fn Offsets.has_copies(self) -> Bool { not @copies.is_empty() }
+// Whether any detail takes something off the share of an offset that's copied.
+pub fn Offsets.can_shrink(self) -> Bool {
+  not @copies.is_empty()
+    and positions(@records).any(
+      index => @covering(index).any(offset => @copied[offset] and @added_to(offset, index) < 0)
+    )
+}
+
+// The position after an offset that's copied, and after its addenda.
+pub fn Offsets.end_of_copy(self, offset: Size) -> Size { offset + @copies[offset].size }
 
 // Whether a record is copied into a part with these shares.
 pub spec fn Offsets.is_needed(self, shares: Shares, index: Int) -> Bool {
@@ -244,50 +252,8 @@ pub fn Offsets.amount_with(self, shares: Shares, index: Size) -> Int {
   if @copied[index] and record.role is :detail { shares.get(index) else 0 } else { record.amount }
 }
 
-// The most that a part needs while it's being filled: each copy's widest share, and the part's
-// greatest value. They needn't all come at the same time.
-pub data Peak { shares: Shares, value: i128 }
-
-// The peak as these groups are added one at a time, once more than `skipped` of them are in.
-pub fn Offsets.peak(self, added: [List<Size>], skipped: Size) -> Peak {
-  var shares = Shares(), extremes = Map<Size, (Int, Int)>(), changed = List<Size>()
-  var value: i128 = 0, greatest: i128 = 0
-  for at, group in added {
-    for index in group {
-      value += @records[index].amount.abs()
-      for offset in @covering(index) {
-        if not @copied[offset] { continue }
-        edit share = shares.get_or_insert(offset, 0)
-        value -= share.abs()
-        share += @added_to(offset, index)
-        value += share.abs()
-        changed.push(offset)
-      }
-    }
-
-    if at < skipped { continue }
-    greatest = max(greatest, value)
-    while changed.pop() is some(offset) {
-      edit so_far = extremes.get_or_insert(offset, (0, 0))
-      so_far = (min(so_far.0, shares[offset]), max(so_far.1, shares[offset]))
-    }
-  }
-
-  for offset, (low, high) in extremes {
-    shares[offset] = if @width(offset, low) > @width(offset, high) { low } else { high }
-  }
-
-  Peak { shares, value: greatest }
-}
-
-// The bytes that a share is written in.
-fn Offsets.width(self, offset: Size, share: Int) -> Size {
-  control = @layout.kinds[@records[offset].kind].offset_control() else panic("it's an offset")
-  if share == 0 { 0 } else { numbers.write(share, control.style).size }
-}
-
 // The offsets of the file, and of a record's batch.
-fn Offsets.covering(self, index: Size) -> List<Size> {
+pub fn Offsets.covering(self, index: Size) -> List<Size> {
   claim every offset: Int {
     times(result, offset) == if covers(@layout, @records, offset, index) { 1 } else { 0 }
   }
@@ -297,7 +263,7 @@ fn Offsets.covering(self, index: Size) -> List<Size> {
 }
 
 // What the record at `index` adds to an offset that covers it.
-fn Offsets.added_to(self, offset: Size, index: Size) -> Int {
+pub fn Offsets.added_to(self, offset: Size, index: Size) -> Int {
   rule = @layout.kinds[@records[offset].kind].offset else panic("it's an offset")
   rule.weights[@records[index].kind] * @records[index].amount
 }

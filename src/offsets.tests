@@ -173,3 +173,15 @@ test "a trailer may hold what an offset leaves over" {
     "C00200000 O000000200000 T00000000",
   ]
 }
+
+test "a total that's too wide only for a while needn't stop a split" {
+  json = changed(zero_total_json, `"2-9", "holds": "sum"`, `"2", "holds": "sum"`)
+    .replace(`"of": ["credit"], "minus": ["debit", "offset"]`, `"of": ["offset"]`)
+
+  // With just its debit, the second part would have no room for -1 in its trailer.
+  day = "C00000001 C00000001 C00000001 D00000001 C00000002 C00000001 O000000000005 T5"
+  expect divided(day, Limits { records: 5 }, json) == [
+    "C00000001 C00000001 C00000001 O000000000003 T3",
+    "D00000001 C00000002 C00000001 O000000000002 T2",
+  ]
+}

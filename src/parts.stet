@@ -1,7 +1,7 @@
 part parts_proofs
 
 // Builds one part from some of the original's details, and holds it to the receiver's limits.
-import ./controls { NoRoom }
+import ./controls { NoRoom, StandIns }
 import ./copies { Values }
 import ./funding { amount_in, has_own_copies, is_copied, owed, share_of }
 import ./groups { is_payload, is_whole, times }
@@ -163,7 +163,7 @@ pub fn Original.build(self, cargo: [Size], index: Size, limits: Limits) -> Part 
     }
   }
 
-  part = @build_with(cargo, @offsets.shares(cargo), index, limits)
+  part = @build_with(cargo, @offsets.shares(cargo), StandIns(), index, limits)
   prove if funding.has_untied_copies(@layout, @file.records) and @is_cargo(cargo) {
     @are_shares(part.shares, part.sources)
       and has_own_copies(@layout, @file.records, part.sources)
@@ -178,29 +178,28 @@ pub fn Original.build(self, cargo: [Size], index: Size, limits: Limits) -> Part 
   part
 }
 
-// Whether a part is sure to fit after each of these groups is added, given that it does after the
-// first `known`. If there's just one more than that, false means that it doesn't fit.
-pub fn Original.fits_throughout(
+// Whether a part would be within its columns, records and bytes if it had these shares and totals.
+// They may overstate its value, so that isn't held to its limit.
+pub fn Original.has_room(
   self,
-  added: [List<Size>],
-  known: Size,
+  cargo: [Size],
+  shares: Shares,
+  stand_ins: StandIns,
   index: Size,
   limits: Limits,
 ) -> Bool {
-  peak = @offsets.peak(added, known)
-  if limits.value is some(limit) and peak.value > limit { return false }
-
-  // The widest shares would overstate the value, which is already known exactly.
   sizes = Limits { ..limits, value: none }
-  _ = @build_with(added.flatten(), peak.shares, index, sizes) catch Obstacle(_) { return false }
+  _ = @build_with(cargo, shares, stand_ins, index, sizes) catch Obstacle(_) { return false }
   true
 }
 
-// Builds a part with copies for these shares, whether or not they're its own.
+// Builds a part with copies for these shares, whether or not they're its own. `stand_ins` go by
+// positions in the original.
 fn Original.build_with(
   self,
   cargo: [Size],
   take shares: Shares,
+  stand_ins: StandIns,
   index: Size,
   limits: Limits,
 ) -> Part {
@@ -239,7 +238,15 @@ fn Original.build_with(
     ends_with_newline: @ends_last_line(),
   }
 
-  rebuilt = controls.rebuild(@layout, file, index) catch NoRoom(e) { fail Obstacle.field(e) }
+  var placed = StandIns()
+  for (source, field), number in stand_ins {
+    placed[(sources.partition_point(other => other < source), field)] = number
+  }
+
+  rebuilt = controls.rebuild(@layout, file, index, placed) catch NoRoom(e) {
+    fail Obstacle.field(e)
+  }
+
   proof copies.same_lines(
     @layout,
     file.records,
@@ -253,7 +260,7 @@ fn Original.build_with(
 }
 
 // The headers and trailers that have to go around some cargo.
-fn Original.frame(self, cargo: [Size]) -> List<Size> {
+pub fn Original.frame(self, cargo: [Size]) -> List<Size> {
   claim every index in result { not is_payload(@file.records, index) }
   claim every index in cargo { has_header(@file.records, cargo + result, index) }
 

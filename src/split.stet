@@ -1,6 +1,7 @@
 part split_proofs
 
 // Decides which details go in which part.
+import ./filling { Filling }
 import ./funding {
   amount_in, has_own_copies, has_right_offsets, has_untied_copies, is_offset_at, is_shared, owed,
   share_of,
@@ -122,6 +123,7 @@ fn divide(original: Original, all: [List<Size>], limits: Limits) -> List<Part> {
 
   claim if fails Refusal(refused) { was_tried(refused, limits) }
 
+  can_shrink = original.offsets.can_shrink()
   var done = List<Part>(), start = 0, end = all.size, count = 1
   while start < all.size {
     // The finished parts hold just the groups before `start`.
@@ -137,13 +139,18 @@ fn divide(original: Original, all: [List<Size>], limits: Limits) -> List<Part> {
     }
 
     rest = all[start..end]
-    count = next_count(original, rest, done.size, limits, count)
+    count = if end == all.size {
+      next_count(original, rest, done.size, limits, count, can_shrink)
+    } else {
+      careful_count(original, rest, 0, done.size, limits)
+    }
+
     proof groups.about_joined(original.file.records, rest[..count])
 
     part = original.build(rest[..count].flatten(), done.size, limits) catch Obstacle(obstacle) {
       if count == 1 { fail Refusal { group: rest[0], obstacle } }
 
-      // The search measured a part with other copies than its own, so it has to stop short of this.
+      // The search measured this part with other shares than its own. Search again, short of it.
       end = start + count - 1
       continue
     }
@@ -164,22 +171,52 @@ fn next_count(
   index: Size,
   limits: Limits,
   guess: Size,
+  can_shrink: Bool,
 ) -> Size {
   require rest.size >= 1
   claim 1 <= result <= rest.size
 
-  if original.offsets.has_copies() {
-    return before_first_misfit(
+  if not can_shrink {
+    return most_that_fit(
       rest.size,
       guess,
-      (known, tried) => original.fits_throughout(rest[..tried], known, index, limits),
+      tried => would_fit(original, rest[..tried], index, limits),
     )
   }
 
-  most_that_fit(rest.size, guess, tried => {
-    _ = original.build(rest[..tried].flatten(), index, limits) catch Obstacle(_) { return false }
-    true
-  })
+  // Like the search above, this may step over a total that's too wide only for a while. Some files
+  // can be split just because it does.
+  var part = Filling.rough(original)
+  count = most_that_fit(rest.size, guess, tried => part.try_to_hold(rest[..tried], index, limits))
+  if part.group_count == 0 or count == rest.size { return count }
+  if not would_fit(original, rest[..count + 1], index, limits) { return count }
+
+  // That was a false alarm, and a rough search could meet another every few details from here on.
+  careful_count(original, rest, count, index, limits)
+}
+
+fn would_fit(original: Original, chosen: [List<Size>], index: Size, limits: Limits) -> Bool {
+  _ = original.build(chosen.flatten(), index, limits) catch Obstacle(_) { return false }
+  true
+}
+
+// The count before the first misfit that's past `known`, or else one more than `known`.
+fn careful_count(
+  original: Original,
+  rest: [List<Size>],
+  known: Size,
+  index: Size,
+  limits: Limits,
+) -> Size {
+  require known < rest.size
+  claim known < result <= rest.size
+
+  var part = Filling.holding(original, rest[..known])
+  known + before_first_misfit(
+    rest.size - known,
+    1,
+    (_, more) => part.try_to_hold(rest[..known + more], index, limits),
+  )
 }
 
 // A part shrinks when a detail cancels a share, so a plain search could step over a count that

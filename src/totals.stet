@@ -208,6 +208,19 @@ fn running_totals(layout: Layout, tally: Tally, all: [Record]) -> List<Int> {
   totals
 }
 
+// What a record of a verified file, or a copy of one, adds to a tally.
+pub fn added_by(layout: Layout, tally: Tally, record: Record) -> Int {
+  claim result == share(layout, tally, record)
+
+  weight = tally.weights[record.kind]
+  if weight == 0 { return 0 }
+  match tally.measure {
+    :records => weight
+    :amounts => weight * record.amount
+    :digits(field) => digits_in(layout, record, field) else panic("a verified record can be hashed")
+  }
+}
+
 // A hash keeps only its last digits, and none keeps more than these.
 const max_hash_digits = 18
 const hash_modulus = Int(10).pow(max_hash_digits)

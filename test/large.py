@@ -186,6 +186,7 @@ def check_net_total(width):
 
 
 check_net_total(8)
+check_net_total(1)
 check_ach()
 check_offsets()
 check_reversals()
