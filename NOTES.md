@@ -74,7 +74,8 @@
   kept as private as the parts. If a line's ending was converted, the stretch runs from its first
   changed control to its end.
 - Only a file's own mode makes it private, and not its folder's, an access list or the layout's. A
-  link counts as what it leads to. A shell's pipe has mode 600, so what comes through one is private.
+  link counts as what it leads to. A shell's pipe has mode 600, so what comes through one is
+  private.
 - The folder of a private split is for its owner alone too.
 - With offsets, a part ends before the first detail that doesn't fit beside the copies, even if a
   later one would cancel a share and so make room. A file that fits whole is still one part.
@@ -82,7 +83,8 @@
   that's too wide for its columns closes the part early, as a total does.
 - An offset that's zero in the original takes room only in the one part that it goes in. Any part's
   share of it has to be zero, or else some part's is negative, and the refusal names that one.
-- Offsets are verified before other controls, so a wrong one is named, and not a total that it spoils.
+- Offsets are verified before other controls, so a wrong one is named, and not a total that it
+  spoils.
 - A missing required offset is named after any wrong one, and before other controls. If it's the
   file's, the message gives line 1. A part that would lack one is named only if nothing else stops
   the details from being divided.

@@ -171,9 +171,9 @@ Of every split that succeeds:
 - No part has more bytes than `--max-bytes`. The records that a part is built from, with the filler
   and the copies that they call for, are within `--max-records` and `--max-value`.
 
-Of a split that's refused because some lines don't fit in a part by themselves: a part was built from
-just those lines, with their copies, headers and trailers, and it met the obstacle that's reported.
-That the obstacle's figures are right is only tested.
+Of a split that's refused because some lines don't fit in a part by themselves:
+- Building a part from just those lines was tried, under the same limits, and failed for the reason
+  that's given. That building measures them correctly when it fails is only tested.
 
 Of the commands:
 - Parts are saved only after the original has been verified and the parts have been read back (see
@@ -187,9 +187,9 @@ Of the commands:
 ### Where the proofs stop
 
 The proofs don't say that a good file passes, that a split succeeds when it could, or that any other
-reason for a refusal is right. Nor do they say that the program never panics and always finishes. They
-trust the compiler, the standard library and the operating system. They also take these five jobs as
-the code does them, so a mistake in one would leave every proof true:
+reason for a refusal is right. Nor do they say that the program never panics and always finishes.
+They trust the compiler, the standard library and the operating system. They also take these five
+jobs as the code does them, so a mistake in one would leave every proof true:
 - reading a layout, which decides what's a control, which kinds and records it covers, and whether
   it may be negative or missing;
 - cutting a file into lines, telling a line's kind, counting its cells and finding a field in it;
@@ -198,8 +198,8 @@ the code does them, so a mistake in one would leave every proof true:
 - finding the detail that a reversal refers to;
 - working out how many lines of filler are due.
 
-What's written *into* a part's controls isn't proved, and that includes a copy's amount. It's checked
-on every run instead.
+What's written *into* a part's controls isn't proved, and that includes a copy's amount. It's
+checked on every run instead.
 
 ### Checked on every run
 
@@ -208,16 +208,17 @@ fails. So a mistake in building a part shows as a refusal. This read-back doesn'
 builds a part, though the two share the proved arithmetic, the five jobs and the padding of numbers.
 
 It's proved that no part is saved unless:
-- it passes verification, so its counts, sums, hashes, sequence numbers and offsets are right, no sum
-  marked `never_negative` is negative, no `required` offset is missing, and each record has its `cells`;
+- it passes verification, so its counts, sums, hashes, sequence numbers and offsets are right, no
+  sum marked `never_negative` is negative, no `required` offset is missing, and each record has its
+  `cells`;
 - its lines, bytes and value are within the limits on the command line;
 - with `--line-ending`, every line has that ending, even the last, and there's no other CR or LF.
 
 The read-back also checks the following. That these checks work is only tested, so **a part's file
 number and a reversal's renumbered reference aren't proved to be right:**
-- each record has the kind, the amount and the text outside its controls that it had in the original,
-  except that a copy of an offset has its own amount, which isn't zero. Without `--line-ending`, it
-  has the same ending too;
+- each record has the kind, the amount and the text outside its controls that it had in the
+  original, except that a copy of an offset has its own amount, which isn't zero. Without
+  `--line-ending`, it has the same ending too;
 - each detail and batch trailer is under its own batch's header, each addendum follows its own
   detail, and each reversal refers to the same detail as before;
 - each part has the next file number, and the original's byte-order mark, if any. Without
@@ -240,9 +241,9 @@ failing disk leaves all of the output at `--out` or none, and a failure to print
 
 src/any_layout.tests draws layouts and files at random, and compares verifying and splitting with a
 slow model. It draws fixed-width and delimited records, filler, hashes, totals in headers, ids
-within a batch, addenda that reverse, offsets, and layouts that lack a header or a trailer, and tests
-that each turns up. It marks sums `never_negative` and offsets `required`, and converts line endings
-too. Other drawn files leave out zeros, or have totals with little room that rise and fall.
+within a batch, addenda that reverse, offsets, and layouts that lack a header or a trailer, and
+tests that each turns up. It marks sums `never_negative` and offsets `required`, and converts line
+endings too. Other drawn files leave out zeros, or have totals with little room that rise and fall.
 
 src/model.tests has a second model, for one layout, and tries damaged files too.
 src/named_details.tests draws ids that collide and are quoted in different ways, to see that no
