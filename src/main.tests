@@ -4,7 +4,9 @@ import server/scenarios {
   CommandResult, check_all_or_nothing, check_concurrent, main_host, read_file, run_command,
   write_file,
 }
-import ./samples { as_lines, changed, file_funded_json, funded_json, payments, payments_json }
+import ./samples {
+  as_lines, changed, file_funded_json, funded_json, net_json, payments, payments_json,
+}
 
 fn with_tool(scene: fn()) {
   csv = payments()
@@ -14,6 +16,21 @@ fn with_tool(scene: fn()) {
 
 fn stopped(exit_code: u8, message: Str) -> CommandResult {
   CommandResult { exit_code, stderr: "batchsplit: {message}\n" }
+}
+
+fn write_day(text: [u8], described: Str) {
+  write_file("day.txt", text)
+  write_file("day.json", described)
+}
+
+fn check_day(text: [u8], described: Str) -> CommandResult {
+  write_day(text, described)
+  run_command("check day.txt --layout day.json")
+}
+
+fn split_day(text: [u8], described: Str, options: Str) -> CommandResult {
+  write_day(text, described)
+  run_command("split day.txt --layout day.json --out out {options}")
 }
 
 test "check reports a file's size, or its first problem" with scenarios {
@@ -244,17 +261,10 @@ test "wherever a command is stopped, nobody else can read what it has written" w
   })
 }
 
-fn write_day(text: Str) {
-  write_file("day.txt", text)
-  write_file("day.json", samples.net_json)
-}
-
-const split_day: Str = "split day.txt --layout day.json --out out --max-records 3"
-
 test "a split is refused if a part would be negative where the layout forbids it" with scenarios {
   with_tool(() => {
-    write_day("P050\nP040\nR030\nT060\n")
-    expect run_command("{split_day}{each("", " --dry-run")}") == stopped(
+    options = "--max-records 3{each("", " --dry-run")}"
+    expect split_day(as_lines("P050 P040 R030 T060"), net_json, options) == stopped(
       3,
       `day.txt can't be split: line 2 of part 2 wouldn't read back: field 2-4 is "-30", but can't be negative`,
     )
@@ -264,8 +274,8 @@ test "a split is refused if a part would be negative where the layout forbids it
 
 test "a sum that's never negative may be zero" with scenarios {
   with_tool(() => {
-    write_day("P050\nR050\nP040\nR030\nT010\n")
-    expect run_command(split_day) == CommandResult {
+    day = as_lines("P050 R050 P040 R030 T010")
+    expect split_day(day, net_json, "--max-records 3") == CommandResult {
       stdout: "day-001.txt: 3 records, 15 bytes, value 100\nday-002.txt: 3 records, 15 bytes, value 70\n",
     }
 
@@ -276,9 +286,10 @@ test "a sum that's never negative may be zero" with scenarios {
 
 test "an original is invalid if it's negative where the layout forbids it" with scenarios {
   with_tool(() => {
-    write_day(each("P010\nR030\nT-20\n", "P050\nR030\nT-20\n"))
-    expect run_command(each("check day.txt --layout day.json", split_day))
-      == stopped(1, `day.txt: line 3: field 2-4 is "-20", but can't be negative`)
+    day = as_lines(each("P010 R030 T-20", "P050 R030 T-20"))
+    wrong = stopped(1, `day.txt: line 3: field 2-4 is "-20", but can't be negative`)
+    expect check_day(day, net_json) == wrong
+    expect split_day(day, net_json, "--max-records 3") == wrong
   })
 }
 
@@ -388,13 +399,10 @@ test "join prints the manifest's figures only if they're right" with scenarios {
   })
 }
 
-fn split_funded(words: Str, limit: Str, described: Str = funded_json) -> CommandResult {
-  split_text(as_lines(words), "--max-{limit}", described)
-}
-
 test "each part gets its share of its batch's offset" with scenarios {
   with_tool(() => {
-    expect split_funded("B,1 P,50 P,40 P,30 O,120 T,4", "records 5") == CommandResult {
+    day = as_lines("B,1 P,50 P,40 P,30 O,120 T,4")
+    expect split_day(day, funded_json, "--max-records 5") == CommandResult {
       stdout: "day-001.txt: 5 records, 23 bytes, value 180\nday-002.txt: 4 records, 18 bytes, value 60\n",
     }
 
@@ -405,27 +413,27 @@ test "each part gets its share of its batch's offset" with scenarios {
 
 test "a file's offset brings its addenda and its batch, and is joined as one" with scenarios {
   with_tool(() => {
-    day = "B,1 P,50 P,40 T,2 B,2 P,30 P,70 T,2 B,3 O,190 A,bank T,1"
-    expect split_funded(day, "value 200", file_funded_json()) == CommandResult {
+    day = as_lines("B,1 P,50 P,40 T,2 B,2 P,30 P,70 T,2 B,3 O,190 A,bank T,1")
+    expect split_day(day, file_funded_json(), "--max-value 200") == CommandResult {
       stdout: "day-001.txt: 8 records, 38 bytes, value 180\nday-002.txt: 8 records, 39 bytes, value 200\n",
     }
 
     expect read_file("out/day-001.txt") == as_lines("B,1 P,50 P,40 T,2 B,2 O,90 A,bank T,1")
     expect run_command("join out --out back.txt")
       == CommandResult { stdout: "back.txt: 12 records, 57 bytes, value 380\n" }
-    expect read_file("back.txt") == as_lines(day)
+    expect read_file("back.txt") == day
   })
 }
 
 test "a share of zero gets no copy, and nor does a batch that had no offset" with scenarios {
   with_tool(() => {
-    expect split_funded("B,1 P,50 R,50 P,30 P,20 O,50 T,5 B,2 P,7 P,8 P,9 T,3", "records 5").stdout
-      == """
-        day-001.txt: 4 records, 18 bytes, value 100
-        day-002.txt: 5 records, 23 bytes, value 100
-        day-003.txt: 5 records, 20 bytes, value 24
+    day = as_lines("B,1 P,50 R,50 P,30 P,20 O,50 T,5 B,2 P,7 P,8 P,9 T,3")
+    expect split_day(day, funded_json, "--max-records 5").stdout == """
+      day-001.txt: 4 records, 18 bytes, value 100
+      day-002.txt: 5 records, 23 bytes, value 100
+      day-003.txt: 5 records, 20 bytes, value 24
 
-        """
+      """
     expect read_file("out/day-002.txt") == as_lines("B,1 P,30 P,20 O,50 T,3")
   })
 }
@@ -434,15 +442,16 @@ test "a negative share, a detail with no room for its copy and a wrong offset ar
     with scenarios {
   with_tool(() => {
     start = "day.txt can't be split:"
-    expect split_funded("B,1 P,50 P,40 R,30 O,60 T,4", "records 5")
+    expect split_day(as_lines("B,1 P,50 P,40 R,30 O,60 T,4"), funded_json, "--max-records 5")
       == stopped(3, "{start} part 2 would have a negative share, -30, of the offset on line 5")
-    expect split_funded("B,1 P,20 P,60 O,80 T,3", "value 100") == stopped(
+    expect split_day(as_lines("B,1 P,20 P,60 O,80 T,3"), funded_json, "--max-value 100") == stopped(
       3,
       "{start} a part with only line 3 would have a value of 120, and the limit is 100",
     )
     wrong = stopped(1, "day.txt: line 4: the offset is 91, but its details come to 90")
-    expect split_funded("B,1 P,50 P,40 O,91 T,3", "records 5") == wrong
-    expect run_command("check day.txt --layout day.json") == wrong
+    day = as_lines("B,1 P,50 P,40 O,91 T,3")
+    expect split_day(day, funded_json, "--max-records 5") == wrong
+    expect check_day(day, funded_json) == wrong
     expect read_file("out/day-001.txt") is none
   })
 }
@@ -496,12 +505,6 @@ test "a copy counts toward an ACH part's blocks" with scenarios {
   })
 }
 
-fn split_text(text: Str, options: Str, described: Str = funded_json) -> CommandResult {
-  write_file("day.txt", text)
-  write_file("day.json", described)
-  run_command("split day.txt --layout day.json --out out {options}")
-}
-
 fn as_crlf_lines(words: Str) -> Text { as_lines(words).replace("\n", "\r\n") }
 
 const mixed_day: Str = "B,1\r\nP,50\nP,40\r\nP,30\nT,3"
@@ -510,7 +513,7 @@ test "--line-ending ends every line that way, and join still gives back the orig
     with scenarios {
   with_tool(() => {
     day = each("B,1\nP,50\nP,40\nP,30\nT,3\n", mixed_day)
-    expect split_text(day, "--max-records 4 --line-ending crlf") == CommandResult {
+    expect split_day(day, funded_json, "--max-records 4 --line-ending crlf") == CommandResult {
       stdout: "day-001.txt: 4 records, 22 bytes, value 90\nday-002.txt: 3 records, 16 bytes, value 30\n",
     }
 
@@ -526,7 +529,7 @@ test "--line-ending ends every line that way, and join still gives back the orig
 
 test "without --line-ending, each line keeps its own" with scenarios {
   with_tool(() => {
-    expect split_text(mixed_day, "--max-records 4") == CommandResult {
+    expect split_day(mixed_day, funded_json, "--max-records 4") == CommandResult {
       stdout: "day-001.txt: 4 records, 19 bytes, value 90\nday-002.txt: 3 records, 13 bytes, value 30\n",
     }
 
@@ -537,7 +540,7 @@ test "without --line-ending, each line keeps its own" with scenarios {
 test "copies of an offset and its addenda are converted too" with scenarios {
   with_tool(() => {
     day = as_crlf_lines("B,1 P,50 P,40 P,30 O,120 A,bank T,4")
-    expect split_text(day, "--max-value 200 --line-ending lf") == CommandResult {
+    expect split_day(day, funded_json, "--max-value 200 --line-ending lf") == CommandResult {
       stdout: "day-001.txt: 6 records, 30 bytes, value 180\nday-002.txt: 5 records, 25 bytes, value 60\n",
     }
 
@@ -562,7 +565,7 @@ test "a file that fits in one part is converted with its filler, and keeps its b
     with scenarios {
   with_tool(() => {
     day = "\u{feff}{blocked_day}"
-    expect split_text(day, "--max-records 10 --line-ending crlf", blocked_json)
+    expect split_day(day, blocked_json, "--max-records 10 --line-ending crlf")
       == CommandResult { stdout: "day-001.txt: 5 records, 43 bytes, value 90\n" }
     expect read_file("out/day-001.txt") == day.replace("\n", "\r\n")
     expect run_command("join out --out back.txt").exit_code == 0
@@ -572,7 +575,7 @@ test "a file that fits in one part is converted with its filler, and keeps its b
 
 test "a dry run lists the converted sizes, and writes nothing" with scenarios {
   with_tool(() => {
-    expect split_text(blocked_day, "--max-value 60 --line-ending crlf --dry-run", blocked_json)
+    expect split_day(blocked_day, blocked_json, "--max-value 60 --line-ending crlf --dry-run")
       == CommandResult {
         stdout: "day-001.txt: 5 records, 40 bytes, value 50\nday-002.txt: 5 records, 40 bytes, value 40\n",
       }
@@ -585,11 +588,18 @@ test "--max-bytes applies to the converted parts" with scenarios {
   with_tool(() => {
     // This has 23 bytes with LF, and 28 with CR LF.
     words = "B,1 P,50 P,40 P,30 T,3"
-    expect split_text(as_lines(words), "--max-bytes 27 --line-ending crlf --dry-run").stdout
+    expect split_day(
+      as_lines(words),
+      funded_json,
+      "--max-bytes 27 --line-ending crlf --dry-run",
+    ).stdout
       == "day-001.txt: 4 records, 22 bytes, value 90\nday-002.txt: 3 records, 16 bytes, value 30\n"
-    expect split_text(as_crlf_lines(words), "--max-bytes 23 --line-ending lf --dry-run").stdout
-      == "day-001.txt: 5 records, 23 bytes, value 120\n"
-    expect split_text(as_lines(words), "--max-bytes 15 --line-ending crlf") == stopped(
+    expect split_day(
+      as_crlf_lines(words),
+      funded_json,
+      "--max-bytes 23 --line-ending lf --dry-run",
+    ).stdout == "day-001.txt: 5 records, 23 bytes, value 120\n"
+    expect split_day(as_lines(words), funded_json, "--max-bytes 15 --line-ending crlf") == stopped(
       3,
       "day.txt can't be split: a part with only line 2 would have 16 bytes, and the limit is 15",
     )
@@ -620,7 +630,7 @@ test "--line-ending is lf or crlf, only split takes it, and it isn't a limit" wi
 test "a balanced ACH file whose offset is misspelled isn't split" with scenarios {
   with_tool(() => {
     day = samples.balanced().replace("OFFSET", "Offset")
-    expect split_text(day, "--max-value 6000.00", samples.balanced_json()) == stopped(
+    expect split_day(day, samples.balanced_json(), "--max-value 6000.00") == stopped(
       1,
       `day.txt: line 2: the batch lacks the offset "debit offset", which is required for 4690.50`,
     )
@@ -642,13 +652,13 @@ const required_json: Str = `
 
 test "a batch has to have a required offset, unless there's nothing to fund" with scenarios {
   with_tool(() => {
-    expect split_funded("B,1 C,Ann,50 C,Bo,40 D,Offset,90, T,3", "value 100", required_json)
-      == stopped(
-        1,
-        `day.txt: line 1: the batch lacks the offset "funding", which is required for 90`,
-      )
+    misspelled = as_lines("B,1 C,Ann,50 C,Bo,40 D,Offset,90, T,3")
+    expect split_day(misspelled, required_json, "--max-value 100") == stopped(
+      1,
+      `day.txt: line 1: the batch lacks the offset "funding", which is required for 90`,
+    )
     day = "B,1\nC,\"Lee, Bo\",50\nC,Ann,40\nD,OFFSET,90\nT,3\nB,2\nD,Cy,7,\nT,1\n"
-    expect split_text(day, "--max-value 100", required_json) == CommandResult {
+    expect split_day(day, required_json, "--max-value 100") == CommandResult {
       stdout: "day-001.txt: 4 records, 35 bytes, value 100\nday-002.txt: 7 records, 45 bytes, value 87\n",
     }
   })
@@ -666,11 +676,11 @@ const net_required_json: Str = `
 
 test "a split is refused if a part would lack a required offset" with scenarios {
   with_tool(() => {
-    expect split_funded("C,50 D,50 T,2", "records 2{each("", " --dry-run")}", net_required_json)
-      == stopped(
-        3,
-        `day.txt can't be split: line 1 of part 1 wouldn't read back: the file lacks the offset "funding", which is required for 50`,
-      )
+    options = "--max-records 2{each("", " --dry-run")}"
+    expect split_day(as_lines("C,50 D,50 T,2"), net_required_json, options) == stopped(
+      3,
+      `day.txt can't be split: line 1 of part 1 wouldn't read back: the file lacks the offset "funding", which is required for 50`,
+    )
     expect read_file("out/day-001.txt") is none
   })
 }
@@ -681,7 +691,7 @@ test "a stray delimiter can't hide an amount from --max-value" with scenarios {
       {"delimiter": ",", "decimals": 2, "decimal_point": true, "records": [
         {"role": "detail", "cells": 2, "amount": "2"}]}
       `
-    expect split_funded("Ann,900.00 Bo,1,200.00", "value 1500", described)
+    expect split_day(as_lines("Ann,900.00 Bo,1,200.00"), described, "--max-value 1500")
       == stopped(1, "day.txt: line 2: the line has 3 cells, but should have 2")
     expect read_file("out/day-001.txt") is none
   })
@@ -690,12 +700,9 @@ test "a stray delimiter can't hide an amount from --max-value" with scenarios {
 test "nor can a Big5 name that holds the delimiter's byte" with scenarios {
   with_tool(() => {
     name: List<u8> = [0xa4, 0x75, 0xb7, '|']
-    write_file("day.txt", concat([name, "|1|900\n", name, "|2|900\n"]))
-    write_file(
-      "day.json",
-      `{"delimiter": "|", "records": [{"role": "detail", "cells": 3, "amount": "3"}]}`,
-    )
-    expect run_command("split day.txt --layout day.json --out out --max-value 1000")
+    day = concat([name, "|1|900\n", name, "|2|900\n"])
+    described = `{"delimiter": "|", "records": [{"role": "detail", "cells": 3, "amount": "3"}]}`
+    expect split_day(day, described, "--max-value 1000")
       == stopped(1, "day.txt: line 1: the line has 4 cells, but should have 3")
   })
 }
@@ -709,14 +716,10 @@ const spaced_json: Str = `
 
 test "a padded sum may leave out its last zeros, but a part's new sum has them" with scenarios {
   with_tool(() => {
-    expect split_text(
-      "P    10.5\nP      20\nP      30\nT    60.5\n",
-      "--max-records 3",
-      spaced_json,
-    )
-      == CommandResult {
-        stdout: "day-001.txt: 3 records, 30 bytes, value 30.50\nday-002.txt: 2 records, 20 bytes, value 30.00\n",
-      }
+    day = "P    10.5\nP      20\nP      30\nT    60.5\n"
+    expect split_day(day, spaced_json, "--max-records 3") == CommandResult {
+      stdout: "day-001.txt: 3 records, 30 bytes, value 30.50\nday-002.txt: 2 records, 20 bytes, value 30.00\n",
+    }
 
     expect read_file("out/day-001.txt") == "P    10.5\nP      20\nT   30.50\n"
     expect read_file("out/day-002.txt") == "P      30\nT   30.00\n"
@@ -725,8 +728,8 @@ test "a padded sum may leave out its last zeros, but a part's new sum has them" 
 
 test "a padded sum may leave out its point, and keeps its text if it's unchanged" with scenarios {
   with_tool(() => {
-    expect split_text("P      50\nP       0\nT      50\n", "--max-records 2", spaced_json).exit_code
-      == 0
+    day = "P      50\nP       0\nT      50\n"
+    expect split_day(day, spaced_json, "--max-records 2").exit_code == 0
     expect read_file("out/day-001.txt") == "P      50\nT      50\n"
     expect read_file("out/day-002.txt") == "P       0\nT    0.00\n"
   })
@@ -734,19 +737,14 @@ test "a padded sum may leave out its point, and keeps its text if it's unchanged
 
 test "a sum that leaves out its last zeros still has to fill its width" with scenarios {
   with_tool(() => {
-    write_file(
-      "day.json",
+    described = `
+      {"delimiter": ",", "decimals": 2, "decimal_point": true, "records": [
+        {"role": "detail", "match": {"1": ["P"]}, "amount": "2"},
+        {"role": "file_trailer", "match": {"1": ["T"]}, "controls": [
+          {"at": "2", "holds": "sum", "of": ["detail"], "width": 8}]}]}
       `
-        {"delimiter": ",", "decimals": 2, "decimal_point": true, "records": [
-          {"role": "detail", "match": {"1": ["P"]}, "amount": "2"},
-          {"role": "file_trailer", "match": {"1": ["T"]}, "controls": [
-            {"at": "2", "holds": "sum", "of": ["detail"], "width": 8}]}]}
-        `,
-    )
-    write_file("day.txt", as_lines("P,10.5 P,50 T,00060.5"))
-    expect run_command("check day.txt --layout day.json")
+    expect check_day(as_lines("P,10.5 P,50 T,00060.5"), described)
       == stopped(1, `day.txt: line 3: field 2 is "00060.5", but should be "00060.50"`)
-    write_file("day.txt", as_lines("P,10.5 P,50 T,000060.5"))
-    expect run_command("check day.txt --layout day.json").exit_code == 0
+    expect check_day(as_lines("P,10.5 P,50 T,000060.5"), described).exit_code == 0
   })
 }
