@@ -1,4 +1,4 @@
-import ./samples { ach_layout, changed, payments, payments_layout, payroll }
+import ./samples { ach_layout, changed, narrow_total_json, payments, payments_layout, payroll }
 import ./verify
 
 fn built(
@@ -45,11 +45,7 @@ test "a part may reach each limit exactly, with its headers and trailers, but no
 }
 
 test "a total that's too wide for its columns is never cut short" {
-  described = layout.parse(`
-    {"records": [
-      {"role": "detail", "match": {"1": ["D"]}, "amount": "2-4"},
-      {"role": "file_trailer", "controls": [{"at": "2-4", "holds": "sum", "of": ["detail"]}]}]}
-    `)
+  described = layout.parse(narrow_total_json)
   text = "D999\r\nD001\r\nD-01\r\nT999"
   expect built(described, text, [2]) == "D-01\r\nT-01"
   expect built(described, text, [0, 1]) fails :field(NoRoom { wanted: "1000", .. })

@@ -31,6 +31,14 @@ pub fn balanced_json() -> Text { balanced_json_bytes.utf8_lossy() }
 
 pub fn balanced() -> Text { balanced_bytes.utf8_lossy() }
 
+// The trailer's total is no wider than one detail's amount.
+pub const narrow_total_json: Str = `
+  {"records": [
+    {"role": "detail", "match": {"1": ["D"]}, "amount": "2-4"},
+    {"role": "file_trailer", "match": {"1": ["T"]}, "controls": [
+      {"at": "2-4", "holds": "sum", "of": ["detail"]}]}]}
+  `
+
 // The trailer holds the payments less the refunds, and its receiver takes no minus sign.
 pub const net_json: Str = `
   {"records": [

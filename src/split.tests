@@ -1,5 +1,5 @@
 import ./records
-import ./samples { ach_layout, changed, payments, payments_layout, payroll }
+import ./samples { ach_layout, changed, narrow_total_json, payments, payments_layout, payroll }
 import ./verify
 import ./layout
 
@@ -75,11 +75,7 @@ test "each part has the next file number, so that none looks like a duplicate" {
 }
 
 test "a part is closed early if its total would be too wide for its columns" {
-  described = layout.parse(`
-    {"records": [
-      {"role": "detail", "match": {"1": ["D"]}, "amount": "2-4"},
-      {"role": "file_trailer", "controls": [{"at": "2-4", "holds": "sum", "of": ["detail"]}]}]}
-    `)
+  described = layout.parse(narrow_total_json)
   file = verify.read(described, "D999\nD001\nD-01\nT999\n")
   expect split(Original.new(described, file), Limits { records: 3 })
       .map(part => part.bytes.utf8_lossy())
