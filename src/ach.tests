@@ -1,12 +1,8 @@
 // Tries examples/ach.json on the kinds of line that examples/payroll.ach lacks.
 import ./samples { ach_layout, changed, payroll }
-import ./verify
+import ./steps { verifying }
 
-fn problem(text: Str) -> Text {
-  described = ach_layout()
-  _ = verify.read(described, text) catch e { return "{e.line}: {e.reason}" }
-  "none"
-}
+fn problem(text: Str) -> Text { verifying.problem(ach_layout(), text) }
 
 // The example file, with one of its debits or its credits given another transaction code.
 fn as_debit(code: Int) -> Text {

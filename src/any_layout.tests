@@ -6,10 +6,10 @@ import ./drawn_layouts { coin, pick }
 import ./filling { Filling }
 import ./groups
 import ./layout
-import ./manifest
 import ./parts { Limits, Original }
 import ./records { Newline }
 import ./split { NegativeShare, Refusal }
+import ./steps { checked_texts }
 import ./verify
 
 fn Drawn.original(self) -> Text { @text(@lines, 0) else panic("an original has a number") }
@@ -141,16 +141,16 @@ fn Drawn.finished_part(self, carriers: [Int], index: Int, limits: Limits) -> Tex
 
 fn Drawn.actual_parts(self, limits: Limits, newline: Newline?) -> List<Text>? {
   described = layout.parse(@shape.json())
-  text = @original()
-  file = verify.read(described, text)
-  original = Original.new(described, file, newline)
-  made = split.split(original, limits) catch Refusal(_) | NegativeShare(_) { return none }
-  audit.check(original, text, made, manifest.of("in", text, original, made).encode()) catch e {
-    expect e.reason.ends_with("can't be negative") or e.reason.contains("lacks the offset")
+  checked_texts(described, @original(), limits, newline) catch e {
+    match e {
+      Refusal(_) | NegativeShare(_) => {}
+      audit.Unsound(unsound) => expect unsound.reason.ends_with("can't be negative")
+        or unsound.reason.contains("lacks the offset")
+      records.Invalid(invalid) => fail invalid
+    }
+
     return none
   }
-
-  made.map(part => part.bytes.utf8_lossy())
 }
 
 // With a line ending, the parts are those of a file that had it on every line to begin with.

@@ -1,7 +1,7 @@
 import ./parts { Limits }
 import ./records { Newline }
 import ./samples { ach_layout, any_cells_layout, payments, payments_layout, payroll }
-import ./split
+import ./steps { checked_parts }
 
 // Splits a file, and audits the parts after `spoil` has had its way with them.
 fn verdict(
@@ -11,12 +11,7 @@ fn verdict(
   spoil: fn(edit List<Part>),
   newline: Newline? = none,
 ) -> Text {
-  file = verify.read(described, text)
-  original = Original.new(described, file, newline)
-  var made = split.split(original, limits)
-  spoil(edit made)
-  listing = manifest.of("in", text, original, made)
-  check(original, text, made, listing.encode()) catch e { return e.reason }
+  _ = checked_parts(described, text, limits, newline, spoil) catch Unsound(e) { return e.reason }
   "sound"
 }
 

@@ -1,10 +1,9 @@
 // Compares whole splits with a slow model of the example layout, which shares no code with them.
-import ./audit
-import ./manifest
-import ./parts { Limits, Original }
+import ./parts { Limits }
+import ./records
 import ./samples { ach_layout, payments, payments_layout, payroll }
 import ./split { Refusal }
-import ./verify
+import ./steps { checked_parts, checked_texts }
 
 type Step = new_batch | pay(cents: i16, notes: Notes) | reverse(cents: i16, which: u8)
 type Notes = Int where 0 <= it <= 2
@@ -123,12 +122,7 @@ fn expected_parts(items: [Item], limits: Limits) -> List<Text>? {
 }
 
 fn actual_parts(text: Str, limits: Limits) -> List<Text>? {
-  described = payments_layout()
-  file = verify.read(described, text)
-  original = Original.new(described, file)
-  made = split.split(original, limits) catch Refusal(_) { return none }
-  audit.check(original, text, made, manifest.of("in", text, original, made).encode())
-  made.map(part => part.bytes.utf8_lossy())
+  checked_texts(payments_layout(), text, limits) catch Refusal(_) { return none }
 }
 
 type Percent = Int where 0 <= it <= 100
@@ -180,8 +174,5 @@ test "a damaged file is either refused, or split soundly" (
     if new_byte is some(byte) { bytes[at] = byte } else { bytes.remove(at) }
   }
 
-  file = verify.read(described, bytes) catch _ { return }
-  original = Original.new(described, file)
-  made = split.split(original, Limits { records: 10 })
-  audit.check(original, bytes, made, manifest.of("in", bytes, original, made).encode())
+  _ = checked_parts(described, bytes, Limits { records: 10 }) catch records.Invalid(_) { return }
 }

@@ -1,14 +1,13 @@
 // A reversal is never parted from a detail whose id it names. The proofs and the read-back take
 // the links as they're found, so this goes by the ids alone, and draws ones that often collide.
 import random { Rng }
-import ./audit
 import ./drawn_layouts { coin, pick }
 import ./layout
-import ./manifest
-import ./parts { Limits, Original }
+import ./parts { Limits }
 import ./records
 import ./samples { changed }
 import ./split { Refusal }
+import ./steps { checked_parts }
 import ./verify
 
 // An id is a position in `ids`.
@@ -78,16 +77,14 @@ fn check_drawn(edit rng: Rng) -> Int {
     text.add("{line.tag},1,{cell(edit rng, line.id)},{cell(edit rng, line.reverses)}\n")
   }
 
-  file = verify.read(described, text) catch records.Invalid(e) {
+  _ = verify.read(described, text) catch records.Invalid(e) {
     expect e.reason.starts_with("it reverses")
     return 0
   }
 
-  original = Original.new(described, file)
   var checked = 0
   for most in 2..lines.size {
-    made = split.split(original, Limits { records: most }) catch Refusal(_) { continue }
-    audit.check(original, text, made, manifest.of("in", text, original, made).encode())
+    made = checked_parts(described, text, Limits { records: most }) catch Refusal(_) { continue }
     for at, reversal in lines {
       id = reversal.reverses else continue
       for other, detail in lines {

@@ -1,20 +1,13 @@
 // Splits small files that have offsets. Each word stands for a line.
 import ./audit
-import ./manifest
-import ./parts { Limits, Original }
+import ./parts { Limits }
 import ./samples { as_lines, changed, file_funded_json, funded_json }
 import ./split { NegativeShare, Refusal }
-import ./verify
+import ./steps { checked_texts }
 
 // The parts, once they've been read back and joined.
 fn divided(words: Str, limits: Limits, json: Str = funded_json) -> List<Text> {
-  described = layout.parse(json)
-  text = as_lines(words)
-  file = verify.read(described, text)
-  original = Original.new(described, file)
-  made = split.split(original, limits)
-  audit.check(original, text, made, manifest.of("in", text, original, made).encode())
-  made.map(part => part.bytes.utf8_lossy().lines().join(" "))
+  checked_texts(layout.parse(json), as_lines(words), limits).map(part => part.lines().join(" "))
 }
 
 test "a copy keeps the offset's place" {

@@ -1,14 +1,5 @@
-import ./samples { any_cells_layout, changed, payments, payments_layout }
-
-fn problem(described: Layout, text: [u8]) -> Text {
-  _ = read(described, text) catch e { return "{e.line}: {e.reason}" }
-  "none"
-}
-
-// The problem with the example file after one change to it.
-fn problem_after(from: Str, to: Str) -> Text {
-  problem(any_cells_layout(), changed(payments(), from, to))
-}
+import ./samples { changed, payments, payments_layout }
+import ./steps { reading }
 
 fn details_only() -> Layout {
   layout.parse(`{"delimiter": ",", "records": [{"role": "detail", "amount": "1"}]}`)
@@ -21,37 +12,38 @@ test "amounts count toward the value whatever their sign" {
 }
 
 test "records have to be in order" {
-  expect problem(payments_layout(), payments()) == "none"
-  expect problem_after("FILE,Acme Ltd,2027-01-06,41\n", "")
+  expect reading.problem(payments_layout(), payments()) == "none"
+  expect reading.problem_after("FILE,Acme Ltd,2027-01-06,41\n", "")
     == "1: this batch header can't come first"
-  expect problem_after("BATCH,1,Wages\n", "") == "2: this detail can't follow the file header above"
-  expect problem_after("PAY,1,", "NOTE,1,")
+  expect reading.problem_after("BATCH,1,Wages\n", "")
+    == "2: this detail can't follow the file header above"
+  expect reading.problem_after("PAY,1,", "NOTE,1,")
     == "3: this addendum can't follow the batch header above"
-  expect problem_after("TOTAL,1,3,2950.50\n", "")
+  expect reading.problem_after("TOTAL,1,3,2950.50\n", "")
     == "7: this batch header can't follow the detail above"
-  expect problem(payments_layout(), payments().repeat(2))
+  expect reading.problem(payments_layout(), payments().repeat(2))
     == "14: this file header can't follow the file trailer above"
 }
 
 test "a file that's cut short is noticed" (lines: u8) {
   kept = payments().lines()[..lines % 13].map(line => "{line}\n").join("")
-  expect problem(payments_layout(), kept) != "none"
+  expect reading.problem(payments_layout(), kept) != "none"
 }
 
 test "a line that can't be read is named" {
-  expect problem_after("NOTE", "MEMO") == "5: no record in the layout matches the line"
-  expect problem_after("NOTE", "\nNOTE") == "5: the line is empty"
-  expect problem_after("Cy", "C\ry") == "6: there's a carriage return inside the line"
-  expect problem_after("Cy", `"Cy`) == "6: a quote isn't closed"
-  expect problem_after("Cy,", "") == "6: the line ends before field 4"
-  expect problem_after("800.00", "8.001") == `6: field 4 is "8.001", which isn't an amount`
+  expect reading.problem_after("NOTE", "MEMO") == "5: no record in the layout matches the line"
+  expect reading.problem_after("NOTE", "\nNOTE") == "5: the line is empty"
+  expect reading.problem_after("Cy", "C\ry") == "6: there's a carriage return inside the line"
+  expect reading.problem_after("Cy", `"Cy`) == "6: a quote isn't closed"
+  expect reading.problem_after("Cy,", "") == "6: the line ends before field 4"
+  expect reading.problem_after("800.00", "8.001") == `6: field 4 is "8.001", which isn't an amount`
   fixed = layout.parse(`{"record_length": 2, "records": [{"role": "detail", "amount": "1-2"}]}`)
-  expect problem(fixed, "12\r\n123\n") == "2: the line has 3 bytes, but should have 2"
+  expect reading.problem(fixed, "12\r\n123\n") == "2: the line has 3 bytes, but should have 2"
 }
 
 test "amounts that can't be added exactly are refused" {
-  expect problem(details_only(), "9223372036854775807\n0\n") == "none"
-  expect problem(details_only(), "9223372036854775807\n-1\n")
+  expect reading.problem(details_only(), "9223372036854775807\n0\n") == "none"
+  expect reading.problem(details_only(), "9223372036854775807\n-1\n")
     == "2: the amounts up to here add up to more than 63 bits"
 }
 
@@ -91,7 +83,7 @@ test "a line passes just if it has its kind's number of cells" (picks: List<u8>,
       "{wanted}",
     )
   )
-  expect problem(described, "X,1,,\n{cells.join(",")}{each("", "\n", "\r\n")}")
+  expect reading.problem(described, "X,1,,\n{cells.join(",")}{each("", "\n", "\r\n")}")
     == if cells.size == wanted {
       "none"
     } else {
@@ -104,5 +96,5 @@ test "a delimiter that's added anywhere in the example is found, unless it's in 
   at = each(0..265)
   is_quoted = text[..at].count("\"") % 2 == 1
   text.insert(at, ",")
-  expect (problem(payments_layout(), text) == "none") == is_quoted
+  expect (reading.problem(payments_layout(), text) == "none") == is_quoted
 }

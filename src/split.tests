@@ -1,13 +1,11 @@
+import ./layout
 import ./records
 import ./samples { ach_layout, changed, narrow_total_json, payments, payments_layout, payroll }
-import ./verify
-import ./layout
+import ./steps { checked_parts, checked_texts }
 
 // The lines of the original that each part holds.
 fn lines_by_part(text: Str, limits: Limits) -> List<List<Int>> {
-  described = payments_layout()
-  file = verify.read(described, text)
-  split(Original.new(described, file), limits).map(part => part.sources.map(source => source + 1))
+  checked_parts(payments_layout(), text, limits).map(part => part.sources.map(source => source + 1))
 }
 
 test "a file within the limits stays whole" {
@@ -61,11 +59,8 @@ test "the search stops at the first misfit, however cautious its test is" (
 
 // The file ID modifier of each part, when the original has the one that's given.
 fn modifiers(first: Str) -> List<Text> {
-  described = ach_layout()
   text = changed(payroll(), "0930A", "0930{first}")
-  file = verify.read(described, text)
-  split(Original.new(described, file), Limits { records: 10 })
-    .map(part => part.bytes[33..34].utf8_lossy())
+  checked_texts(ach_layout(), text, Limits { records: 10 }).map(part => "{part[33..34]}")
 }
 
 test "each part has the next file number, so that none looks like a duplicate" {
@@ -76,8 +71,6 @@ test "each part has the next file number, so that none looks like a duplicate" {
 
 test "a part is closed early if its total would be too wide for its columns" {
   described = layout.parse(narrow_total_json)
-  file = verify.read(described, "D999\nD001\nD-01\nT999\n")
-  expect split(Original.new(described, file), Limits { records: 3 })
-      .map(part => part.bytes.utf8_lossy())
+  expect checked_texts(described, "D999\nD001\nD-01\nT999\n", Limits { records: 3 })
     == ["D999\nT999\n", "D001\nD-01\nT000\n"]
 }

@@ -1,39 +1,33 @@
 import ./samples {
-  ach_layout, any_cells_layout, as_lines, changed, file_funded_json, funded_json, payments,
-  payments_layout, payroll,
+  ach_layout, as_lines, changed, file_funded_json, funded_json, payments, payments_layout, payroll,
 }
-
-fn problem(described: Layout, text: [u8]) -> Text {
-  _ = read(described, text) catch e { return "{e.line}: {e.reason}" }
-  "none"
-}
-
-// The problem with the example file after one change to it.
-fn problem_after(from: Str, to: Str) -> Text {
-  problem(any_cells_layout(), changed(payments(), from, to))
-}
+import ./steps { verifying }
 
 test "a wrong count, sum or number is found" {
-  expect problem(payments_layout(), payments()) == "none"
-  expect problem_after("800.00", "800.01") == `7: field 4 is "2950.50", but should be "2950.51"`
-  expect problem_after("TOTAL,1,3", "TOTAL,1,4") == `7: field 3 is "4", but should be "3"`
-  expect problem_after("TOTAL,2", "TOTAL,1") == `12: field 2 is "1", but should be "2"`
-  expect problem_after("PAY,4", "PAY,1") == `9: field 2 is "1", but should be "4"`
-  expect problem_after("NOTE,2", "NOTE,1") == `5: field 2 is "1", but should be "2"`
-  expect problem_after("-855.26", "855.26") == `12: field 4 is "855.26", but should be "-855.26"`
-  expect problem_after("END,2,13,2095.24", "END,2,13") == "13: the line ends before field 4"
+  expect verifying.problem(payments_layout(), payments()) == "none"
+  expect verifying.problem_after("800.00", "800.01")
+    == `7: field 4 is "2950.50", but should be "2950.51"`
+  expect verifying.problem_after("TOTAL,1,3", "TOTAL,1,4") == `7: field 3 is "4", but should be "3"`
+  expect verifying.problem_after("TOTAL,2", "TOTAL,1") == `12: field 2 is "1", but should be "2"`
+  expect verifying.problem_after("PAY,4", "PAY,1") == `9: field 2 is "1", but should be "4"`
+  expect verifying.problem_after("NOTE,2", "NOTE,1") == `5: field 2 is "1", but should be "2"`
+  expect verifying.problem_after("-855.26", "855.26")
+    == `12: field 4 is "855.26", but should be "-855.26"`
+  expect verifying.problem_after("END,2,13,2095.24", "END,2,13")
+    == "13: the line ends before field 4"
 }
 
 test "the loss of any one line is found" {
   var lines = payments().lines().map(line => "{line}\n")
   lines.remove(each(0..13))
-  expect problem(payments_layout(), lines.join("")) != "none"
+  expect verifying.problem(payments_layout(), lines.join("")) != "none"
 }
 
 test "a sum may leave out its last zeros, but padding has to be as described" {
-  expect problem_after("2950.50", "2950.5") == "none"
-  expect problem_after("2950.50", each("2950", "295", "", "02950.50")).starts_with("7: field 4")
-  expect problem_after("END,2,", "END,002,") == `13: field 2 is "002", but should be "2"`
+  expect verifying.problem_after("2950.50", "2950.5") == "none"
+  expect verifying.problem_after("2950.50", each("2950", "295", "", "02950.50"))
+    .starts_with("7: field 4")
+  expect verifying.problem_after("END,2,", "END,002,") == `13: field 2 is "002", but should be "2"`
 }
 
 test "headers and details may hold totals, and numbers may start again" {
@@ -47,23 +41,25 @@ test "headers and details may hold totals, and numbers may start again" {
       {"role": "addendum", "controls": [{"at": "2", "holds": "sequence", "within": "detail"}]}]}
     `)
   file = "H +12\nD0205\nA1\nA2\nD1107\nA1\nH  -3\nD00-3\n"
-  expect problem(described, file) == "none"
-  expect problem(described, changed(file, "A2\n", "")) == `2: field 3 is "2", but should be "1"`
-  expect problem(described, changed(file, "D00", "D20")) == `8: field 2 is "2", but should be "0"`
+  expect verifying.problem(described, file) == "none"
+  expect verifying.problem(described, changed(file, "A2\n", ""))
+    == `2: field 3 is "2", but should be "1"`
+  expect verifying.problem(described, changed(file, "D00", "D20"))
+    == `8: field 2 is "2", but should be "0"`
 }
 
 test "an ACH file's hash, blocks and filler are verified" {
   filler = "{"9".repeat(94)}\n"
-  expect problem(ach_layout(), payroll()) == "none"
-  expect problem(ach_layout(), changed(payroll(), "632123456780", "632123456790"))
+  expect verifying.problem(ach_layout(), payroll()) == "none"
+  expect verifying.problem(ach_layout(), changed(payroll(), "632123456780", "632123456790"))
     == `9: field 11-20 is "0047611731", but should be "0047611732"`
-  expect problem(ach_layout(), changed(payroll(), "632123456780", "6321234567X0"))
+  expect verifying.problem(ach_layout(), changed(payroll(), "632123456780", "6321234567X0"))
     == `4: field 4-11 is "1234567X", but should be digits`
-  expect problem(ach_layout(), changed(payroll(), "9000002000002", "9000002000001"))
+  expect verifying.problem(ach_layout(), changed(payroll(), "9000002000002", "9000002000001"))
     == `15: field 8-13 is "000001", but should be "000002"`
-  expect problem(ach_layout(), payroll() + filler)
+  expect verifying.problem(ach_layout(), payroll() + filler)
     == "16: the last block needs 5 lines of filler, but has 6"
-  expect problem(ach_layout(), payroll() + payroll())
+  expect verifying.problem(ach_layout(), payroll() + payroll())
     == "21: only filler can follow the file trailer"
 }
 
@@ -74,7 +70,8 @@ test "a hash keeps the last digits of its sum" {
       {"role": "file_trailer", "controls": [
         {"at": "2", "holds": "hash", "of": ["detail"], "field": "3", "digits": 3, "width": 3}]}]}
     `)
-  expect problem(described, "D|1|{"9".repeat(30)}\n".repeat(20) + "D|1|27\nT|007\n") == "none"
+  expect verifying.problem(described, "D|1|{"9".repeat(30)}\n".repeat(20) + "D|1|27\nT|007\n")
+    == "none"
 }
 
 test "a sum of zero has to be padded like any other" {
@@ -83,9 +80,9 @@ test "a sum of zero has to be padded like any other" {
       {"role": "detail", "match": {"1": ["D"]}, "amount": "2"},
       {"role": "file_trailer", "controls": [{"at": "2", "holds": "sum", "of": ["detail"], "width": 6}]}]}
     `)
-  expect problem(described, "D,0\nT,{each("000.00", "0000.0", "000000")}\n") == "none"
+  expect verifying.problem(described, "D,0\nT,{each("000.00", "0000.0", "000000")}\n") == "none"
   short = each("0", "00", "000", "000.0")
-  expect problem(described, "D,0\nT,{short}\n")
+  expect verifying.problem(described, "D,0\nT,{short}\n")
     == "2: field 2 is \"{short}\", but should be \"000.00\""
 }
 
@@ -112,8 +109,8 @@ test "a sum or an offset passes just if what's left of it is padded to its width
     for size in 0..10 {
       cut = "{amount}0"[..end]
       for text in [cut.pad_start(size, '0'), cut.pad_start(size), cut.pad_end(size)] {
-        expect (problem(described, "B,{text}\nP,{amount}\n") == "none") == right.has(text)
-        expect (problem(described, "B,{right[0]}\nP,{amount}\nO,{text}\n") == "none")
+        expect (verifying.problem(described, "B,{text}\nP,{amount}\n") == "none") == right.has(text)
+        expect (verifying.problem(described, "B,{right[0]}\nP,{amount}\nO,{text}\n") == "none")
           == right.has(text)
       }
     }
@@ -121,7 +118,7 @@ test "a sum or an offset passes just if what's left of it is padded to its width
 }
 
 fn offset_problem(words: Str, described: Str = funded_json) -> Text {
-  problem(layout.parse(described), as_lines(words))
+  verifying.problem(layout.parse(described), as_lines(words))
 }
 
 test "an offset may come anywhere among its details, or not at all" {
