@@ -37,6 +37,16 @@ pub fn draw(edit rng: Rng, has_offsets: Bool = false) -> Drawn {
   }
 }
 
+// A file in which a share shrinks, and the totals that take it in have little room.
+pub fn draw_tight(edit rng: Rng) -> Drawn {
+  loop {
+    var file = draw(edit rng, has_offsets: true)
+    file.dropped_zeros = rng.below(3)
+    file.tighten(edit rng)
+    if file.has_shrinking_share() and not file.has_negative_share(file.lines) { return file }
+  }
+}
+
 fn draw_for(edit rng: Rng, shape: Shape) -> Drawn {
   var file = Drawn {
     shape,
@@ -188,7 +198,7 @@ pub fn Drawn.first_unfunded(self, lines: [Line]) -> Size? {
 
 // Makes the totals decide where a part ends. They swing widely, each record has a sum that takes in
 // an offset in place of its long name, and a fixed-width total has little room to spare.
-pub fn Drawn.tighten(edit self, edit rng: Rng) {
+fn Drawn.tighten(edit self, edit rng: Rng) {
   for edit line in @lines {
     if details.has(line.tag) {
       line.units = rng.between(-6, 9) * pick(edit rng, [1, 100, 100])
@@ -221,11 +231,13 @@ fn Drawn.tightened(self, edit rng: Rng, tag: Tag, column: Column) -> Column {
 }
 
 // Whether any detail takes something off the share of an offset that's copied.
-pub fn Drawn.has_shrinking_share(self) -> Bool {
+fn Drawn.has_shrinking_share(self) -> Bool {
   @lines.any(
     offset => offset.units != 0 and @lines.any(line => (@share(offset, [line]) else 0) < 0)
   )
 }
+
+pub fn Drawn.original(self) -> Text { @text(@lines, 0) else panic("an original has a number") }
 
 // The file that holds `lines`, and has `index` parts before it. Returns none if it has no number,
 // or if a value is too wide for its columns.
