@@ -116,47 +116,25 @@ test "a part ends at its first misfit, unless that's a total that's too wide onl
   expect divided >= 50 and stepped_over <= 5
 }
 
-test "a sum that's never negative refuses just the files and the splits that have it so" {
+// Draws some files and marks their layouts. Each that's still valid is split under several limits,
+// with its marks and without. Some have to be invalid, some refused for a mark, and some divided.
+fn compare_marked(
+  files: Int,
+  has_offsets: Bool,
+  splits_each: Int,
+  mark: fn(edit Drawn, edit random.Rng),
+) {
   var rng = random.new(1), invalid = 0, refused = 0, divided = 0
-  for _ in 0..500 {
-    plain = drawn_files.draw(edit rng)
+  for _ in 0..files {
+    plain = drawn_files.draw(edit rng, has_offsets)
     var file = copy plain
-    file.mark_sums(edit rng)
-    if file.first_negative(file.lines) is some(at) {
-      expect verify.read(layout.parse(file.shape.json()), file.original()) fails records.Invalid {
-        line: at + 1,
-        ..,
-      }
-
+    mark(edit file, edit rng)
+    if (file.first_unfunded(file.lines) else file.first_negative(file.lines)) is some(at) {
+      described = layout.parse(file.shape.json())
+      expect verify.read(described, file.original()) fails records.Invalid { line: at + 1, .. }
       invalid += 1
     } else if file != plain {
-      var same_limits = copy rng
-      count = compare(file, edit rng)
-      if count > 1 { divided += 1 }
-      if count != compare(plain, edit same_limits) { refused += 1 }
-    }
-  }
-
-  expect invalid >= 10 and refused >= 3 and divided >= 10
-}
-
-test "a required offset refuses just the files and the splits that lack it" {
-  set_time_limit(120s)
-  var rng = random.new(1), invalid = 0, refused = 0, divided = 0
-  for _ in 0..1500 {
-    plain = drawn_files.draw(edit rng, has_offsets: true)
-    var file = copy plain
-    file.mark_offsets(edit rng)
-    if file.first_unfunded(file.lines) is some(at) {
-      expect verify.read(layout.parse(file.shape.json()), file.original()) fails records.Invalid {
-        line: at + 1,
-        ..,
-      }
-
-      invalid += 1
-    } else if file != plain {
-      // Few limits leave a part with something to fund where the original had nothing.
-      for _ in 0..4 {
+      for _ in 0..splits_each {
         var same_limits = copy rng
         count = compare(file, edit rng)
         if count > 1 { divided += 1 }
@@ -168,37 +146,26 @@ test "a required offset refuses just the files and the splits that lack it" {
   expect invalid >= 10 and refused >= 3 and divided >= 10
 }
 
-// What the model is meant to reach. A change to the drawing could lose one of these unnoticed.
-fn Drawn.features(self) -> List<(Str, Bool)> {
-  in_headers = [drawn_layouts.Tag.file_header, :batch_header]
-    .filter(tag => @shape.tags.has(tag))
-    .flat_map(tag => @shape.columns_of(tag))
-  reversals = @lines.filter(line => line.reverses is :detail(_))
-  [
-    ("fixed width", @shape.delimiter is none),
-    ("quoted cells", @shape.delimiter is not none and @has_quotes),
-    ("filler", @shape.has_filler),
-    ("filler and no last ending", @shape.has_filler and not @has_last_ending),
-    ("a hash in a header", in_headers.any(column => column.content is :hash(_, _))),
-    ("a sum in a header", in_headers.any(column => column.content is :sum(_, _))),
-    ("ids within a batch", @shape.ids_in_batch and @shape.renumbers_ids and reversals.size > 0),
-    ("an addendum that reverses", reversals.any(line => line.tag is :correction)),
-    ("an outside reversal", @lines.any(line => line.reverses is :outside)),
-    ("an empty batch", @lines.any(line => line.detail is none and carrier(self, line) is not none)),
-    ("no file header", not @shape.tags.has(:file_header)),
-    ("no batch header", not @shape.tags.has(:batch_header)),
-    ("no batch trailer", @shape.tags.has(:batch_header) and not @shape.tags.has(:batch_trailer)),
-    ("no file trailer", not @shape.tags.has(:file_trailer)),
-  ]
+test "a sum that's never negative refuses just the files and the splits that have it so" {
+  compare_marked(files: 500, has_offsets: false, splits_each: 1, mark: Drawn.mark_sums)
 }
 
-test "every feature is in some drawn files that split into several parts" {
+test "a required offset refuses just the files and the splits that lack it" {
+  set_time_limit(120s)
+
+  // Few limits leave a part with something to fund where the original had nothing.
+  compare_marked(files: 1500, has_offsets: true, splits_each: 4, mark: Drawn.mark_offsets)
+}
+
+// Splits some drawn files, and expects each feature to be in a few that make several parts. A
+// change to the drawing could otherwise lose one unnoticed.
+fn compare_reaching(files: Int, has_offsets: Bool, features: fn(Drawn) -> List<(Text, Bool)>) {
   var rng = random.new(1), reached = Map<Text, Int>(), refusals = 0
-  for _ in 0..500 {
-    file = drawn_files.draw(edit rng)
+  for _ in 0..files {
+    file = drawn_files.draw(edit rng, has_offsets)
     count = compare(file, edit rng)
     if count == 0 { refusals += 1 }
-    for (name, is_there) in file.features() {
+    for (name, is_there) in features(file) {
       reached.get_or_insert(name, 0) += if is_there and count > 1 { 1 } else { 0 }
     }
   }
@@ -207,37 +174,64 @@ test "every feature is in some drawn files that split into several parts" {
   expect refusals >= 10
 }
 
-fn Drawn.offset_features(self) -> List<(Str, Bool)> {
-  found = @lines.filter(line => drawn_layouts.offsets.has(line.tag))
+fn plain_features(file: Drawn) -> List<(Text, Bool)> {
+  in_headers = [drawn_layouts.Tag.file_header, :batch_header]
+    .filter(tag => file.shape.tags.has(tag))
+    .flat_map(tag => file.shape.columns_of(tag))
+  reversals = file.lines.filter(line => line.reverses is :detail(_))
+  [
+    ("fixed width", file.shape.delimiter is none),
+    ("quoted cells", file.shape.delimiter is not none and file.has_quotes),
+    ("filler", file.shape.has_filler),
+    ("filler and no last ending", file.shape.has_filler and not file.has_last_ending),
+    ("a hash in a header", in_headers.any(column => column.content is :hash(_, _))),
+    ("a sum in a header", in_headers.any(column => column.content is :sum(_, _))),
+    (
+      "ids within a batch",
+      file.shape.ids_in_batch and file.shape.renumbers_ids and reversals.size > 0,
+    ),
+    ("an addendum that reverses", reversals.any(line => line.tag is :correction)),
+    ("an outside reversal", file.lines.any(line => line.reverses is :outside)),
+    (
+      "an empty batch",
+      file.lines.any(line => line.detail is none and carrier(file, line) is not none),
+    ),
+    ("no file header", not file.shape.tags.has(:file_header)),
+    ("no batch header", not file.shape.tags.has(:batch_header)),
+    (
+      "no batch trailer",
+      file.shape.tags.has(:batch_header) and not file.shape.tags.has(:batch_trailer),
+    ),
+    ("no file trailer", not file.shape.tags.has(:file_trailer)),
+  ]
+}
+
+test "every feature is in some drawn files that split into several parts" {
+  compare_reaching(files: 500, has_offsets: false, features: plain_features)
+}
+
+fn offset_features(file: Drawn) -> List<(Text, Bool)> {
+  found = file.lines.filter(line => drawn_layouts.offsets.has(line.tag))
   copied = found.filter(line => line.units != 0)
   [
     ("an offset of zero", copied.size < found.size),
     ("two kinds", copied.any(line => line.tag != copied[0].tag)),
-    ("within a batch", copied.any(line => @shape.offset_of(line.tag) is some((_, _, :batch)))),
-    ("with a minus", copied.any(line => @shape.offset_of(line.tag) is some((_, [_], _)))),
-    ("with addenda", copied.any(line => @lines.count(other => other.detail == line.key) > 1)),
+    ("within a batch", copied.any(line => file.shape.offset_of(line.tag) is some((_, _, :batch)))),
+    ("with a minus", copied.any(line => file.shape.offset_of(line.tag) is some((_, [_], _)))),
+    ("with addenda", copied.any(line => file.lines.count(other => other.detail == line.key) > 1)),
     (
       "a batch of only offsets",
       copied.any(
-        line => @lines.all(other => other.batch != line.batch or carrier(self, other) is none)
+        line => file.lines.all(other => other.batch != line.batch or carrier(file, other) is none)
       ),
     ),
     ("on the first line", copied.any(line => line.key == 0)),
-    ("on the last line", copied.any(line => line.key == @lines.size - 1)),
-    ("filler", @shape.has_filler and not copied.is_empty()),
+    ("on the last line", copied.any(line => line.key == file.lines.size - 1)),
+    ("filler", file.shape.has_filler and not copied.is_empty()),
   ]
 }
 
 test "every kind of offset is in some drawn files that split into several parts" {
   set_time_limit(120s)
-  var rng = random.new(1), reached = Map<Text, Int>()
-  for _ in 0..3000 {
-    file = drawn_files.draw(edit rng, has_offsets: true)
-    count = compare(file, edit rng)
-    for (name, is_there) in file.offset_features() {
-      reached.get_or_insert(name, 0) += if is_there and count > 1 { 1 } else { 0 }
-    }
-  }
-
-  expect reached.filter_map((name, count) => if count < 3 { name } else { none }) == []
+  compare_reaching(files: 3000, has_offsets: true, features: offset_features)
 }

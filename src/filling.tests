@@ -1,35 +1,46 @@
 // Compares the careful search's test for room with the slow model.
 import random
-import ./drawn_files { draw_tight }
+import ./drawn_files { Drawn, draw_tight }
 import ./drawn_splits { draw_limits, groups_in, part_text }
 import ./groups
 import ./layout
 import ./verify
 
-// Each false alarm makes the search take another step, and each step builds the whole part again.
+// Calls `check` with a drawn file and its groups, as the program finds them.
+fn with_groups(file: Drawn, check: fn(Original, [List<Size>])) {
+  described = layout.parse(file.shape.json())
+  text = file.original()
+  contents = verify.read(described, text)
+  original = Original.new(described, contents)
+  check(original, groups.of(contents.records, original.offsets.copied))
+}
+
+// Whether the model finds that the first group fits in a part, then the first two, and so on.
+fn fits_by_count(file: Drawn, limits: Limits) -> List<Bool> {
+  carriers = groups_in(file)
+  List.filled_by(
+    carriers.size,
+    at => part_text(file, carriers[..=at].flatten(), 0, limits) is not none,
+  )
+}
+
+// Each false alarm makes the search take another step, and each step measures the whole part again.
 test "the careful search finds no room just where a total really is too wide" {
   set_time_limit(120s)
   var rng = random.new(2), recovered = 0
   for _ in 0..300 {
     file = draw_tight(edit rng)
-    described = layout.parse(file.shape.json())
-    text = file.original()
-    contents = verify.read(described, text)
-    original = Original.new(described, contents)
-    all = groups.of(contents.records, original.offsets.copied)
-    carriers = groups_in(file)
-    fits = List.filled_by(
-      all.size,
-      at => part_text(file, carriers[..=at].flatten(), 0, Limits {}) is not none,
-    )
-    for known in 0..all.size {
-      for tried in known + 1..=all.size {
-        var part = Filling.holding(original, all[..known])
-        all_fit = not fits[known..tried].has(false)
-        expect part.try_to_hold(all[..tried], 0, Limits {}) == all_fit
-        if fits[tried - 1] and not all_fit { recovered += 1 }
+    fits = fits_by_count(file, Limits {})
+    with_groups(file, (original, all) => {
+      for known in 0..all.size {
+        for tried in known + 1..=all.size {
+          var part = Filling.holding(original, all[..known])
+          all_fit = not fits[known..tried].has(false)
+          expect part.try_to_hold(all[..tried], 0, Limits {}) == all_fit
+          if fits[tried - 1] and not all_fit { recovered += 1 }
+        }
       }
-    }
+    })
   }
 
   expect recovered >= 50
@@ -39,18 +50,14 @@ test "the careful search passes only parts that are within the limits all the wa
   var rng = random.new(seed)
   file = draw_tight(edit rng)
   limits = draw_limits(file, edit rng)
-  described = layout.parse(file.shape.json())
-  text = file.original()
-  contents = verify.read(described, text)
-  original = Original.new(described, contents)
-  all = groups.of(contents.records, original.offsets.copied)
-  carriers = groups_in(file)
-  known = rng.below(all.size)
-  var all_fit = true
-  for tried in known + 1..=all.size {
-    all_fit = all_fit and part_text(file, carriers[..tried].flatten(), 0, limits) is not none
-    var part = Filling.holding(original, all[..known])
-    passes = part.try_to_hold(all[..tried], 0, limits)
-    expect if tried == known + 1 { passes == all_fit } else { all_fit or not passes }
-  }
+  fits = fits_by_count(file, limits)
+  with_groups(file, (original, all) => {
+    known = rng.below(all.size)
+    for tried in known + 1..=all.size {
+      var part = Filling.holding(original, all[..known])
+      all_fit = not fits[known..tried].has(false)
+      passes = part.try_to_hold(all[..tried], 0, limits)
+      expect if tried == known + 1 { passes == all_fit } else { all_fit or not passes }
+    }
+  })
 }
