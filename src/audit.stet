@@ -10,12 +10,13 @@ import ./parts { Original, Part }
 import ./records { Record, invalid }
 import ./verify
 
-// A layout can cause this, if a part would be negative in a sum that's marked `never_negative`, or
-// if a renumbered field makes a line match another kind of record.
+// A part wouldn't read back, or the parts wouldn't join. That needn't be a bug, since a valid file
+// can make an invalid part. For instance, a part may have a negative sum where that's forbidden,
+// lack a required offset, or have a line that matches another kind once it's renumbered.
 pub data Unsound { reason: Text }
 
 // Whether a part's bytes make a valid file, which has the figures that the part gives for itself,
-// a copy of each record that it was built from, and any line ending that was asked for.
+// each record that it was built from, unchanged, and any line ending that was asked for.
 pub spec fn reads_back(original: Original, part: Part) -> Bool {
   verify.read(original.layout, part.bytes) returns file
     and (every record in file.records { records.has_right_cells(original.layout, record) })
@@ -28,11 +29,11 @@ pub spec fn reads_back(original: Original, part: Part) -> Bool {
     and part.amount == file.records.sum(record => record.amount)
     and part.value == file.records.sum(record => record.amount.abs())
     and file.records.size == part.sources.size
-    and every at, record in file.records { is_copy_of(original, part.sources[at], record) }
+    and every at, record in file.records { is_unchanged_from(original, part.sources[at], record) }
 }
 
-spec fn is_copy_of(original: Original, position: Int, record: Record) -> Bool {
-  original.file.records.get(position) is some(source) and is_copy(original, source, record)
+spec fn is_unchanged_from(original: Original, position: Int, record: Record) -> Bool {
+  original.file.records.get(position) is some(source) and is_unchanged(original, source, record)
 }
 
 // `bytes` is the whole of the original.
@@ -72,7 +73,9 @@ fn check_part(original: Original, original_parents: [Size?], part: Part, index: 
 
   part_parents = parents(file.records)
   for at, record in file.records {
-    invariant every done in 0..at { is_copy_of(original, part.sources[done], file.records[done]) }
+    invariant every done in 0..at {
+      is_unchanged_from(original, part.sources[done], file.records[done])
+    }
 
     source = original.file.records[part.sources[at]]
 
@@ -82,7 +85,7 @@ fn check_part(original: Original, original_parents: [Size?], part: Part, index: 
       fail invalid(at, "it would be a different record")
     }
 
-    if not is_copy(original, source, record) {
+    if not is_unchanged(original, source, record) {
       fail invalid(at, "it would be changed outside its controls")
     }
 
@@ -152,7 +155,7 @@ fn file_number(layout: Layout, header: Record, control: Control) -> Int? {
 // Whether a record of a part is the same as its source, apart from what its controls hold and any
 // ending that was asked for. Joining can't tell, since the manifest records every difference,
 // whether or not it was meant.
-fn is_copy(original: Original, source: Record, record: Record) -> Bool {
+fn is_unchanged(original: Original, source: Record, record: Record) -> Bool {
   // Only a file's last line lacks an ending, and a part may end at another line.
   ending = original.ending_for(source)
   if record.ending != ending and record.ending != :missing and ending != :missing { return false }

@@ -1,13 +1,13 @@
 // Writes out a part's records, with the counts, sums and numbers that they call for.
-import ./copies {
-  Values, consists_of, has_values, is_file_of, is_padded, line_with, lines_with, span_of,
-  start_with,
-}
 import ./fields { Field, Span }
 import ./layout { Control, Layout }
 import ./numbers
 import ./records { BatchFile, Record }
 import ./totals { Totals }
+import ./unchanged {
+  Values, consists_of, has_values, is_file_of, is_padded, line_with, lines_with, span_of,
+  start_with,
+}
 
 // A value that's too wide for its columns.
 pub data NoRoom { record_name: Text, field: Field, wanted: Text }
@@ -94,22 +94,22 @@ fn Writer.add(edit self, index: Size) {
   record = @due.records[index]
   controls = layout.kinds[record.kind].controls
   start = @bytes.size
-  var copied = 0
+  var kept_from = 0
   spec var texts: List<List<u8>> = []
   for at, control in controls {
     invariant identical(@values, old @values) and texts.size == at
-    invariant copied == (span_of(layout, record.text, controls, at - 1)?.end else 0)
+    invariant kept_from == (span_of(layout, record.text, controls, at - 1)?.end else 0)
     invariant @bytes == old @bytes + start_with(layout, record.text, controls, texts)
 
     span = layout.format.locate(record.text, control.field) else panic("it was verified")
     text = @new_text(control, index, record.text[span.start..span.end])
-    @bytes.extend(record.text[copied..span.start])
+    @bytes.extend(record.text[kept_from..span.start])
     @bytes.extend(text)
-    copied = span.end
+    kept_from = span.end
     spec texts = texts + [text]
   }
 
-  @bytes.extend(record.text[copied..])
+  @bytes.extend(record.text[kept_from..])
   @lines.push(Span { start, end: @bytes.size })
   @bytes.extend(record.ending.text)
   @values = proof_only(@values + [Values { texts }])

@@ -110,15 +110,15 @@ pub fn as_sent(file: Drawn, newline: Newline?) -> Drawn {
   Drawn { ..file, lines: file.lines.map(line => Line { ..line, ending }), has_last_ending: true }
 }
 
-// Each limit is a share of the whole file, so that most of them bite.
+// Each limit is a fraction of the whole file, so that most of them bite.
 pub fn draw_limits(file: Drawn, edit rng: random.Rng) -> Limits {
   text = file.original()
   value = file.lines.sum(line => line.units.abs())
   Limits {
-    records: if coin(edit rng) { share(edit rng, text.lines().size) } else { none },
-    bytes: if coin(edit rng) { share(edit rng, text.size) } else { none },
-    value: if coin(edit rng) { share(edit rng, value) } else { none },
+    records: if coin(edit rng) { draw_limit(edit rng, text.lines().size) } else { none },
+    bytes: if coin(edit rng) { draw_limit(edit rng, text.size) } else { none },
+    value: if coin(edit rng) { draw_limit(edit rng, value) } else { none },
   }
 }
 
-fn share(edit rng: random.Rng, whole: Int) -> Int { rng.between(whole / 3, whole) }
+fn draw_limit(edit rng: random.Rng, whole: Int) -> Int { rng.between(whole / 3, whole) }

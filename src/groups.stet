@@ -46,7 +46,7 @@ fn cargo(all: [Record], copied: [Bool]) -> List<Size> {
       if is_payload(all, done) and not copied[done] { found.has(done) and times(found, done) == 1 }
     }
 
-    if is_cargo(all, index) and not copied[index] { found.push(index) }
+    if needs_a_part(all, index) and not copied[index] { found.push(index) }
   }
 
   found
@@ -89,7 +89,8 @@ fn by_leader(positions: [Size], leader: [Size]) -> List<List<Size>> {
   groups.values()
 }
 
-fn is_cargo(all: [Record], index: Size) -> Bool {
+// Whether a record has to be put in a part, and doesn't just come as a header or a trailer.
+fn needs_a_part(all: [Record], index: Size) -> Bool {
   match all[index].role {
     :detail | :addendum => true
     :batch_header => not (all.get(index + 1) is some(next) and next.role is :detail)

@@ -127,14 +127,14 @@ fn actual_parts(text: Str, limits: Limits) -> List<Text>? {
 
 type Percent = Int where 0 <= it <= 100
 
-// Each limit is a share of the whole file, so that most of them bite.
+// Each limit is a percentage of the whole file, so that most of them bite.
 fn compare(steps: [Step], records: Percent?, bytes: Percent?, value: Percent?) -> Int {
   items = items_of(steps)
   text = file_of(items, positions(items), first_number)
   limits = Limits {
-    records: records.map(share => 4 + text.count("\n") * share / 100),
-    bytes: bytes.map(share => 80 + text.size * share / 100),
-    value: value.map(share => items.sum(item => (item.cents else 0).abs()) * share / 100),
+    records: records.map(percent => 4 + text.count("\n") * percent / 100),
+    bytes: bytes.map(percent => 80 + text.size * percent / 100),
+    value: value.map(percent => items.sum(item => (item.cents else 0).abs()) * percent / 100),
   }
 
   expected = expected_parts(items, limits)
@@ -157,10 +157,10 @@ test "a longer file matches the model at every size of part" {
     if at % 7 == 3 { :reverse(i16(at * 313), u8(at * 5)) } else { :pay(i16(at * 701), at % 3) }
   })
 
-  share = each(20..=90)
-  expect compare(steps, share, none, none) > 1
-  expect compare(steps, none, share, none) > 1
-  expect compare(steps, none, none, share) > 1
+  percent = each(20..=90)
+  expect compare(steps, percent, none, none) > 1
+  expect compare(steps, none, percent, none) > 1
+  expect compare(steps, none, none, percent) > 1
 }
 
 test "a damaged file is either refused, or split soundly" (

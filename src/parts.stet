@@ -2,12 +2,12 @@ part parts_proofs
 
 // Builds one part from some of the original's details, and holds it to the receiver's limits.
 import ./controls { NoRoom, StandIns }
-import ./copies { Values }
 import ./funding { amount_in, has_own_copies, is_copied, owed, share_of }
 import ./groups { is_payload, is_whole, times }
 import ./layout { Layout }
 import ./offsets { Offsets, Shares }
 import ./records { BatchFile, Ending, Newline, Record }
+import ./unchanged { Values }
 
 pub data Limits {
   records: Int? = none,
@@ -38,7 +38,7 @@ pub type Part {
 pub spec fn has_same_text(part: Part, original: Original) -> Bool {
   all = original.file.records
   (every source in part.sources { source < all.size })
-    and copies.is_file_of(
+    and unchanged.is_file_of(
       original.layout,
       part.bytes,
       original.file.byte_order_mark,
@@ -247,7 +247,7 @@ fn Original.build_with(
     fail Obstacle.field(e)
   }
 
-  proof copies.same_lines(
+  proof unchanged.same_lines(
     @layout,
     file.records,
     sources.map(source => converted(@file.records[source], @newline)),

@@ -32,7 +32,7 @@ spec fn end_of(all: [Record], scope: Scope, index: Int) -> Int {
 }
 
 // What one record adds to a tally.
-spec fn share(layout: Layout, tally: Tally, record: Record) -> Int {
+spec fn contribution(layout: Layout, tally: Tally, record: Record) -> Int {
   weight = tally.weights.get(record.kind) else 0
   match tally.measure {
     :records => weight
@@ -43,12 +43,12 @@ spec fn share(layout: Layout, tally: Tally, record: Record) -> Int {
 
 // A hash has at most 18 digits.
 spec fn added_up(layout: Layout, tally: Tally, covered: [Record]) -> Int {
-  sum = covered.sum(record => share(layout, tally, record))
+  sum = covered.sum(record => contribution(layout, tally, record))
   if tally.measure is :digits(_) { sum.floor_mod(1_000_000_000_000_000_000) } else { sum }
 }
 
 // The records of the file, the batch or the detail that the one at `index` is in.
-spec fn scope_of(all: [Record], scope: Scope, index: Int) -> [Record] {
+spec fn records_in_scope(all: [Record], scope: Scope, index: Int) -> [Record] {
   all[start_of(all, scope, index)..end_of(all, scope, index)]
 }
 
@@ -56,10 +56,10 @@ spec fn scope_of(all: [Record], scope: Scope, index: Int) -> [Record] {
 pub spec fn is_due(layout: Layout, all: [Record], index: Int, rule: Rule, number: Int) -> Bool {
   match rule {
     :total(tally, scope) => layout.tallies.get(tally) is some(its)
-      and number == added_up(layout, its, scope_of(all, scope, index))
+      and number == added_up(layout, its, records_in_scope(all, scope, index))
     :hash(tally, scope, digits) => layout.tallies.get(tally) is some(its)
-      and number
-        == added_up(layout, its, scope_of(all, scope, index)).floor_mod(Int(10).power(digits))
+      and number == added_up(layout, its, records_in_scope(all, scope, index))
+        .floor_mod(Int(10).power(digits))
     :blocks(size) => (number - 1) * size < all.size <= number * size
     :sequence(sequence) => layout.tallies.get(sequence.tally) is some(its)
       and 0 <= index < all.size
@@ -210,7 +210,7 @@ fn running_totals(layout: Layout, tally: Tally, all: [Record]) -> List<Int> {
 
 // What a record of a verified file, or a copy of one, adds to a tally.
 pub fn added_by(layout: Layout, tally: Tally, record: Record) -> Int {
-  claim result == share(layout, tally, record)
+  claim result == contribution(layout, tally, record)
 
   weight = tally.weights[record.kind]
   if weight == 0 { return 0 }

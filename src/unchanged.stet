@@ -1,5 +1,5 @@
-// What it means for a file to be a copy of some records, apart from their controls. These terms are
-// for claims, and none of this is built.
+// What it means for a file to hold some records unchanged, apart from their controls. These terms
+// are for claims, and none of this is built.
 import ./fields { Span }
 import ./layout { Control, Layout }
 import ./records { Record }
