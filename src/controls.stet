@@ -1,4 +1,5 @@
 // Writes out a part's records, with the counts, sums and numbers that they call for.
+import ./description { Scope }
 import ./fields { Field, Span }
 import ./layout { Control, Layout }
 import ./numbers
@@ -16,10 +17,6 @@ fn no_room(layout: Layout, record: Record, control: Control, wanted: Str) -> NoR
   NoRoom { record_name: layout.kinds[record.kind].name, field: control.field, wanted }
 }
 
-// Numbers to write in place of some totals, to see if they'd fit. Each goes by its record's
-// position and its field.
-pub type StandIns = Map<(Size, Field), Int>
-
 pub data Rebuilt {
   bytes: List<u8>,
   values: ProofOnly<List<Values>>,  // for each record
@@ -27,18 +24,13 @@ pub data Rebuilt {
 
 // Writes out some of a verified file's records as a file of their own. `part_index` is how many
 // parts come before it.
-pub fn rebuild(
-  layout: Layout,
-  file: BatchFile,
-  part_index: Size,
-  take stand_ins: StandIns,
-) -> Rebuilt {
+pub fn rebuild(layout: Layout, file: BatchFile, part_index: Size) -> Rebuilt {
   claim if succeeds {
     is_file_of(layout, result.bytes, file.byte_order_mark, file.records, result.values)
   }
 
   due = Totals.new(layout, file.records) catch _ { panic("a verified record can be hashed") }
-  var writer = Writer { due, part_index, stand_ins, bytes: copy file.byte_order_mark }
+  var writer = Writer { due, part_index, bytes: copy file.byte_order_mark }
   for index in 0..file.records.size {
     invariant has_values(layout, file.records[..index], writer.values)
     invariant writer.bytes == file.byte_order_mark + lines_with(layout, file.records, writer.values)
@@ -50,7 +42,7 @@ pub fn rebuild(
 }
 
 // Adds any filler, and leaves off the last line's ending if the file is to have none.
-fn finished(layout: Layout, file: BatchFile, take lines: List<u8>) -> List<u8> {
+pub fn finished(layout: Layout, file: BatchFile, take lines: List<u8>) -> List<u8> {
   claim consists_of(layout, result, lines)
 
   var bytes = lines
@@ -74,7 +66,6 @@ fn add_filler(layout: Layout, file: BatchFile, edit bytes: List<u8>) {
 type Writer {
   due: Totals,
   part_index: Size,
-  stand_ins: StandIns,
   bytes: List<u8>,
   lines: List<Span> = [],  // where each record that has been written is in `bytes`
   values: ProofOnly<List<Values>> = proof_only([]),
@@ -119,47 +110,64 @@ fn Writer.add(edit self, index: Size) {
 fn Writer.new_text(edit self, control: Control, index: Size, found: [u8]) -> List<u8> {
   claim identical(@due.layout, old @due.layout) and identical(@due.records, old @due.records)
 
-  wanted = @text_for(control, index, found)
-  if @due.layout.format is :fixed_width and wanted.size != found.size {
-    fail no_room(@due.layout, @due.records[index], control, wanted.utf8_lossy())
+  wanted = match control.rule {
+    :same(field, scope) => @repeated(field, scope, index)
+    else => text_for(edit @due, @part_index, control, index, found)
   }
 
+  check_room(@due.layout, @due.records[index], control, found, wanted)
   wanted
 }
 
-fn Writer.text_for(edit self, control: Control, index: Size, found: [u8]) -> List<u8> {
+// This reads what was written, since the field may have just been renumbered.
+fn Writer.repeated(edit self, field: Field, scope: Scope, index: Size) -> List<u8> {
+  parent = @lines[@due.range(scope, index).start]
+  line = @bytes[parent.start..parent.end]
+  copy (@due.layout.format.get(line, field) else panic("it was verified"))
+}
+
+// The new text of a control that holds a number of its own, as all but a `same` field do.
+pub fn text_for(
+  edit due: Totals,
+  part_index: Size,
+  control: Control,
+  index: Size,
+  found: [u8],
+) -> List<u8> {
   number = match control.rule {
-    :total(_, _) | :hash(_, _, _) | :blocks(_) | :sequence(_) => {
-      stand_in = @stand_ins.get((index, control.field))
-      stand_in else @due.number(control.rule, index) else panic("this rule has a number")
-    }
-    :offset => @due.records[index].amount
+    :total(_, _) | :hash(_, _, _) | :blocks(_) | :sequence(_) =>
+      due.number(control.rule, index) else panic("this rule has a number")
+    :offset => due.records[index].amount
     :reference(sequence) => {
-      target = @due.records[index].target else return copy found
-      renumbered = @due.number_in(sequence, target)
+      target = due.records[index].target else return copy found
+      renumbered = due.number_in(sequence, target)
       if numbers.read(found, 0) == renumbered { return copy found }
       renumbered
     }
     :file_number => {
       first = numbers.read(found, 0) else panic("a verified file has a number")
-      first.checked_add(@part_index) else fail @out_of_file_numbers(control)
+      first.checked_add(part_index) else fail out_of_file_numbers(due, part_index, control)
     }
     :file_symbol(symbols) => {
       first = symbols.bytes.find_where(symbol => found == [symbol])
         else panic("a verified file has a number")
-      return [symbols.get(first + @part_index) else fail @out_of_file_numbers(control)]
+      symbol =
+        symbols.get(first + part_index) else fail out_of_file_numbers(due, part_index, control)
+      return [symbol]
     }
-    :same(field, scope) => {
-      // This reads what was written, since the field may have just been renumbered.
-      parent = @lines[@due.range(scope, index).start]
-      line = @bytes[parent.start..parent.end]
-      return copy (@due.layout.format.get(line, field) else panic("it was verified"))
-    }
+    :same(_, _) => panic("a repeated field has no number of its own")
   }
 
   numbers.rewrite(found, number, control.style)
 }
 
-fn Writer.out_of_file_numbers(self, control: Control) -> NoRoom {
-  no_room(@due.layout, @due.records[0], control, "the file number of part {@part_index + 1}")
+fn out_of_file_numbers(due: Totals, part_index: Size, control: Control) -> NoRoom {
+  no_room(due.layout, due.records[0], control, "the file number of part {part_index + 1}")
+}
+
+// In a fixed-width file, a control's new text has to be just as wide as the one that's `found`.
+pub fn check_room(layout: Layout, record: Record, control: Control, found: [u8], wanted: [u8]) {
+  if layout.format is :fixed_width and wanted.size != found.size {
+    fail no_room(layout, record, control, wanted.utf8_lossy())
+  }
 }

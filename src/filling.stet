@@ -1,9 +1,9 @@
 // Follows a part's shares, totals and value as details are added to it. They may fall as well as
 // rise, so this finds the most room that each of them takes on the way.
-import ./controls { StandIns }
 import ./description { Scope }
 import ./fields { Field }
 import ./layout { Rule }
+import ./measure { StandIns, has_room }
 import ./numbers
 import ./offsets { Shares }
 import ./parts { Limits, Original }
@@ -61,7 +61,10 @@ pub fn Filling.try_to_hold(edit self, all: [List<Size>], index: Size, limits: Li
     while next.changed.pop() is some(position) { next.measure(edit peak, position) }
   }
 
-  if not @original.has_room(all.flatten(), peak.shares, peak.totals, index, limits) { return false }
+  if not has_room(@original, all.flatten(), peak.shares, peak.totals, index, limits) {
+    return false
+  }
+
   next.group_count = all.size
   self = next
   true

@@ -2,18 +2,8 @@
 import random
 import ./drawn_files { Drawn, draw_tight }
 import ./drawn_splits { draw_limits, groups_in, part_text }
-import ./groups
 import ./layout
-import ./verify
-
-// Calls `check` with a drawn file and its groups, as the program finds them.
-fn with_groups(file: Drawn, check: fn(Original, [List<Size>])) {
-  described = layout.parse(file.shape.json())
-  text = file.original()
-  contents = verify.read(described, text)
-  original = Original.new(described, contents)
-  check(original, groups.of(contents.records, original.offsets.copied))
-}
+import ./steps { with_groups }
 
 // Whether the model finds that the first group fits in a part, then the first two, and so on.
 fn fits_by_count(file: Drawn, limits: Limits) -> List<Bool> {
@@ -31,7 +21,7 @@ test "the careful search finds no room just where a total really is too wide" {
   for _ in 0..300 {
     file = draw_tight(edit rng)
     fits = fits_by_count(file, Limits {})
-    with_groups(file, (original, all) => {
+    with_groups(layout.parse(file.shape.json()), file.original(), none, (original, all) => {
       for known in 0..all.size {
         for tried in known + 1..=all.size {
           var part = Filling.holding(original, all[..known])
@@ -51,7 +41,7 @@ test "the careful search passes only parts that are within the limits all the wa
   file = draw_tight(edit rng)
   limits = draw_limits(file, edit rng)
   fits = fits_by_count(file, limits)
-  with_groups(file, (original, all) => {
+  with_groups(layout.parse(file.shape.json()), file.original(), none, (original, all) => {
     known = rng.below(all.size)
     for tried in known + 1..=all.size {
       var part = Filling.holding(original, all[..known])

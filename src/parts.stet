@@ -1,7 +1,7 @@
 part parts_proofs
 
 // Builds one part from some of the original's details, and holds it to the receiver's limits.
-import ./controls { NoRoom, StandIns }
+import ./controls { NoRoom }
 import ./funding { amount_in, has_own_copies, is_copied, owed, share_of }
 import ./groups { is_payload, is_whole, times }
 import ./layout { Layout }
@@ -22,6 +22,26 @@ pub type Obstacle =
   | value(needed: Int, limit: Int)
   | field(NoRoom)
   | overflow  // With several copies, a part can have a greater value than the original.
+
+fn Limits.check_records(self, needed: Int) {
+  if @records is some(limit) and needed > limit { fail Obstacle.records(needed, limit) }
+}
+
+fn Limits.check_bytes(self, needed: Int) {
+  if @bytes is some(limit) and needed > limit { fail Obstacle.bytes(needed, limit) }
+}
+
+fn Limits.check_value(self, needed: Int) {
+  if @value is some(limit) and needed > limit { fail Obstacle.value(needed, limit) }
+}
+
+// A part whose records have been chosen, but not yet written.
+pub type Draft {
+  pub readonly sources: List<Size>,
+  pub readonly file: BatchFile,
+  record_count: Int,
+  value: Int,
+}
 
 pub type Part {
   pub readonly sources: List<Size>,  // the position of each of its records in the original
@@ -163,7 +183,10 @@ pub fn Original.build(self, cargo: [Size], index: Size, limits: Limits) -> Part 
     }
   }
 
-  part = @build_with(cargo, @offsets.shares(cargo), StandIns(), index, limits)
+  shares = @offsets.shares(cargo)
+  draft = @draft(cargo, shares, limits)
+  part = @write(draft, shares, index)
+  limits.check_bytes(part.bytes.size)
   prove if funding.has_untied_copies(@layout, @file.records) and @is_cargo(cargo) {
     @are_shares(part.shares, part.sources)
       and has_own_copies(@layout, @file.records, part.sources)
@@ -178,84 +201,83 @@ pub fn Original.build(self, cargo: [Size], index: Size, limits: Limits) -> Part 
   part
 }
 
-// Whether a part would be within its columns, records and bytes if it had these shares and totals.
-// They may overstate its value, so that isn't held to its limit.
-pub fn Original.has_room(
-  self,
-  cargo: [Size],
-  shares: Shares,
-  stand_ins: StandIns,
-  index: Size,
-  limits: Limits,
-) -> Bool {
-  sizes = Limits { ..limits, value: none }
-  _ = @build_with(cargo, shares, stand_ins, index, sizes) catch Obstacle(_) { return false }
-  true
-}
-
-// Builds a part with copies for these shares, whether or not they're its own. `stand_ins` go by
-// positions in the original.
-fn Original.build_with(
-  self,
-  cargo: [Size],
-  take shares: Shares,
-  stand_ins: StandIns,
-  index: Size,
-  limits: Limits,
-) -> Part {
+// Chooses the records of a part that has copies for these shares, whether or not they're its own.
+// It fails with an Obstacle if they're too many or worth too much.
+pub fn Original.draft(self, cargo: [Size], shares: Shares, limits: Limits) -> Draft {
+  from self
   claim if succeeds {
-    is_within(result, limits) and identical(result.shares, old shares)
+    @is_draft(result, shares) and @carries(result.sources, cargo, shares)
   }
 
-  claim if succeeds { @has_figures(result) }
-  claim if succeeds { has_same_text(result, self) }
-  claim if succeeds { @carries(result.sources, cargo, result.shares) }
   claim if succeeds {
     result.sources.is_sorted() and keeps_batches(@file.records, result.sources)
   }
+
+  claim if succeeds {
+    result.record_count <= (limits.records else result.record_count)
+      and result.value <= (limits.value else result.value)
+  }
+
+  sources = @sources_for(cargo, shares)
+  record_count = sources.size + @layout.filler_count(sources.size)
+  limits.check_records(record_count)
+  file = @file_of(sources, shares)
+  value = checked_value(file.records) else fail Obstacle.overflow
+  limits.check_value(value)
+  Draft { sources, file, record_count, value }
+}
+
+// The positions of the cargo, the copies for some shares, and their headers and trailers, in order.
+fn Original.sources_for(self, cargo: [Size], shares: Shares) -> List<Size> {
+  claim @carries(result, cargo, shares)
+  claim result.is_sorted() and keeps_batches(@file.records, result)
 
   carried = cargo + @offsets.copies_for(shares)
   spec inside = carried
   sources = (carried + @frame(carried)).sorted()
   proof groups.about_framed(@file.records, inside, @frame(inside), sources)
   proof own_header_is_nearest(@file.records, sources)
-  record_count = sources.size + @layout.filler_count(sources.size)
-  if limits.records is some(limit) and record_count > limit {
-    fail Obstacle.records(record_count, limit)
-  }
+  sources
+}
+
+// The records at some positions, as a file of their own whose controls have yet to be rebuilt.
+fn Original.file_of(self, sources: [Size], shares: Shares) -> BatchFile {
+  from self
+  claim @is_chosen(result, sources, shares)
 
   chosen = sources.map(source => {
     record = @file.records[source]
     moved(record, @offsets.amount_with(shares, source), @ending_for(record), sources)
   })
 
-  value = checked_value(chosen) else fail Obstacle.overflow
-  if limits.value is some(limit) and value > limit { fail Obstacle.value(value, limit) }
-  amount = chosen.sum(record => record.amount)
-  file = BatchFile {
+  BatchFile {
     byte_order_mark: @file.byte_order_mark,
     records: chosen,
     ends_with_newline: @ends_last_line(),
   }
+}
 
-  var placed = StandIns()
-  for (source, field), number in stand_ins {
-    placed[(sources.partition_point(other => other < source), field)] = number
+// Rebuilds a draft's controls, or fails with an Obstacle if one has no room.
+fn Original.write(self, take draft: Draft, take shares: Shares, index: Size) -> Part {
+  proved require @is_draft(draft, shares)
+  claim if succeeds { @has_figures(result) and has_same_text(result, self) }
+  claim if succeeds {
+    identical(result.sources, old draft.sources)
+      and identical(result.shares, old shares)
+      and result.record_count == old draft.record_count
+      and result.value == old draft.value
   }
 
-  rebuilt = controls.rebuild(@layout, file, index, placed) catch NoRoom(e) {
-    fail Obstacle.field(e)
-  }
-
+  Draft { sources, file, record_count, value } = take draft
+  rebuilt = controls.rebuild(@layout, file, index) catch NoRoom(e) { fail Obstacle.field(e) }
   proof unchanged.same_lines(
     @layout,
     file.records,
     sources.map(source => converted(@file.records[source], @newline)),
     rebuilt.values,
   )
+  amount = file.records.sum(record => record.amount)
   bytes = take rebuilt.bytes
-
-  if limits.bytes is some(limit) and bytes.size > limit { fail Obstacle.bytes(bytes.size, limit) }
   Part { sources, bytes, record_count, amount, value, shares, control_values: rebuilt.values }
 }
 

@@ -62,6 +62,26 @@ spec fn Original.carries(self, sources: [Size], cargo: [Size], shares: Shares) -
     }
 }
 
+// Whether a file has the records at some positions, with the endings and the amounts that they have
+// in a part with these shares.
+spec fn Original.is_chosen(self, file: BatchFile, sources: [Size], shares: Shares) -> Bool {
+  file.byte_order_mark == @file.byte_order_mark
+    and file.records.size == sources.size
+    and every at, source in sources {
+      @file.records.get(source) is some(record)
+        and file.records[at].text == record.text
+        and file.records[at].kind == record.kind
+        and file.records[at].ending == converted(record, @newline).ending
+        and file.records[at].amount == @offsets.amount_under(shares, source)
+    }
+}
+
+spec fn Original.is_draft(self, draft: Draft, shares: Shares) -> Bool {
+  @is_chosen(draft.file, draft.sources, shares)
+    and draft.record_count == draft.sources.size + @layout.filler_count(draft.sources.size)
+    and draft.value == draft.file.records.sum(record => record.amount.abs())
+}
+
 // Whether a part's figures are right for the shares that it was given.
 spec fn Original.has_figures(self, part: Part) -> Bool {
   is_counted(part, @layout)

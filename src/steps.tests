@@ -1,5 +1,6 @@
 // Takes a file through the program's steps without the command line, for the tests of every module.
 import ./audit
+import ./groups
 import ./layout { Layout }
 import ./manifest
 import ./parts { Limits, Original, Part }
@@ -58,4 +59,16 @@ pub fn checked_texts(
   newline: Newline? = none,
 ) -> List<Text> {
   checked_parts(described, text, limits, newline).map(part => part.bytes.utf8_lossy())
+}
+
+// Verifies a file, and calls `check` with it and its groups, as the search has them.
+pub fn with_groups(
+  described: Layout,
+  text: [u8],
+  newline: Newline?,
+  check: fn(Original, [List<Size>]),
+) {
+  file = verify.read(described, text)
+  original = Original.new(described, file, newline)
+  check(original, groups.of(file.records, original.offsets.copied))
 }
