@@ -24,7 +24,7 @@ test "the careful search finds no room just where a total really is too wide" {
     with_groups(layout.parse(file.shape.json()), file.original(), none, (original, all) => {
       for known in 0..all.size {
         for tried in known + 1..=all.size {
-          var part = Filling.holding(original, all[..known])
+          var part = CarefulFilling.holding(original, all[..known])
           all_fit = not fits[known..tried].has(false)
           expect part.try_to_hold(all[..tried], 0, Limits {}) == all_fit
           if fits[tried - 1] and not all_fit { recovered += 1 }
@@ -44,7 +44,7 @@ test "the careful search passes only parts that are within the limits all the wa
   with_groups(layout.parse(file.shape.json()), file.original(), none, (original, all) => {
     known = rng.below(all.size)
     for tried in known + 1..=all.size {
-      var part = Filling.holding(original, all[..known])
+      var part = CarefulFilling.holding(original, all[..known])
       all_fit = not fits[known..tried].has(false)
       passes = part.try_to_hold(all[..tried], 0, limits)
       expect if tried == known + 1 { passes == all_fit } else { all_fit or not passes }

@@ -1,7 +1,7 @@
 part split_proofs
 
 // Decides which details go in which part.
-import ./filling { Filling }
+import ./filling { CarefulFilling, RoughFilling }
 import ./funding {
   amount_in, has_own_copies, has_right_offsets, has_untied_copies, is_offset_at, is_shared, owed,
   share_of,
@@ -186,7 +186,7 @@ fn next_count(
 
   // Like the search above, this may step over a total that's too wide only for a while. Some files
   // can be split just because it does.
-  var part = Filling.rough(original)
+  var part = RoughFilling.empty(original)
   count = most_that_fit(rest.size, guess, tried => part.try_to_hold(rest[..tried], index, limits))
   if part.group_count == 0 or count == rest.size { return count }
   if not would_fit(original, rest[..count + 1], index, limits) { return count }
@@ -211,7 +211,7 @@ fn careful_count(
   require known < rest.size
   claim known < result <= rest.size
 
-  var part = Filling.holding(original, rest[..known])
+  var part = CarefulFilling.holding(original, rest[..known])
   known + before_first_misfit(
     rest.size - known,
     1,
