@@ -9,11 +9,7 @@ import ./running { Peak, RunningShares, RunningTotals }
 
 // This follows only the shares. Its totals are worked out from the widest of those and all of its
 // details, which is quick, but makes them too wide or too narrow if they take in an offset.
-pub type RoughFilling {
-  original: read Original,
-  pub readonly group_count: Size,
-  shares: RunningShares,
-}
+pub type RoughFilling { original: read Original, group_count: Size, shares: RunningShares }
 
 pub fn RoughFilling.empty(original: Original) -> RoughFilling {
   from original

@@ -1,7 +1,6 @@
 part split_proofs
 
 // Decides which details go in which part.
-import ./filling { CarefulFilling, RoughFilling }
 import ./funding {
   amount_in, has_own_copies, has_right_offsets, has_untied_copies, is_offset_at, is_shared, owed,
   share_of,
@@ -10,19 +9,13 @@ import ./groups { amount_at, is_whole, times }
 import ./parts {
   Limits, Obstacle, Original, Part, has_same_text, is_measured, is_sound, is_within, keeps_batches,
 }
+import ./search { Found, Search, was_tried }
 
 // A group that doesn't fit in a part, even alone. It's empty if the file has no details.
 pub data Refusal { group: List<Size>, obstacle: Obstacle }
 
 // A finished part's share of the offset at a position. Parts count from 1.
 pub data NegativeShare { part: Int, offset: Size, share: Int }
-
-// Whether a part was built from just the lines that a refusal names, and met just that obstacle.
-spec fn was_tried(refused: Refusal, limits: Limits) -> Bool {
-  any Original.build(_, cargo, _, given) failed obstacle {
-    cargo == refused.group and given == limits and obstacle == refused.obstacle
-  }
-}
 
 // Fills each part with as many of the next groups as fit.
 pub fn split(original: Original, limits: Limits) -> List<Part> {
@@ -84,7 +77,7 @@ pub fn split(original: Original, limits: Limits) -> List<Part> {
   }
 
   // Lines that are said not to fit in a part by themselves don't.
-  claim if fails Refusal(refused) { was_tried(refused, limits) }
+  claim if fails Refusal(refused) { was_tried(refused.group, limits, refused.obstacle) }
 
   all = groups.of(original.file.records, original.offsets.copied)
   proof groups.about_joined(original.file.records, all)
@@ -102,8 +95,7 @@ pub fn split(original: Original, limits: Limits) -> List<Part> {
   [whole]
 }
 
-// How many bytes a part takes depends on the digits of its totals and numbers. So this doesn't
-// estimate that, but builds parts of several sizes and measures them.
+// Makes one part after another, until every group is in one.
 fn divide(original: Original, all: [List<Size>], limits: Limits) -> List<Part> {
   proved require has_untied_copies(original.layout, original.file.records)
   proved require every group in all { original.is_cargo(group) }
@@ -121,10 +113,10 @@ fn divide(original: Original, all: [List<Size>], limits: Limits) -> List<Part> {
     }
   }
 
-  claim if fails Refusal(refused) { was_tried(refused, limits) }
+  claim if fails Refusal(refused) { was_tried(refused.group, limits, refused.obstacle) }
 
   can_shrink = original.offsets.can_shrink()
-  var done = List<Part>(), start = 0, end = all.size, count = 1
+  var done = List<Part>(), start = 0, guess: Size = 1
   while start < all.size {
     // The finished parts hold just the groups before `start`.
     invariant every index in 0..original.file.records.size {
@@ -138,104 +130,18 @@ fn divide(original: Original, all: [List<Size>], limits: Limits) -> List<Part> {
       is_within(part, limits) and is_sound(part, original) and is_payable(part, original)
     }
 
-    rest = all[start..end]
-    count = if end == all.size {
-      next_count(original, rest, done.size, limits, count, can_shrink)
-    } else {
-      careful_count(original, rest, 0, done.size, limits)
-    }
-
-    proof groups.about_joined(original.file.records, rest[..count])
-
-    part = original.build(rest[..count].flatten(), done.size, limits) catch Obstacle(obstacle) {
-      if count == 1 { fail Refusal { group: rest[0], obstacle } }
-
-      // The search measured this part with other shares than its own. Search again, short of it.
-      end = start + count - 1
-      continue
+    search = Search { original, can_shrink, limits, rest: all[start..], index: done.size }
+    Found { part, count } = search.next_part(guess) catch Obstacle(obstacle) {
+      fail Refusal { group: all[start], obstacle }
     }
 
     check_shares(part, done.size + 1)
     done.push(part)
     start += count
-    end = all.size
+    guess = count
   }
 
   done
-}
-
-// How many of the groups that are left go in the next part, which has `index` parts before it.
-fn next_count(
-  original: Original,
-  rest: [List<Size>],
-  index: Size,
-  limits: Limits,
-  guess: Size,
-  can_shrink: Bool,
-) -> Size {
-  require rest.size >= 1
-  claim 1 <= result <= rest.size
-
-  if not can_shrink {
-    return most_that_fit(
-      rest.size,
-      guess,
-      tried => would_fit(original, rest[..tried], index, limits),
-    )
-  }
-
-  // Like the search above, this may step over a total that's too wide only for a while. Some files
-  // can be split just because it does.
-  var part = RoughFilling.empty(original)
-  count = most_that_fit(rest.size, guess, tried => part.try_to_hold(rest[..tried], index, limits))
-  if part.group_count == 0 or count == rest.size { return count }
-  if not would_fit(original, rest[..count + 1], index, limits) { return count }
-
-  // That was a false alarm, and a rough search could meet another every few details from here on.
-  careful_count(original, rest, count, index, limits)
-}
-
-fn would_fit(original: Original, chosen: [List<Size>], index: Size, limits: Limits) -> Bool {
-  _ = original.build(chosen.flatten(), index, limits) catch Obstacle(_) { return false }
-  true
-}
-
-// The count before the first misfit that's past `known`, or else one more than `known`.
-fn careful_count(
-  original: Original,
-  rest: [List<Size>],
-  known: Size,
-  index: Size,
-  limits: Limits,
-) -> Size {
-  require known < rest.size
-  claim known < result <= rest.size
-
-  var part = CarefulFilling.holding(original, rest[..known])
-  known + before_first_misfit(
-    rest.size - known,
-    1,
-    (_, more) => part.try_to_hold(rest[..known + more], index, limits),
-  )
-}
-
-// A part shrinks when a detail cancels a share, so a plain search could step over a count that
-// doesn't fit. This one moves only over counts that are all sure to fit. As that test is cautious,
-// it searches again from where it stopped, until not even one more fits. It returns 1 if none does.
-fn before_first_misfit(available: Size, guess: Size, all_fit: fn(Size, Size) -> Bool) -> Size {
-  require available >= 1
-  claim 1 <= result <= available
-
-  var known: Size = 0
-  loop {
-    before = known
-    count = most_that_fit(available, if known == 0 { guess } else { known + 1 }, tried => {
-      if tried > known and all_fit(known, tried) { known = tried }
-      tried <= known
-    })
-
-    if known == before { return count }
-  }
 }
 
 fn check_shares(part: Part, number: Int) {
@@ -244,27 +150,4 @@ fn check_shares(part: Part, number: Int) {
   for offset, share in part.shares {
     if share < 0 { fail NegativeShare { part: number, offset, share } }
   }
-}
-
-// Returns a count that fits when one more doesn't, or 1 if it finds none. It works outward from the
-// guess in growing steps, and then bisects, so a good guess takes just two tries.
-fn most_that_fit<E>(available: Size, guess: Int, fits: fn(Size) -> Bool fails E) -> Size {
-  require available >= 1
-  claim if succeeds { 1 <= result <= available }
-
-  var fitting = 0, too_many = available + 1, tried = min(guess, available), step = 1
-  while too_many - fitting > 1 {
-    if not (fitting < tried < too_many) { tried = (fitting + too_many) / 2 }
-    if fits(tried) {
-      fitting = tried
-      tried += step
-    } else {
-      too_many = tried
-      tried -= step
-    }
-
-    step = min(step * 2, available)
-  }
-
-  max(fitting, 1)
 }

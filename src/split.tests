@@ -32,31 +32,6 @@ test "a file with no details is one part, if that fits" {
   expect lines_by_part(text, Limits { records: 1 }) fails Refusal { group: [], .. }
 }
 
-test "the search finds the most that fit, from any guess" (more: u8, guess: u8, room: u8) {
-  available = Int(more) + 1
-  var tries = 0
-  found = most_that_fit(available, guess, count => {
-    tries += 1
-    count <= room
-  })
-
-  expect found == Int(room).clamp(1, available) and tries <= 20
-}
-
-test "the search stops at the first misfit, however cautious its test is" (
-  more: u8,
-  guess: u8,
-  misfits: List<u8>,
-  reach: u8,
-) {
-  available = Int(more) + 1
-  found = before_first_misfit(available, guess, (known, tried) => {
-    tried - known <= Int(reach) + 1 and not misfits.any(after => known <= after < tried)
-  })
-
-  expect found == (misfits.map(after => Int(after)).min() else available).clamp(1, available)
-}
-
 // The file ID modifier of each part, when the original has the one that's given.
 fn modifiers(first: Str) -> List<Text> {
   text = changed(payroll(), "0930A", "0930{first}")
