@@ -7,7 +7,7 @@ import ./layout { Control, Layout }
 import ./manifest { Manifest }
 import ./numbers
 import ./parts { Original, Part }
-import ./records { Record, invalid }
+import ./records { BatchFile, Record, invalid }
 import ./verify
 
 // A part wouldn't read back, or the parts wouldn't join. That needn't be a bug, since a valid file
@@ -71,33 +71,54 @@ fn check_part(original: Original, original_parents: [Size?], part: Part, index: 
     fail invalid(file.records.size, "lines are missing or extra")
   }
 
-  part_parents = parents(file.records)
-  for at, record in file.records {
-    invariant every done in 0..at {
-      is_unchanged_from(original, part.sources[done], file.records[done])
-    }
+  check_records(original, original_parents, part.sources, file.records)
+  check_ends(original, part, file)
+  check_file_number(original, file, index)
+  check_figures(part, file)
+}
 
-    source = original.file.records[part.sources[at]]
+// Each record has to be its source, with the same parent, and reverse the same detail.
+fn check_records(original: Original, original_parents: [Size?], sources: [Size], all: [Record]) {
+  require sources.size == all.size
+  claim if succeeds {
+    every at, record in all { is_unchanged_from(original, sources[at], record) }
+  }
 
-    // Verifying has compared a copy's amount with the details of this part.
-    is_share = original.offsets.copied[part.sources[at]] and record.amount != 0
-    if record.kind != source.kind or (record.amount != source.amount and not is_share) {
-      fail invalid(at, "it would be a different record")
-    }
+  part_parents = parents(all)
+  for at, record in all {
+    invariant every done in 0..at { is_unchanged_from(original, sources[done], all[done]) }
 
-    if not is_unchanged(original, source, record) {
-      fail invalid(at, "it would be changed outside its controls")
-    }
-
-    if part_parents[at].map(parent => part.sources[parent]) != original_parents[part.sources[at]] {
+    source = sources[at]
+    check_record(original, source, record, at)
+    if part_parents[at].map(parent => sources[parent]) != original_parents[source] {
       fail invalid(at, "it would be under a different header or detail")
     }
 
-    if record.target.map(target => part.sources[target]) != source.target {
+    if record.target.map(target => sources[target]) != original.file.records[source].target {
       fail invalid(at, "it would reverse a different detail")
     }
   }
+}
 
+// Compares the record at `at` in a part with the one at `position` in the original.
+fn check_record(original: Original, position: Size, record: Record, at: Size) {
+  claim if succeeds { is_unchanged_from(original, position, record) }
+
+  source = original.file.records[position]
+
+  // Verifying has compared a copy's amount with the details of this part.
+  holds_share = original.offsets.copied[position] and record.amount != 0
+  if record.kind != source.kind or (record.amount != source.amount and not holds_share) {
+    fail invalid(at, "it would be a different record")
+  }
+
+  if not is_unchanged(original, source, record) {
+    fail invalid(at, "it would be changed outside its controls")
+  }
+}
+
+// Checks the line endings, and the byte-order mark.
+fn check_ends(original: Original, part: Part, file: BatchFile) {
   if original.newline is some(newline) and not records.ends_every_line(part.bytes, newline) {
     fail invalid(0, "the part wouldn't have {newline.name} at the end of every line")
   }
@@ -106,12 +127,16 @@ fn check_part(original: Original, original_parents: [Size?], part: Part, index: 
       or file.ends_with_newline != original.ends_last_line() {
     fail invalid(0, "the part wouldn't begin and end as the original does")
   }
+}
 
+fn check_file_number(original: Original, file: BatchFile, index: Size) {
   if not has_file_number(original.layout, original.file.records[0], file.records[0], index) {
     fail invalid(0, "it would have the wrong file number")
   }
+}
 
-  // The limits were applied to these figures, and the manifest reports them.
+// The limits were applied to these figures, and the manifest reports them.
+fn check_figures(part: Part, file: BatchFile) {
   if part.record_count != records.count_lines(part.bytes)
       or part.amount != file.records.sum(record => record.amount)
       or part.value != records.value_of(file.records) {
