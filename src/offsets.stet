@@ -1,13 +1,10 @@
 part offsets_proofs
 
 // Finds a file's offsets, and works out the share of each that some details call for.
-import ./funding {
-  covers, due_before, has_required_offsets, has_right_offsets, is_copied, is_funded_by,
-  is_offset_at, is_shared, owed, rule_at, scope_start, share_of,
-}
+import ./funding { covers, is_copied, is_offset_at, is_shared, owed, rule_at, share_of }
 import ./groups { amount_at, times }
-import ./layout { Layout, Offset }
-import ./records { Record, invalid, is_offset }
+import ./layout { Layout }
+import ./records { Record, is_offset }
 import ./totals { start_of }
 
 // By the position of each offset. One that's left out has a share of zero.
@@ -18,9 +15,12 @@ pub type Offsets {
   pub readonly records: [Record],
   // whether each record is an offset that isn't zero, or its addendum
   pub readonly copied: List<Bool>,
-  copies: Map<Size, List<Size>>,     // each of those offsets, with its addenda
-  pub readonly batches: List<Size>,  // where each record's batch starts
-  by_batch: Map<Size?, List<Size>>,  // the offsets within each batch, or with none, the file
+  // each of those offsets, with its addenda
+  copies: Map<Size, List<Size>>,
+  // where each record's batch starts
+  pub readonly batches: List<Size>,
+  // the offsets within each batch, or with none, the file
+  pub readonly by_batch: Map<Size?, List<Size>>,
 }
   claim @copied.size == @records.size
     and every index, is_so in @copied { is_so == is_copied(@layout, @records, index) }
@@ -43,112 +43,13 @@ pub fn Offsets.new(layout: Layout, all: [Record]) -> Offsets {
   Offsets { layout, records: all, copied, copies, batches, by_batch }
 }
 
-fn positions(all: [Record]) -> List<Size> {
+pub fn positions(all: [Record]) -> List<Size> {
   claim result.size == all.size and every at, index in result { index == at }
   claim every index: Int {
     times(result, index) == if 0 <= index < all.size { 1 } else { 0 }
   }
 
   List.filled_by(all.size, index => index)
-}
-
-// Fails with a `records.Invalid` if an offset is repeated, negative or wrong.
-pub fn check(layout: Layout, all: [Record]) {
-  claim if succeeds { has_right_offsets(layout, all) }
-
-  if layout.kinds.all(kind => kind.offset is none) { return }
-  found = Offsets.new(layout, all)
-  found.check_unique()
-  everything = positions(all)
-  shares = found.shares(everything)
-  prove every offset in 0..all.size {
-    share_of(layout, all, offset, everything)
-      == range_list(0, all.size).sum(index => owed(layout, all, offset, index))
-  } by {
-    whole_share(layout, all, offset, everything)
-  }
-
-  for index, record in all {
-    invariant every done in 0..index {
-      if is_offset_at(layout, all, done) {
-        0 <= all[done].amount and all[done].amount == share_of(layout, all, done, everything)
-      }
-    }
-
-    if is_offset(layout, record) {
-      check_amount(layout, index, record.amount, shares.get(index) else 0)
-    }
-  }
-}
-
-fn check_amount(layout: Layout, index: Size, amount: Int, due: Int) {
-  subject = "the offset is {layout.show_amount(amount)}"
-  if amount < 0 { fail invalid(index, "{subject}, but can't be negative") }
-  if amount != due {
-    fail invalid(index, "{subject}, but its details come to {layout.show_amount(due)}")
-  }
-}
-
-// Fails with a `records.Invalid` at the first batch, or the file, that lacks a required offset.
-pub fn check_required(layout: Layout, all: [Record]) {
-  claim if succeeds { has_required_offsets(layout, all) }
-
-  var problems = List<records.Invalid>()
-  for at, kind in layout.kinds {
-    invariant if problems.is_empty() {
-      every done in 0..at {
-        if layout.kinds[done].offset is some(its) and its.is_required {
-          is_funded_by(all, done, its)
-        }
-      }
-    }
-
-    rule = kind.offset else continue
-    if not rule.is_required { continue }
-    (start, due) = first_unfunded(all, at, rule) else continue
-    lack = "the {rule.within.name} lacks the offset \"{kind.name}\""
-    problems.push(invalid(start, "{lack}, which is required for {layout.show_amount(due)}"))
-  }
-
-  if problems.min_by(problem => problem.line) is some(first) { fail first }
-}
-
-// Where a batch or the file starts that has no offset of a kind, and what one would hold there.
-fn first_unfunded(all: [Record], kind: Size, rule: Offset) -> (Size, Int)? {
-  claim (result is none) == is_funded_by(all, kind, rule)
-
-  starts = totals.starts(all, if rule.within is :batch { :batch } else { :file })
-  prove every index, start in starts { start == scope_start(all, rule, index) }
-  var sums = Map<Size, Int>(), funded = Set<Size>()
-  for index, record in all {
-    invariant every start: Size {
-      (sums.get(start) else 0) == due_before(all, rule, start, index)
-    }
-
-    invariant every start: Size {
-      funded.has(start) == any done in 0..index { all[done].kind == kind and starts[done] == start }
-    }
-
-    sums.get_or_insert(starts[index], 0) += rule.weights[record.kind] * record.amount
-    if record.kind == kind { funded.add(starts[index]) }
-  }
-
-  for start, due in sums {
-    if due > 0 and not funded.has(start) { return (start, due) }
-  }
-
-  none
-}
-
-fn Offsets.check_unique(self) {
-  for batch, found in @by_batch {
-    for at, second in found {
-      first = found[..at].first_where(other => @records[other].kind == @records[second].kind)
-        else continue
-      scope = if batch is none { "file" } else { "batch" }
-      fail invalid(second, "the {scope} already has an offset of this kind, on line {first + 1}")
-    }
-  }
 }
 
 // The shares of the records at some positions.

@@ -43,11 +43,3 @@ proof fn no_offset(layout: Layout, all: [Record], by_batch: Map<Size?, List<Size
   prove not is_offset_of(layout, all, index, none)
   prove not is_offset_of(layout, all, index, start_of(all, :batch, index))
 }
-
-proof fn whole_share(layout: Layout, all: [Record], offset: Int, chosen: [Size]) {
-  require every at, index in chosen { index == at }
-  claim share_of(layout, all, offset, chosen)
-    == range_list(0, chosen.size).sum(index => owed(layout, all, offset, index))
-
-  if not chosen.is_empty() { whole_share(layout, all, offset, chosen[..chosen.size - 1]) }
-}

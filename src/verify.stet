@@ -3,10 +3,10 @@
 import ./funding
 import ./layout { Control, Layout }
 import ./numbers
-import ./offsets
 import ./records { BatchFile, Invalid, Record, field_text, invalid, quoted }
 import ./reversals
 import ./totals { Totals, is_due, start_of }
+import ./verify_offsets
 
 // Whether every count, sum, hash, sequence number and repeated field holds what the records call
 // for.
@@ -63,8 +63,8 @@ pub fn read(layout: Layout, bytes: [u8]) -> BatchFile {
   reversals.resolve(layout, edit file.records)
 
   // These come first, since a wrong or missing offset may make a total above it wrong too.
-  offsets.check(layout, file.records)
-  offsets.check_required(layout, file.records)
+  verify_offsets.check(layout, file.records)
+  verify_offsets.check_required(layout, file.records)
   check_controls(layout, file.records)
   file
 }
