@@ -23,23 +23,24 @@ pub spec fn is_copied(layout: Layout, all: [Record], index: Int) -> Bool {
   is_payload(all, index) and is_shared(layout, all, start_of(all, :detail, index))
 }
 
-// Whether the record at `index` is in an offset's batch or file, and isn't an offset itself.
-pub spec fn covers(layout: Layout, all: [Record], offset: Int, index: Int) -> Bool {
-  rule_at(layout, all, offset) is some(rule)
-    and not is_offset_at(layout, all, index)
-    and (rule.within is :file or start_of(all, :batch, index) == start_of(all, :batch, offset))
+// Where the batch or the file starts that a record is in, whichever a kind of offset balances.
+pub spec fn scope_start(all: [Record], rule: Offset, index: Int) -> Int {
+  if rule.within is :file { 0 } else { start_of(all, :batch, index) }
 }
 
-// The amount at `index`, with the sign that an offset gives to its kind, or else zero.
-pub spec fn weighted(layout: Layout, all: [Record], offset: Int, index: Int) -> Int {
-  rule = rule_at(layout, all, offset) else return 0
+// What the record at `index` adds to a kind of offset, in the batch or the file at `start`. There
+// needn't be an offset there, so this can also say what a missing one would hold.
+spec fn owed_within(all: [Record], rule: Offset, start: Int, index: Int) -> Int {
   record = all.get(index) else return 0
+  if scope_start(all, rule, index) != start { return 0 }
   (rule.weights.get(record.kind) else 0) * record.amount
 }
 
-// What the record at `index` adds to an offset.
+// The same for the offset that's at a position. No offset adds to another.
 pub spec fn owed(layout: Layout, all: [Record], offset: Int, index: Int) -> Int {
-  if covers(layout, all, offset, index) { weighted(layout, all, offset, index) } else { 0 }
+  rule = rule_at(layout, all, offset) else return 0
+  if is_offset_at(layout, all, index) { return 0 }
+  owed_within(all, rule, scope_start(all, rule, offset), index)
 }
 
 pub spec fn share_of(layout: Layout, all: [Record], offset: Int, chosen: [Size]) -> Int {
@@ -66,7 +67,7 @@ pub spec fn has_required_offsets(layout: Layout, all: [Record]) -> Bool {
 
 pub spec fn is_funded_by(all: [Record], kind: Int, rule: Offset) -> Bool {
   every start: Size {
-    if due_before(all, rule, start, all.size) > 0 {
+    if owed_before(all, rule, start, all.size) > 0 {
       any index, record in all {
         record.kind == kind and scope_start(all, rule, index) == start
       }
@@ -75,18 +76,8 @@ pub spec fn is_funded_by(all: [Record], kind: Int, rule: Offset) -> Bool {
 }
 
 // What an offset would hold for the records before `end`, in the batch or the file at `start`.
-pub spec fn due_before(all: [Record], rule: Offset, start: Int, end: Int) -> Int {
-  range_list(0, end).sum(index => due_for(all, rule, start, index))
-}
-
-spec fn due_for(all: [Record], rule: Offset, start: Int, index: Int) -> Int {
-  record = all.get(index) else return 0
-  if scope_start(all, rule, index) != start { return 0 }
-  (rule.weights.get(record.kind) else 0) * record.amount
-}
-
-pub spec fn scope_start(all: [Record], rule: Offset, index: Int) -> Int {
-  if rule.within is :file { 0 } else { start_of(all, :batch, index) }
+pub spec fn owed_before(all: [Record], rule: Offset, start: Int, end: Int) -> Int {
+  range_list(0, end).sum(index => owed_within(all, rule, start, index))
 }
 
 // Whether no reversal ties a record that's copied to another.

@@ -1,7 +1,7 @@
 part offsets_proofs
 
 // Finds a file's offsets, and works out the share of each that some details call for.
-import ./funding { covers, is_copied, is_offset_at, is_shared, owed, rule_at, share_of }
+import ./funding { is_copied, is_offset_at, is_shared, owed, rule_at, share_of }
 import ./groups { amount_at, times }
 import ./layout { Layout }
 import ./records { Record, is_offset }
@@ -90,7 +90,7 @@ fn Offsets.add(self, edit shares: Shares, index: Size) {
     invariant every other: Size {
       (shares.get(other) else 0)
         == ((old shares).get(other) else 0)
-          + times(found[..at], other) * funding.weighted(@layout, @records, other, index)
+          + times(found[..at], other) * weighted(@layout, @records, other, index)
     }
 
     shares.get_or_insert(offset, 0) += @added_to(offset, index)

@@ -2,6 +2,20 @@ part of offsets
 
 // The terms and lemmas for the proof that the shares are right. None of this is built.
 
+// Whether the record at `index` is in an offset's batch or file, and isn't an offset itself.
+spec fn covers(layout: Layout, all: [Record], offset: Int, index: Int) -> Bool {
+  rule_at(layout, all, offset) is some(rule)
+    and not is_offset_at(layout, all, index)
+    and (rule.within is :file or start_of(all, :batch, index) == start_of(all, :batch, offset))
+}
+
+// The amount at `index`, with the sign that an offset gives to its kind, or else zero.
+spec fn weighted(layout: Layout, all: [Record], offset: Int, index: Int) -> Int {
+  rule = rule_at(layout, all, offset) else return 0
+  record = all.get(index) else return 0
+  (rule.weights.get(record.kind) else 0) * record.amount
+}
+
 // Whether each record that's copied is listed once, under its offset, and no other is.
 spec fn lists_copies(layout: Layout, all: [Record], copies: Map<Size, List<Size>>) -> Bool {
   every offset: Size {

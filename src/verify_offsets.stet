@@ -1,6 +1,6 @@
 // Verifies a file's offsets: that each is right, and that none that's required is missing.
 import ./funding {
-  due_before, has_required_offsets, has_right_offsets, is_funded_by, is_offset_at, owed,
+  has_required_offsets, has_right_offsets, is_funded_by, is_offset_at, owed, owed_before,
   scope_start, share_of,
 }
 import ./layout { Layout, Offset }
@@ -97,7 +97,7 @@ fn first_unfunded(all: [Record], kind: Size, rule: Offset) -> (Size, Int)? {
   var sums = Map<Size, Int>(), funded = Set<Size>()
   for index, record in all {
     invariant every start: Size {
-      (sums.get(start) else 0) == due_before(all, rule, start, index)
+      (sums.get(start) else 0) == owed_before(all, rule, start, index)
     }
 
     invariant every start: Size {
