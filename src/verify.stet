@@ -23,7 +23,6 @@ spec fn is_right_record(layout: Layout, all: [Record], index: Int) -> Bool {
 spec fn is_right(layout: Layout, all: [Record], index: Int, control: Control) -> Bool {
   record = all.get(index) else return false
   text = layout.format.get(record.text, control.field) else return false
-  if not has_allowed_sign(layout, record, control) { return false }
   match control.rule {
     :total(_, _) | :hash(_, _, _) | :blocks(_) | :sequence(_) => numbers.read(
       text, control.style.places,
@@ -36,10 +35,12 @@ spec fn is_right(layout: Layout, all: [Record], index: Int, control: Control) ->
 
 // Whether no sum that's marked `never_negative` is written as less than zero.
 pub spec fn has_allowed_signs(layout: Layout, all: [Record]) -> Bool {
-  every record in all {
-    layout.kinds.get(record.kind) is some(kind)
-      and every control in kind.controls { has_allowed_sign(layout, record, control) }
-  }
+  every record in all { has_allowed_signs_in(layout, record) }
+}
+
+spec fn has_allowed_signs_in(layout: Layout, record: Record) -> Bool {
+  kind = layout.kinds.get(record.kind) else return false
+  every control in kind.controls { has_allowed_sign(layout, record, control) }
 }
 
 spec fn has_allowed_sign(layout: Layout, record: Record, control: Control) -> Bool {
@@ -71,18 +72,21 @@ pub fn read(layout: Layout, bytes: [u8]) -> BatchFile {
 
 fn check_controls(layout: Layout, all: [Record]) {
   claim if succeeds { has_right_controls(layout, all) }
+  claim if succeeds { has_allowed_signs(layout, all) }
 
   var due = Totals.new(layout, all)
   for index, record in all {
     // The prover can find these, but only by a long search.
     invariant identical(due.layout, layout) and identical(due.records, all)
     invariant every done in 0..index { is_right_record(layout, all, done) }
+    invariant every done in all[..index] { has_allowed_signs_in(layout, done) }
 
     controls = layout.kinds[record.kind].controls
     for at, control in controls {
       // The same goes for these.
       invariant identical(due.layout, layout) and identical(due.records, all)
       invariant every done in controls[..at] { is_right(layout, all, index, done) }
+      invariant every done in controls[..at] { has_allowed_sign(layout, record, done) }
 
       check_control(edit due, index, control)
     }
@@ -93,16 +97,12 @@ fn check_control(edit due: Totals, index: Size, control: Control) {
   require index < due.records.size
   claim identical(due.layout, old due.layout) and identical(due.records, old due.records)
   claim if succeeds { is_right(due.layout, due.records, index, control) }
+  claim if succeeds { has_allowed_sign(due.layout, due.records[index], control) }
 
   layout = due.layout
   all = due.records
   found = field_text(layout, all[index].text, control.field, index)
-  if control.never_negative
-      and numbers.read(found, control.style.places) is some(number)
-      and number < 0 {
-    fail invalid(index, "field {control.field} is {quoted(found)}, but can't be negative")
-  }
-
+  if control.never_negative { check_not_negative(index, control, found) }
   match control.rule {
     :total(_, _) | :hash(_, _, _) | :blocks(_) | :sequence(_) => {
       number = due.number(control.rule, index) else panic("this rule has a number")
@@ -124,6 +124,12 @@ fn check_control(edit due: Totals, index: Size, control: Control) {
 
     // This has been matched with a detail's id, which is checked as a sequence.
     :reference(_) => {}
+  }
+}
+
+fn check_not_negative(index: Size, control: Control, found: [u8]) {
+  if numbers.read(found, control.style.places) is some(number) and number < 0 {
+    fail invalid(index, "field {control.field} is {quoted(found)}, but can't be negative")
   }
 }
 
