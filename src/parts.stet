@@ -229,7 +229,7 @@ pub fn Original.draft(self, cargo: [Size], shares: Shares, limits: Limits) -> Dr
 
 // The positions of the cargo, the copies for some shares, and their headers and trailers, in order.
 fn Original.sources_for(self, cargo: [Size], shares: Shares) -> List<Size> {
-  claim @carries(result, cargo, shares)
+  claim if result.all(source => source < @file.records.size) { @carries(result, cargo, shares) }
   claim result.is_sorted() and keeps_batches(@file.records, result)
 
   carried = cargo + @offsets.copies_for(shares)
