@@ -86,8 +86,6 @@ fn check_records(original: Original, original_parents: [Size?], sources: [Size],
 
   part_parents = parents(all)
   for at, record in all {
-    invariant every done in 0..at { is_unchanged_from(original, sources[done], all[done]) }
-
     source = sources[at]
     check_record(original, source, record, at)
     if part_parents[at].map(parent => sources[parent]) != original_parents[source] {

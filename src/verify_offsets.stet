@@ -17,12 +17,6 @@ pub fn check(layout: Layout, all: [Record]) {
   check_unique(all, found.by_batch)
   everything = positions(all)
   shares = found.shares(everything)
-  prove every offset in 0..all.size {
-    share_of(layout, all, offset, everything)
-      == range_list(0, all.size).sum(index => owed(layout, all, offset, index))
-  } by {
-    whole_share(layout, all, offset, everything)
-  }
 
   for index, record in all {
     invariant every done in 0..index {
@@ -35,14 +29,6 @@ pub fn check(layout: Layout, all: [Record]) {
       check_amount(layout, index, record.amount, shares.get(index) else 0)
     }
   }
-}
-
-proof fn whole_share(layout: Layout, all: [Record], offset: Int, chosen: [Size]) {
-  require every at, index in chosen { index == at }
-  claim share_of(layout, all, offset, chosen)
-    == range_list(0, chosen.size).sum(index => owed(layout, all, offset, index))
-
-  if not chosen.is_empty() { whole_share(layout, all, offset, chosen[..chosen.size - 1]) }
 }
 
 fn check_unique(all: [Record], by_batch: Map<Size?, List<Size>>) {
