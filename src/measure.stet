@@ -1,6 +1,7 @@
 // Tells the search whether there would be room for a part, if its shares and totals were other than
 // its own. Nothing here writes a part.
 import ./controls { NoRoom }
+import ./description { Scope }
 import ./fields { Field }
 import ./layout { Control }
 import ./numbers
@@ -38,32 +39,50 @@ fn byte_count(original: Original, draft: Draft, stand_ins: StandIns, part_index:
 
   var ruler = Ruler { due, part_index, sources: draft.sources, stand_ins }
   var size: Int = file.byte_order_mark.size
-  for index, record in file.records {
-    size += record.text.size + record.ending.text.size
-    for control in original.layout.kinds[record.kind].controls {
-      size += ruler.growth(control, index)
-    }
-  }
+  for index in 0..file.records.size { size += ruler.line_size(index) }
 
   // Of the lines, only the last one's ending bears on how a file is finished.
   ending = file.records[file.records.size - 1].ending.text
   size - ending.size + controls.finished(original.layout, file, copy ending.bytes).size
 }
 
-type Ruler { due: Totals, part_index: Size, sources: [Size], stand_ins: read StandIns }
+// Measures a draft's lines, which it has to be given in order.
+type Ruler {
+  due: Totals,
+  part_index: Size,
+  sources: [Size],
+  stand_ins: read StandIns,
+  growths: List<Int> = [],  // how many bytes each control so far gains when it's rebuilt
+  starts: List<Size> = [],  // where each record's controls start in that list
+}
 
-// How many bytes a control of the record at `index` gains when it's rebuilt.
-fn Ruler.growth(edit self, control: Control, index: Size) -> Int {
-  layout = @due.layout
+fn Ruler.line_size(edit self, index: Size) -> Int {
+  record = @due.records[index]
+  @starts.push(@growths.size)
+  var size: Int = record.text.size + record.ending.text.size
+  for control in @due.layout.kinds[record.kind].controls {
+    growth = match control.rule {
+      :same(field, scope) => @repeated_growth(field, scope, index)
+      else => @own_growth(control, index)
+    }
 
-  // This had the text of the field that it repeats, so it grows just as that does.
-  if control.rule is :same(field, scope) {
-    parent = @due.range(scope, index).start
-    above = layout.kinds[@due.records[parent].kind].controls
-    repeated = above.first_where(other => other.field == field) else return 0
-    return @growth(repeated, parent)
+    @growths.push(growth)
+    size += growth
   }
 
+  size
+}
+
+// A `same` field had the text of the one that it repeats, so it grows just as that does.
+fn Ruler.repeated_growth(edit self, field: Field, scope: Scope, index: Size) -> Int {
+  parent = @due.range(scope, index).start
+  above = @due.layout.kinds[@due.records[parent].kind].controls
+  at = above.find_where(control => control.field == field) else return 0
+  @growths[@starts[parent] + at]
+}
+
+fn Ruler.own_growth(edit self, control: Control, index: Size) -> Int {
+  layout = @due.layout
   record = @due.records[index]
   found = layout.format.get(record.text, control.field) else panic("it was verified")
   wanted = match @stand_ins.get((@sources[index], control.field)) {
