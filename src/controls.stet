@@ -126,8 +126,9 @@ fn Writer.repeated(edit self, field: Field, scope: Scope, index: Size) -> List<u
   copy (@due.layout.format.get(line, field) else panic("it was verified"))
 }
 
-// The new text of a control that holds a number of its own, as all but a `same` field do.
-pub fn text_for(
+// The new text of a control that holds a number of its own, as all but a `same` field do. It's
+// inline since it runs for every control of every part that's tried.
+pub inline fn text_for(
   edit due: Totals,
   part_index: Size,
   control: Control,
