@@ -2,10 +2,10 @@
 // so this doesn't estimate that, but tries parts of several sizes. There are three searches:
 //
 // - If no share can shrink, parts are just built. That's so in most files.
-// - If one can, a longer part may fit where a shorter one doesn't, as when a detail cancels a copy,
-//   and the part has to end at the first. So the rough search measures each share at its widest.
-// - That can misjudge a total that takes in an offset. If it's seen to have, the careful search
-//   takes over, and measures each total at its widest too.
+// - If one can, a part that doesn't fit may fit again once a later detail cancels a copy. It still
+//   has to end at the first misfit, so the rough search measures each share at its widest.
+// - That can misjudge a total that takes in an offset. If building shows that it stopped too soon
+//   or too late, the careful search takes over, and measures each total at its widest too.
 //
 // The first two may step over a total that's too wide only for a while, and the careful one never
 // does. Some files can be split only by stepping over one, so it can't replace them.
