@@ -1,21 +1,53 @@
 # batchsplit
 
-Divides a file of headers, details and trailers so that each part meets a receiver's limits on
-records, bytes and total value. It verifies the original, keeps each detail with its addenda and
-reversals, repeats the headers, shares out any offsets, rebuilds the counts, sums and numbers, and
-writes a manifest from which the original can be rebuilt byte for byte. Records may be fixed-width
-or delimited.
+A bank or another receiver may reject an upload that has too many records, too many bytes or too
+large a total value. batchsplit divides such a file into parts that are each within those limits.
+It works on fixed-width or delimited files of headers, details and trailers, such as ACH or CSV
+payment files, which you describe in a layout.
 
-## Running it
+It verifies the original first. It keeps each detail with its addenda and reversals, repeats the
+headers, shares out any offsets, and rebuilds each part's counts, sums and numbers. It also writes a
+manifest, from which the original can be rebuilt byte for byte.
 
-Build it with `stet release -o out/batchsplit`. Then, with out/ on your PATH:
+## An example
 
-    batchsplit check examples/payments.csv --layout examples/payments.json
-    batchsplit split examples/payments.csv --layout examples/payments.json --out parts --max-records 10 --max-value 2000.00
-    batchsplit join parts --out rejoined.csv
-    batchsplit split examples/payroll.ach --layout examples/ach.json --out ach --max-bytes 1000 --dry-run
-    batchsplit split examples/balanced.ach --layout examples/ach-balanced.json --out balanced --max-value 6000.00
-    batchsplit split examples/payroll.ach --layout examples/ach.json --out crlf --max-bytes 1000 --line-ending crlf
+Build the program with `stet release -o out/batchsplit`, and put out/ on your PATH. Then run these
+commands in this folder. First, check a file against its layout:
+
+    $ batchsplit check examples/payments.csv --layout examples/payments.json
+    examples/payments.csv: 13 records, 265 bytes, value 3996.24
+
+Split it for a receiver that takes at most 10 records:
+
+    $ batchsplit split examples/payments.csv --layout examples/payments.json --out parts --max-records 10
+    payments-001.csv: 10 records, 204 bytes, value 3101.00
+    payments-002.csv: 9 records, 169 bytes, value 895.24
+
+Each part is a valid file, with its own numbers and totals. The reversal of Bo Lee's payment is in
+the first, since that payment is:
+
+    $ cat parts/payments-001.csv
+    FILE,Acme Ltd,2027-01-06,41
+    BATCH,1,Wages
+    PAY,1,Ann,1200.00
+    PAY,2,"Lee, Bo",950.50
+    NOTE,2,Includes overtime
+    TOTAL,1,2,2150.50
+    BATCH,2,Suppliers
+    REV,3,"Lee, Bo",950.50,2
+    TOTAL,2,1,-950.50
+    END,2,10,1200.00
+
+Join the parts again. `cmp` prints nothing, because the result is the same as the original:
+
+    $ batchsplit join parts --out rejoined.csv
+    rejoined.csv: 13 records, 265 bytes, value 3996.24
+    $ cmp rejoined.csv examples/payments.csv
+
+There are two ACH files to try as well. The layout of examples/payroll.ach is examples/ach.json, and
+that of examples/balanced.ach, which has offsets, is examples/ach-balanced.json.
+
+## Options and limits
 
 `split` needs at least one of `--max-records`, `--max-bytes` and `--max-value`. Headers, trailers,
 filler and line endings all count. A part's value is the sum of its amounts, ignoring their signs.
@@ -24,12 +56,15 @@ they bring. So credits of 90 with their offset have a value of 180.
 
 `split --line-ending lf` or `--line-ending crlf` ends every line of every part that way, including
 filler and the last line, whichever endings the original has. `--max-bytes` and the bytes that are
-printed are those of the converted parts. `join` still gives back the original, with its own endings.
-Without the option, each line keeps its ending.
+printed are those of the converted parts. `join` still gives back the original, with its own
+endings. Without the option, each line keeps its ending, filler takes that of its part's first line,
+and every part lacks its last line ending if the original does. Every part has a byte-order mark if
+the original does.
 
 `split` makes the folder, with payments-001.csv and so on, and manifest.json. `join` needs only that
 folder. Both refuse an `--out` that exists in any form, even an empty folder, a link or `.`. The
-folder above it has to exist. `--dry-run` fails on those as the split does, and writes nothing.
+folder above it has to exist. `--dry-run` lists the parts and writes nothing, but fails on those
+as the split does.
 
 A file is *private* if its mode doesn't let everyone read it, as with 600 or 640. A private
 original's parts and manifest are for their owner alone, even while they're being written. So is the
@@ -79,7 +114,7 @@ Each kind of record has these:
 | `amount` | A detail's amount. It may have a sign before it |
 | `id` | The field by which a reversal refers to this detail |
 | `reverses` | In a detail or an addendum, the id of the detail that's reversed, or blank. If zeros mean "none" in your file, match those in an earlier kind that has no `reverses` |
-| `controls` | The fields that are verified in the original and rebuilt in each part. **Any other field is copied as it is** |
+| `controls` | The fields that are verified in the original and rebuilt in each part. **Any other field is kept as it is** |
 
 **Without `cells`, a stray delimiter can pass unnoticed.** `Bo,1,200.00` then has 1 in cell 2, and
 that's the amount that `--max-value` counts. **Encodings such as Big5 and Shift JIS aren't supported
@@ -140,112 +175,88 @@ finished part's share would be negative, the split is refused, and no other divi
 offset that's zero in the original isn't copied, but goes in one part like any other detail. `join`
 gives back each offset once.
 
-## What's proved and what's tested
+## What you can rely on
+
+Each promise is of one of three kinds. It's *proved* for every input, or the program *checks it on
+every run* and saves nothing if it doesn't hold, or it's *only tested*. All three take the layout as
+the program reads it, and rest on the five jobs that are listed first under "Only tested".
 
 ### Proved
 
-Of every file that passes verification:
-- Each line but the filler is read as a record, with all its bytes and the amount in its field.
-- Each record has the number of `cells` that its kind gives, if any. Counting them is only tested.
-- Its counts, sums, hashes, block counts, sequence numbers and `same` fields are what its records
-  call for. The arithmetic is proved against plain definitions, in src/totals.stet.
-- No sum that's marked `never_negative` is negative.
-- Each offset's amount is the sum of the details that it covers, and isn't negative. The plain
-  definitions are in src/funding.stet.
-- No batch or file lacks a `required` offset that would hold more than zero.
+If a file passes verification:
+- Every line but the filler was read, with its amount, and has the `cells` that its kind gives.
+- Its counts, sums, hashes, block counts, sequence numbers and `same` fields are right, and no sum
+  that's marked `never_negative` is negative.
+- Each offset is the sum of the details that it covers, and isn't negative. No `required` offset
+  that would hold more than zero is missing.
 
-Of every split that succeeds:
-- Every detail and addendum is in exactly one part, once. The exception is an offset that isn't
-  zero: each part with a share of it has one copy, with its addenda, and other parts have none.
-- Within a part, records keep their order.
-- No part's share of an offset is negative, and the shares add up to the offset's amount.
-- **No record is changed outside its controls.** A part's bytes are the original's byte-order mark,
-  its records' lines with new text in only their control fields, and then nothing but filler
-  characters and line endings. A reference to a renumbered id counts as a control. With
-  `--line-ending`, those lines have that ending in place of their own, and no other change.
-- The parts' amounts, as read from the original but with each copy at its share, sum exactly to the
-  original's.
-- A detail is under its own batch's header.
-- A detail is in the same part as its addenda, and as each reversal that was found to refer to it.
-  Finding them is only tested.
-- No part has more bytes than `--max-bytes`. The records that a part is built from, with the filler
-  and the copies that they call for, are within `--max-records` and `--max-value`.
-
-Of a split that's refused because some lines don't fit in a part by themselves:
-- Building a part from just those lines was tried, under the same limits, and failed for the reason
-  that's given. That building measures them correctly when it fails is only tested.
+If a split succeeds:
+- **No payment is lost or sent twice.** Every detail and addendum is in exactly one part, except
+  that an offset that isn't zero has one copy, with its addenda, in just the parts that have a share
+  of it. No share is negative, and the shares add up to the offset.
+- **The parts' amounts sum exactly to the original's,** with each copy counted at its share.
+- **No record is changed outside its controls,** but for the ending that `--line-ending` asks for. A
+  reference to a renumbered id counts as a control. Nothing is added but filler and line endings.
+- Records keep their order within a part. A detail is under its own batch's header, and in the same
+  part as its addenda and each reversal that was found to refer to it.
 
 Of the commands:
-- Parts are saved only after the original has been verified and the parts have been read back (see
-  "Checked on every run"). The bytes that are handed over to be saved are the ones that were read
-  back, each under its name in the manifest.
-- A dry run writes nothing.
-- Output is written only in ways that refuse to replace a file or a folder, even an empty one.
+- If a split is refused because some lines don't fit by themselves, then building a part from just
+  those lines failed, under the same limits and for the reason that's given.
+- A dry run writes nothing. Other output is written only in ways that refuse to replace a file or a
+  folder.
 - Output is saved as private if, and only if, the original, the manifest or a part that was read is
-  private. That the standard library then keeps others out, from the first byte, is only tested.
-
-### Where the proofs stop
-
-The proofs don't say that a good file passes, that a split succeeds when it could, or that any other
-reason for a refusal is right. Nor do they say that the program never panics and always finishes.
-They trust the compiler, the standard library and the operating system. They also take these five
-jobs as the code does them, so a mistake in one would leave every proof true:
-- reading a layout, which decides what's a control, which kinds and records it covers, and whether
-  it may be negative or missing;
-- cutting a file into lines, telling a line's kind, counting its cells and finding a field in it;
-- reading the digits of an amount, a limit, a control or a hashed field, which in a copy may be its
-  new amount;
-- finding the detail that a reversal refers to;
-- working out how many lines of filler are due.
-
-What's written *into* a part's controls isn't proved, and that includes a copy's amount. It's
-checked on every run instead.
+  private.
 
 ### Checked on every run
 
-Before `split` saves anything, it reads each part's bytes back, and refuses the split if a check
-fails. So a mistake in building a part shows as a refusal. This read-back doesn't run the code that
-builds a part, though the two share the proved arithmetic, the five jobs and the padding of numbers.
+What's written *into* a part's controls isn't proved, and that includes a copy's amount. So `split`
+verifies the original, builds the parts, and then reads each one's bytes back. A mistake in building
+a part shows as a refusal. It's proved that the parts that are saved are the bytes that were read
+back, under their names in the manifest, and that:
+- **each is within `--max-records`, `--max-bytes` and `--max-value`;**
+- **each passes verification,** so its counts, sums, sequence numbers and offsets are right;
+- with `--line-ending`, every line has that ending, and there's no other CR or LF.
 
-It's proved that no part is saved unless:
-- it passes verification, so its counts, sums, hashes, sequence numbers and offsets are right, no
-  sum marked `never_negative` is negative, no `required` offset is missing, and each record has its
-  `cells`;
-- its lines, bytes and value are within the limits on the command line;
-- with `--line-ending`, every line has that ending, even the last, and there's no other CR or LF.
-
-The read-back also checks the following. That these checks work is only tested, so **a part's file
-number and a reversal's renumbered reference aren't proved to be right:**
-- each record has the kind, the amount and the text outside its controls that it had in the
-  original, except that a copy of an offset has its own amount, which isn't zero. Without
-  `--line-ending`, it has the same ending too;
-- each detail and batch trailer is under its own batch's header, each addendum follows its own
-  detail, and each reversal refers to the same detail as before;
-- each part has the next file number, and the original's byte-order mark, if any. Without
-  `--line-ending`, its last line is ended, or not, as the original's is;
-- joining the parts by the manifest gives back the original.
-
-`join` checks the SHA-256, the records and the bytes of each part and of its result. It's proved
-that it writes nothing unless the result has the digest that the manifest gives, and the result and
-each part have the records and bytes that it lists. It also checks that the original's amount and
-value are the sums of those listed for the parts, which is only tested. **Amount and value are
-checked no further,** since `join` has no layout: if a part's and the original's are edited alike,
-it passes.
+It's proved too that `join` writes nothing unless its result has the SHA-256 that the manifest
+gives, and the result and each part have the records and bytes that it lists.
 
 ### Only tested
 
-The five jobs above; how a control is padded; the figures and digests that a split puts in the
-manifest; that an offset is refused if it's repeated or has a part in a reversal; where a part ends;
-that a good file passes and a split succeeds when it should; and that a kill, a power cut or a
-failing disk leaves all of the output at `--out` or none, and a failure to print leaves all of it.
+**The proofs take these five jobs as the code does them,** and so does the read-back. A mistake in
+one would leave every proof true:
+1. Reading a layout, which decides what's a control, what it covers, and whether it may be negative
+   or missing.
+2. Cutting a file into lines, telling a line's kind, counting its cells and finding a field.
+3. Reading the digits of an amount, a limit, a control or a hashed field.
+4. Finding the detail that a reversal refers to.
+5. Working out how many lines of filler are due.
 
-src/any_layout.tests draws layouts and files at random, and compares verifying and splitting with a
-slow model. It draws fixed-width and delimited records, filler, hashes, totals in headers, ids
-within a batch, addenda that reverse, offsets, and layouts that lack a header or a trailer, and
-tests that each turns up. It marks sums `never_negative` and offsets `required`, and converts line
-endings too. Other drawn files leave out zeros, or have totals with little room that rise and fall.
+These checks are made on every run, but it isn't proved that they work:
+- **Each part has the next file number, and each renumbered reversal refers to the same detail.**
+- Each record that's read back has the kind, the amount, the ending and the other text that it
+  should, and is under its own header or detail. Each part begins and ends as the original does.
+- The parts join by their manifest to make the original.
+- `join` refuses a part whose SHA-256 has changed, or a manifest in which the original's amount and
+  value aren't the sums of the parts'. **It checks those two no further,** since it has no layout.
+  If a part's and the original's are edited alike, they pass.
 
-src/model.tests has a second model, for one layout, and tries damaged files too.
-src/named_details.tests draws ids that collide and are quoted in different ways, to see that no
-reversal is parted from a detail whose id it names. src/audit.tests spoils parts to see that the
-read-back refuses them. test/large.py checks large splits independently.
+Nor is any of this proved:
+- That a good file passes, that a split succeeds when it could, or where a part ends.
+- That a refusal's figures are right, or its reason, beyond what's said above.
+- That an offset is refused if it's repeated or has a part in a reversal.
+- That a control is padded correctly. Building and reading back use the same code for that.
+- That the figures and digests that a split puts in the manifest are right.
+- That the standard library keeps others out of private output, from its first byte.
+- That a kill, a power cut or a failing disk leaves all of the output at `--out` or none, and that a
+  failure to print leaves all of it.
+- That the program never panics, and always finishes.
+
+The proofs also trust the compiler, the standard library and the operating system.
+
+### Running the proofs and tests
+
+Run `stet prove`, and then `stet test --scripts`. The tests compare the program with slow models, on
+layouts and files that are drawn at random (src/any_layout.tests and src/model.tests). They also
+spoil parts to see that the read-back refuses them (src/audit.tests), run the commands on a disk
+that fails (src/main_saving.tests), and check large splits independently (test/large.py).
